@@ -71,6 +71,13 @@ pub fn Method.parse(stage: Stage, lead_text: Str, call_texts: [Text]) -> Method 
 // Returns the section that's rung after `done` others, which may be in a later lead.
 pub fn Method.section(self, done: Size) -> read Section { @sections[done % @sections.size] }
 
+// A calling has the index of a choice for each section in turn.
+pub fn Method.changes(self, calling: [Int]) -> List<Change> {
+  var changes = List<Change>()
+  for done, choice in calling { changes.extend(@section(done).choices[choice].changes) }
+  changes
+}
+
 // How the choice is written in a calling: p for plain, or the call's first letter as a capital.
 pub fn Choice.letter(self) -> Text {
   if @call is some(call) { call.name.first_bytes(1).upper_ascii() } else { "p" }
