@@ -1,0 +1,114 @@
+// Every way to go on from every point that a method can reach, worked out once so that the search
+// never has to ring a change. A stop is a row at the start of a section, and a leg is one of that
+// section's choices, rung from that row.
+import ./method { Method, Section, plain }
+import ./rows { Row, Stage, rounds }
+
+// `legs[stop]` has the legs that leave a stop, in the order of their choices.
+pub type Graph { pub readonly legs: List<List<Leg>> }
+
+// Rounds, at the start of the lead.
+pub const first_stop = 0
+
+pub data Leg {
+  choice: Int,
+  score: Score,
+  rows: RowSet,     // The rows that it rings, apart from rounds.
+  next_stop: Int?,  // None if it comes round, which may be before the section ends.
+}
+
+// What a leg, or a whole touch, amounts to. Better touches have lower scores.
+pub data Score { length: Int = 0, calls: Int = 0 }
+
+pub Score is Ordered
+
+pub fn Score.plus(self, other: Score) -> Score {
+  Score { length: @length + other.length, calls: @calls + other.calls }
+}
+
+// One bit for each of the 720 rows of six bells.
+pub type RowSet { words: [u64; row_words] = [0; row_words] }
+
+const row_words = 12
+
+pub fn RowSet.empty() -> RowSet { RowSet {} }
+
+pub fn RowSet.overlaps(self, other: RowSet) -> Bool {
+  var both = u64(0)
+  for at in 0..row_words { both |= @words[at] & other.words[at] }
+  both != 0
+}
+
+// Adds rows that aren't in the set, or takes out rows that are.
+pub fn RowSet.toggle(edit self, other: RowSet) {
+  for at in 0..row_words { @words[at] ^= other.words[at] }
+}
+
+// Returns false if the row was already there.
+fn RowSet.add(edit self, row: Row) -> Bool {
+  number = row_number(row)
+  bit = u64(1) << (number % 64)
+  is_new = (@words[number / 64] & bit) == 0
+  @words[number / 64] |= bit
+  is_new
+}
+
+// The row's position among all the rows of its stage, in sorted order.
+fn row_number(row: Row) -> Int {
+  var number = 0
+  for place, bell in row.bells {
+    number = number * (row.bells.size - place) + row.bells[place..].count(later => later < bell)
+  }
+
+  number
+}
+
+data Stop { section: Size, row: Row }
+
+pub fn Graph.of(method: Method) -> Graph {
+  home = rounds(method.stage)
+  var stops: List<Stop> = [Stop { section: 0, row: home }], indexes = Map<Stop, Int>()
+  var legs = List<List<Leg>>()
+  while legs.size < stops.size {
+    stop = stops[legs.size]
+    section = method.section(stop.section)
+    var leaving = List<Leg>()
+    for choice in 0..section.choices.size {
+      (unlinked, last_row) = ring_leg(method.stage, section, choice, stop.row) else continue
+      var leg = unlinked
+      if last_row != home {
+        next = Stop { section: (stop.section + 1) % method.sections.size, row: last_row }
+        index = indexes.get_or_insert(next, stops.size)
+        if index == stops.size { stops.push(next) }
+        leg.next_stop = index
+      }
+
+      leaving.push(leg)
+    }
+
+    legs.push(leaving)
+  }
+
+  Graph { legs }
+}
+
+// Returns the leg, with no next stop yet, and its last row. Returns none if no touch needs it.
+fn ring_leg(stage: Stage, section: Section, choice: Int, start: Row) -> (Leg, Row)? {
+  home = rounds(stage)
+  changes = section.choices[choice].changes
+  var row = start, rows = RowSet.empty(), length = 0
+  for change in changes {
+    row = row.after(change)
+    length += 1
+    if row == home { break }
+    if not rows.add(row) { return none }
+  }
+
+  // If it comes round before it parts from an earlier choice, both would give the same touch.
+  if section.choices[..choice].any(other => other.changes[..length] == changes[..length]) {
+    return none
+  }
+
+  score = Score { length, calls: Int(choice != plain) }
+  (Leg { choice, score, rows, next_stop: none }, row)
+}
