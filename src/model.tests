@@ -1,0 +1,118 @@
+// A slow and obvious search, written from the spec, to check the real one against. It rings one
+// change at a time, keeps rows as text, and calls nothing of the program's.
+import random
+
+// A change is the places that it keeps, in full, such as "125". It's "" if every pair swaps.
+pub data Call { name: Text, changes: List<Text>, ends_at: Int }
+pub data Pattern { stage: Int, lead: List<Text>, calls: List<Call> }
+pub data Touch { rows: List<Text>, calls: Int }
+
+// Each different sequence of rows, by the calling that has the fewest calls.
+pub fn touches(pattern: Pattern, max_length: Int) -> List<Touch> {
+  var found = List<Touch>()
+  start = Touch { rows: ["123456".first_bytes(pattern.stage)], calls: 0 }
+  go_on(pattern, max_length, start, edit found)
+
+  var fewest = Map<List<Text>, Touch>()
+  for touch in found.sorted_by(touch => touch.calls) { _ = fewest.get_or_insert(touch.rows, touch) }
+  fewest.values()
+}
+
+// Rings either the next plain change, or the whole of a call that starts at that change.
+fn go_on(pattern: Pattern, max_length: Int, so_far: Touch, edit found: List<Touch>) {
+  position = (so_far.rows.size - 1) % pattern.lead.size
+  ring(pattern, max_length, so_far, [pattern.lead[position]], edit found)
+  for call in pattern.calls {
+    if call.start() == position {
+      ring(
+        pattern,
+        max_length,
+        Touch { ..so_far, calls: so_far.calls + 1 },
+        call.changes,
+        edit found,
+      )
+    }
+  }
+}
+
+fn ring(
+  pattern: Pattern,
+  max_length: Int,
+  so_far: Touch,
+  changes: [Text],
+  edit found: List<Touch>,
+) {
+  var touch = so_far
+  for change in changes {
+    if touch.rows.size > max_length { return }
+    row = changed(touch.rows[touch.rows.size - 1], change)
+    is_repeat = touch.rows.has(row)
+    touch.rows.push(row)
+    if row == touch.rows[0] { found.push(touch) }
+    if is_repeat { return }
+  }
+
+  go_on(pattern, max_length, touch, edit found)
+}
+
+fn changed(row: Str, kept: Str) -> Text {
+  var next = ""
+  while next.size < row.size {
+    at = next.size
+    next.add(
+      if kept.contains("{at + 1}") {
+        "{row[at..at + 1]}"
+      } else {
+        "{row[at + 1..at + 2]}{row[at..at + 1]}"
+      }
+    )
+  }
+
+  next
+}
+
+// The notation that a conductor would type.
+pub fn written(changes: [Text]) -> Text {
+  changes.map(change => if change.is_empty() { "x" } else { "{change}" }).join(".")
+}
+
+pub fn Call.text(self) -> Text { "{@name}={written(@changes)}@{@ends_at}" }
+
+const changes_on_five: List<Text> = ["1", "3", "5", "123", "125", "145", "345"]
+
+const changes_on_six: List<Text> = [
+  "", "12", "14", "16", "34", "36", "56", "1234", "1236", "1256", "1456", "3456",
+]
+
+// Makes up a method with a short lead, and up to three calls anywhere in it. No change follows
+// itself in the lead, since that would end most searches at once.
+pub fn any_pattern(edit rng: random.Rng) -> Pattern {
+  stage = 5 + rng.below(2)
+  all = if stage == 5 { changes_on_five } else { changes_on_six }
+  var lead = List<Text>()
+  for _ in 0..2 + rng.below(5) {
+    others = all.filter(change => lead.last() != change)
+    lead.push(others[rng.below(others.size)])
+  }
+
+  var calls = List<Call>()
+  for name in ["bob", "single", "extreme"] {
+    ends_at = if rng.below(2) == 0 { lead.size } else { 1 + rng.below(lead.size) }
+    size = 1 + rng.below(min(ends_at, 2))
+    call = Call { name, changes: List.filled_by(size, _ => all[rng.below(all.size)]), ends_at }
+    if call.altered(lead) != lead and calls.all(other => can_both_be_given(call, other, lead)) {
+      calls.push(call)
+    }
+  }
+
+  Pattern { stage, lead, calls }
+}
+
+fn Call.start(self) -> Int { @ends_at - @changes.size }
+
+fn Call.altered(self, lead: [Text]) -> List<Text> { lead[..@start()] + @changes + lead[@ends_at..] }
+
+fn can_both_be_given(a: Call, b: Call, lead: [Text]) -> Bool {
+  if a.ends_at == b.ends_at { return a.altered(lead) != b.altered(lead) }
+  a.ends_at <= b.start() or b.ends_at <= a.start()
+}

@@ -1,0 +1,42 @@
+// Finds touches by a depth-first search of a method's graph.
+import ./graph { Graph, RowSet, Score, first_stop }
+import ./method { Method }
+
+pub type Positive = Int where it >= 1, "has to be at least 1"
+
+// Which touches are wanted.
+pub data Limits { max_length: Positive }
+
+pub type Search { graph: Graph, limits: Limits }
+
+pub fn Search.new(method: Method, limits: Limits) -> Search {
+  Search { graph: Graph.of(method), limits }
+}
+
+// Calls `visit` with each touch's score and calling. Every run finds them in the same order.
+pub fn Search.run(self, visit: fn(Score, [Int])) {
+  var walk = Walk { rung: RowSet.empty(), calling: [] }
+  walk.explore(self, first_stop, Score {}, visit)
+}
+
+// The start of a touch, which grows and shrinks as the search goes on.
+type Walk { rung: RowSet, calling: List<Int> }
+
+// Each level rings at least one new row, so the recursion is never more than 720 deep.
+fn Walk.explore(edit self, search: Search, stop: Int, so_far: Score, visit: fn(Score, [Int])) {
+  for leg in search.graph.legs[stop] {
+    score = so_far.plus(leg.score)
+    if score.length > search.limits.max_length or @rung.overlaps(leg.rows) { continue }
+
+    @calling.push(leg.choice)
+    if leg.next_stop is some(next) {
+      @rung.toggle(leg.rows)
+      @explore(search, next, score, visit)
+      @rung.toggle(leg.rows)
+    } else {
+      visit(score, @calling)
+    }
+
+    _ = @calling.pop()
+  }
+}

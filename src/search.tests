@@ -1,0 +1,59 @@
+import random
+import ./model
+import ./samples
+import ./touch
+
+fn scores(method: Method, limits: Limits) -> List<Score> {
+  var found = List<Score>()
+  Search(method, limits).run((score, _) => found.push(score))
+  found.sorted()
+}
+
+fn count_of_length(method: Method, length: Positive) -> Int {
+  scores(method, Limits { max_length: length }).count(score => score.length == length)
+}
+
+test "with no calls, the only touch is the plain course" {
+  cambridge = Method.parse(6, "x36x14x12x36x14x56,12", [])
+  expect scores(cambridge, Limits { max_length: 720 }) == [Score { length: 120 }]
+  expect scores(cambridge, Limits { max_length: 119 }) == []
+}
+
+test "the numbers of extents that ringers know" {
+  expect count_of_length(samples.plain_bob_doubles(), 120) == 4
+  expect count_of_length(Method.parse(5, "3,1.5.1.5.1", ["bob=3.1"]), 120) == 0
+}
+
+fn expect_same_as_model(pattern: model.Pattern, max_length: Positive) {
+  method =
+    Method.parse(pattern.stage, model.written(pattern.lead), pattern.calls.map(call => call.text()))
+  var found = List<(List<Text>, Int)>()
+  Search(method, Limits { max_length }).run((score, calling) => {
+    rung = touch.ring(method.stage, method.changes(calling)) else panic("it isn't a touch")
+    expect rung.length() == score.length
+    found.push((rung.rows.map(row => row.text()), score.calls))
+  })
+
+  expected = model.touches(pattern, max_length).map(known => (known.rows, known.calls))
+  expect found.sorted() == expected.sorted()
+}
+
+test "finds just the touches that the model does, each of them once" (seed: u64) {
+  var rng = random.new(seed)
+  pattern = model.any_pattern(edit rng)
+  expect_same_as_model(pattern, (3 + rng.below(4)) * pattern.lead.size + rng.below(6))
+}
+
+test "agrees with the model on every touch of Grandsire Doubles" {
+  lead: List<Text> = ["3", "1", "5", "1", "5", "1", "5", "1", "5", "1"]
+  bob = model.Call { name: "bob", changes: ["3", "1"], ends_at: 10 }
+  single = model.Call { name: "single", changes: ["3", "123"], ends_at: 10 }
+  expect_same_as_model(model.Pattern { stage: 5, lead, calls: [bob, single] }, 120)
+}
+
+test "agrees with the model on short touches of Plain Bob Minor" {
+  lead: List<Text> = ["", "16", "", "16", "", "16", "", "16", "", "16", "", "12"]
+  bob = model.Call { name: "bob", changes: ["14"], ends_at: 12 }
+  single = model.Call { name: "single", changes: ["1234"], ends_at: 12 }
+  expect_same_as_model(model.Pattern { stage: 6, lead, calls: [bob, single] }, 96)
+}
