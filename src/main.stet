@@ -6,14 +6,15 @@ import ./census { Census }
 import ./method { Method }
 import ./report
 import ./rows { Stage }
-import ./search { Limits, Positive, Search }
+import ./search { Limits, Positive, Search, default_work }
 
 // Finds the touches of a method that come round without repeating a row.
 data Options {
-  bells: Stage,          // how many bells: 5 or 6
-  method: cli.AnyText,   // one lead in place notation, such as x16x16x16,12
-  calls: List<Text>,     // a call, such as bob=14. It ends the lead, or with @N, ends at change N
+  bells: Stage,  // how many bells: 5 or 6
+  method: cli.AnyText,  // one lead in place notation, such as x16x16x16,12
+  calls: List<Text>,  // a call, such as bob=14. It ends the lead, or with @N, ends at change N
   max_length: Positive,  // the most changes in a touch
+  work_limit: Positive = default_work,  // give up after trying N leads
   command: Command,
 }
 
@@ -25,6 +26,7 @@ Options is cli.Cli {
   method as "-m --method NOTATION",
   calls as "-c --call CALL",
   max_length as "-l --max-length N",
+  work_limit as "--work-limit N",
   command as "COMMAND"
 }
 
@@ -38,7 +40,7 @@ fn main() -> u8 {
     return report_error(2, problem.message())
   }
 
-  search = Search(method, Limits { max_length: options.max_length })
+  search = Search(method, Limits { max_length: options.max_length, work: options.work_limit })
   census = Census.of(search)
   output = match options.command {
     :count => report.counts(census)

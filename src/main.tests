@@ -35,6 +35,22 @@ test "counts touches by length and number of calls" with scenarios {
   })
 }
 
+test "at the work limit, every count is marked as a lower bound" with scenarios {
+  with_tool(() => {
+    expect_output(
+      "count {plain_bob} --max-length 60 --work-limit 30",
+      """
+        INCOMPLETE: the search reached its work limit, so its counts are lower bounds.
+        Touches may be missing. To find more, raise --work-limit.
+
+        changes  calls     touches
+             40      0  at least 1
+          total         at least 1
+        """,
+    )
+  })
+}
+
 test "a method may begin with a dash, and the options may come first" with scenarios {
   with_tool(() => {
     expect_output(

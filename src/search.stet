@@ -4,8 +4,17 @@ import ./method { Method }
 
 pub type Positive = Int where it >= 1, "has to be at least 1"
 
-// Which touches are wanted.
-pub data Limits { max_length: Positive }
+// This takes a few seconds.
+pub const default_work = 200_000_000
+
+// Which touches are wanted, and how hard to look for them.
+pub data Limits {
+  max_length: Positive,
+  work: Positive = default_work,  // How many legs may be tried.
+}
+
+// Whether a search found every touch, or reached its work limit with legs still to try.
+pub type Coverage = complete | cut_short
 
 pub type Search { graph: Graph, limits: Limits }
 
@@ -14,17 +23,23 @@ pub fn Search.new(method: Method, limits: Limits) -> Search {
 }
 
 // Calls `visit` with each touch's score and calling. Every run finds them in the same order.
-pub fn Search.run(self, visit: fn(Score, [Int])) {
-  var walk = Walk { rung: RowSet.empty(), calling: [] }
-  walk.explore(self, first_stop, Score {}, visit)
+pub fn Search.run(self, visit: fn(Score, [Int])) -> Coverage {
+  var walk = Walk { rung: RowSet.empty(), calling: [], work_left: @limits.work }
+  walk.explore(self, first_stop, Score {}, visit) catch OutOfWork { .. } { return :cut_short }
+  :complete
 }
 
 // The start of a touch, which grows and shrinks as the search goes on.
-type Walk { rung: RowSet, calling: List<Int> }
+type Walk { rung: RowSet, calling: List<Int>, work_left: Int }
+
+type OutOfWork {}
 
 // Each level rings at least one new row, so the recursion is never more than 720 deep.
 fn Walk.explore(edit self, search: Search, stop: Int, so_far: Score, visit: fn(Score, [Int])) {
   for leg in search.graph.legs[stop] {
+    if @work_left == 0 { fail OutOfWork {} }
+    @work_left -= 1
+
     score = so_far.plus(leg.score)
     if score.length > search.limits.max_length or @rung.overlaps(leg.rows) { continue }
 

@@ -5,7 +5,7 @@ import ./touch
 
 fn scores(method: Method, limits: Limits) -> List<Score> {
   var found = List<Score>()
-  Search(method, limits).run((score, _) => found.push(score))
+  expect Search(method, limits).run((score, _) => found.push(score)) == :complete
   found.sorted()
 }
 
@@ -28,14 +28,14 @@ fn expect_same_as_model(pattern: model.Pattern, max_length: Positive) {
   method =
     Method.parse(pattern.stage, model.written(pattern.lead), pattern.calls.map(call => call.text()))
   var found = List<(List<Text>, Int)>()
-  Search(method, Limits { max_length }).run((score, calling) => {
+  coverage = Search(method, Limits { max_length }).run((score, calling) => {
     rung = touch.ring(method.stage, method.changes(calling)) else panic("it isn't a touch")
     expect rung.length() == score.length
     found.push((rung.rows.map(row => row.text()), score.calls))
   })
 
   expected = model.touches(pattern, max_length).map(known => (known.rows, known.calls))
-  expect found.sorted() == expected.sorted()
+  expect coverage == :complete and found.sorted() == expected.sorted()
 }
 
 test "finds just the touches that the model does, each of them once" (seed: u64) {
@@ -56,4 +56,28 @@ test "agrees with the model on short touches of Plain Bob Minor" {
   bob = model.Call { name: "bob", changes: ["14"], ends_at: 12 }
   single = model.Call { name: "single", changes: ["1234"], ends_at: 12 }
   expect_same_as_model(model.Pattern { stage: 6, lead, calls: [bob, single] }, 96)
+}
+
+test "at every work limit, a search finds some of the touches, and says if any may be missing" {
+  method = samples.plain_bob_doubles()
+  var all = List<List<Int>>()
+  _ = Search(method, Limits { max_length: 120 }).run((_, calling) => all.push(calling))
+
+  var coverages = List<Coverage>()
+  for work in 1..=1000 {
+    var found = List<List<Int>>()
+    coverage =
+      Search(method, Limits { max_length: 120, work }).run((_, calling) => found.push(calling))
+    expect found == all.first_items(found.size)
+    if coverage is :complete { expect found == all }
+    coverages.push(coverage)
+  }
+
+  expect coverages[0] != :complete and coverages.last() == :complete
+}
+
+test "a search that needs just the work that it's allowed is complete" {
+  plain_course = Method.parse(5, "5.1.5.1.5,125", [])
+  expect Search(plain_course, Limits { max_length: 40, work: 4 }).run((_, _) => {}) == :complete
+  expect Search(plain_course, Limits { max_length: 40, work: 3 }).run((_, _) => {}) != :complete
 }
