@@ -1,18 +1,67 @@
-// How many touches a search finds with each score.
+// Counts the touches that a search finds, and numbers them from 1: by score, and then in the order
+// that they're found. There may be many millions, so only the counts are kept. To get a touch by
+// its number, the search is run again.
 import ./graph { Score }
-import ./search { Coverage, Search }
+import ./method { Method }
+import ./search { Coverage, Limits, Positive, Search }
+import ./touch { Touch }
 
-// The groups are in order, best first, and none is empty.
-pub type Census { pub readonly groups: List<Group>, pub readonly coverage: Coverage }
+pub type Census {
+  pub readonly method: Method,
+  search: Search,
+  pub readonly groups: List<Group>,  // They're in order of score, and none is empty.
+  pub readonly coverage: Coverage,
+}
 
 pub data Group { score: Score, count: Int }
+pub data Entry { number: Int, score: Score, calling: List<Int> }
 
-pub fn Census.of(search: Search) -> Census {
+pub fn Census.new(method: Method, limits: Limits) -> Census {
+  search = Search(method, limits)
   var counts = Map<Score, Int>()
   coverage = search.run((score, _) => counts.increment(score))
 
   groups = counts.map((score, count) => Group { score, count })
-  Census { groups: groups.sorted_by(group => group.score), coverage }
+  Census { method, search, groups: groups.sorted_by(group => group.score), coverage }
 }
 
 pub fn Census.total(self) -> Int { @groups.sum(group => group.count) }
+
+type AllFound {}
+
+// Returns `most` touches in order from number `first`, or fewer if the numbers run out.
+pub fn Census.entries(self, first: Positive, most: Positive) -> List<Entry> {
+  if first > @total() { return [] }
+  wanted = min(most, @total() - first + 1)
+
+  var next_numbers = @first_numbers(), entries = List<Entry>()
+  _ = @search.run((score, calling) => {
+    edit number = next_numbers.get(score) else panic("the first run counted every score")
+    if first <= number < first + wanted { entries.push(Entry { number, score, calling }) }
+    number += 1
+    if entries.size == wanted { fail AllFound {} }
+  }) catch AllFound { .. } {
+    return entries.sorted_by(entry => entry.number)
+  }
+
+  panic("the second run finds all that the first one did")
+}
+
+// The number of the first touch that has each score.
+fn Census.first_numbers(self) -> Map<Score, Int> {
+  var numbers = Map<Score, Int>(), next = 1
+  for group in @groups {
+    numbers[group.score] = next
+    next += group.count
+  }
+
+  numbers
+}
+
+// Rings a touch from the method's own changes, so that it's checked without trusting the search.
+pub fn Census.ring(self, entry: Entry) -> Touch {
+  rung = touch.ring(@method.stage, @method.changes(entry.calling))
+    else panic("the search only finds touches that come round without repeating a row")
+  if rung.length() != entry.score.length { panic("the search measures each touch correctly") }
+  rung
+}

@@ -6,7 +6,7 @@ import ./census { Census }
 import ./method { Method }
 import ./report
 import ./rows { Stage }
-import ./search { Limits, Positive, Search, default_work }
+import ./search { Limits, Positive, default_work }
 
 // Finds the touches of a method that come round without repeating a row.
 data Options {
@@ -19,7 +19,15 @@ data Options {
 }
 
 type Command =
-  | count  // count the touches by length and number of calls
+  | count       // count the touches by length and number of calls
+  | list(Page)  // list the touches by number, best first
+
+data Page {
+  from: Positive = 1,    // start at touch number N
+  limit: Positive = 20,  // list at most N touches
+}
+
+Page is cli.Cli { from as "--from N", limit as "-n --limit N" }
 
 Options is cli.Cli {
   bells as "-b --bells N",
@@ -40,10 +48,10 @@ fn main() -> u8 {
     return report_error(2, problem.message())
   }
 
-  search = Search(method, Limits { max_length: options.max_length, work: options.work_limit })
-  census = Census.of(search)
+  census = Census(method, Limits { max_length: options.max_length, work: options.work_limit })
   output = match options.command {
     :count => report.counts(census)
+    :list(page) => report.list(census, census.entries(page.from, page.limit))
   }
 
   io.with_stdout(add => add(output)) catch e {

@@ -51,6 +51,45 @@ test "at the work limit, every count is marked as a lower bound" with scenarios 
   })
 }
 
+test "lists touches by number, a page at a time" with scenarios {
+  with_tool(() => {
+    expect_output(
+      "list {plain_bob} --max-length 60",
+      """
+        number  changes  calls  calling
+             1       20      2  BB
+             2       40      0  pppp
+             3       60      3  pBpBpB
+             4       60      3  BpBpBp
+        Touches listed: 4 of 4
+        """,
+    )
+    expect_output(
+      "list {plain_bob} --max-length 120 --from 10 --limit 1",
+      """
+        number  changes  calls  calling
+            10      120      3  pppBpppBpppB
+        Touches listed: 1 of 13
+        """,
+    )
+    expect_output(
+      "list {plain_bob} --max-length 60 --from 5",
+      """
+        number  changes  calls  calling
+        Touches listed: 0 of 4
+        """,
+    )
+  })
+}
+
+test "a list says that it's incomplete at the work limit" with scenarios {
+  with_tool(() => {
+    output = run_command("list {plain_bob} --max-length 60 --work-limit 30").stdout
+    expect output.starts_with("INCOMPLETE")
+      and output.ends_with("Touches listed: 1 of at least 1\n")
+  })
+}
+
 test "a method may begin with a dash, and the options may come first" with scenarios {
   with_tool(() => {
     expect_output(

@@ -78,8 +78,19 @@ pub fn Method.changes(self, calling: [Int]) -> List<Change> {
   changes
 }
 
+// A letter for each choice. If a lead has several sections, spaces separate the leads.
+pub fn Method.calling_text(self, calling: [Int]) -> Text {
+  var text = ""
+  for done, choice in calling {
+    if @sections.size > 1 and done > 0 and done % @sections.size == 0 { text.add(" ") }
+    text.add(@section(done).choices[choice].letter())
+  }
+
+  text
+}
+
 // How the choice is written in a calling: p for plain, or the call's first letter as a capital.
-pub fn Choice.letter(self) -> Text {
+fn Choice.letter(self) -> Text {
   if @call is some(call) { call.name.first_bytes(1).upper_ascii() } else { "p" }
 }
 

@@ -51,3 +51,6 @@ test "choices that couldn't be told apart are refused" {
   expect doubles_with(["bob=145", "long=5.4"]) fails :same_changes("bob", "long")
   expect doubles_with(["bob=145", "Big=123"]) fails :same_letter("bob", "Big")
 }
+
+expect samples.grandsire_doubles().calling_text([0, 1, 2, 0]) == "pBSp"
+expect samples.stedman_doubles().calling_text([0, 1, 1, 0, 0]) == "pS Sp p"

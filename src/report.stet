@@ -1,6 +1,6 @@
 // The text that the commands print.
 import unicode
-import ./census { Census }
+import ./census { Census, Entry }
 
 // A line for each length and number of calls that some touch has, and then the total.
 pub fn counts(census: Census) -> Text {
@@ -11,6 +11,19 @@ pub fn counts(census: Census) -> Text {
 
   lines.push(["total", "", count_text(census, census.total())])
   warning(census) + unicode.format_table(lines, [:right, :right, :right])
+}
+
+// A line for each entry, and then how many touches there are in all.
+pub fn list(census: Census, entries: [Entry]) -> Text {
+  var lines: List<List<Text>> = [["number", "changes", "calls", "calling"]]
+  for entry in entries {
+    length = census.ring(entry).length()
+    calling = census.method.calling_text(entry.calling)
+    lines.push(["{entry.number}", "{length}", "{entry.score.calls}", calling])
+  }
+
+  table = unicode.format_table(lines, [:right, :right, :right])
+  "{warning(census)}{table}Touches listed: {entries.size} of {count_text(census, census.total())}\n"
 }
 
 // Each count carries its own mark, so that a line which is copied or filtered out keeps it.

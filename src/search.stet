@@ -23,7 +23,7 @@ pub fn Search.new(method: Method, limits: Limits) -> Search {
 }
 
 // Calls `visit` with each touch's score and calling. Every run finds them in the same order.
-pub fn Search.run(self, visit: fn(Score, [Int])) -> Coverage {
+pub fn Search.run<E>(self, visit: fn(Score, [Int]) fails E) -> Coverage {
   var walk = Walk { rung: RowSet.empty(), calling: [], work_left: @limits.work }
   walk.explore(self, first_stop, Score {}, visit) catch OutOfWork { .. } { return :cut_short }
   :complete
@@ -35,7 +35,13 @@ type Walk { rung: RowSet, calling: List<Int>, work_left: Int }
 type OutOfWork {}
 
 // Each level rings at least one new row, so the recursion is never more than 720 deep.
-fn Walk.explore(edit self, search: Search, stop: Int, so_far: Score, visit: fn(Score, [Int])) {
+fn Walk.explore<E>(
+  edit self,
+  search: Search,
+  stop: Int,
+  so_far: Score,
+  visit: fn(Score, [Int]) fails E,
+) {
   for leg in search.graph.legs[stop] {
     if @work_left == 0 { fail OutOfWork {} }
     @work_left -= 1
