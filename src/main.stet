@@ -19,8 +19,9 @@ data Options {
 }
 
 type Command =
-  | count       // count the touches by length and number of calls
-  | list(Page)  // list the touches by number, best first
+  | count                   // count the touches by length and number of calls
+  | list(Page)              // list the touches by number, best first
+  | show(number: Positive)  // print the rows of the touch with this number
 
 data Page {
   from: Positive = 1,    // start at touch number N
@@ -52,6 +53,11 @@ fn main() -> u8 {
   output = match options.command {
     :count => report.counts(census)
     :list(page) => report.list(census, census.entries(page.from, page.limit))
+    :show(number) => {
+      [entry] =
+        census.entries(number, 1) else return report_error(1, report.no_such_touch(census, number))
+      report.show(census, entry)
+    }
   }
 
   io.with_stdout(add => add(output)) catch e {

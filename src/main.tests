@@ -90,6 +90,60 @@ test "a list says that it's incomplete at the work limit" with scenarios {
   })
 }
 
+test "shows a touch's rows, with each call where it takes effect" with scenarios {
+  with_tool(() => {
+    expect_output(
+      "show 1 -b 5 -m 3,1.5.1.5.1 -c bob=3.1 -l 30",
+      """
+        Touch 1 of 2: 20 changes, 2 calls
+        Calling: BB
+
+          0  12345
+          1  21354
+          2  23145
+          3  32415
+          4  34251
+          5  43521
+          6  45312
+          7  54132
+          8  51423
+          9  15432  bob
+         10  14523
+             -----
+         11  41532
+         12  45123
+         13  54213
+         14  52431
+         15  25341
+         16  23514
+         17  32154
+         18  31245
+         19  13254  bob
+         20  12345
+        """,
+    )
+  })
+}
+
+test "a number past the last touch is refused, saying whether the search was complete"
+    with scenarios {
+  with_tool(() => {
+    expect_refusal(
+      "show 5 {plain_bob} -l 60",
+      1,
+      "there's no touch 5, since the search has only 4 touches",
+    )
+    expect_refusal(
+      "show 2 {plain_bob} -l 60 --work-limit 30",
+      1,
+      "touch 2 wasn't found: the search reached its work limit with 1 touch, which is a lower bound",
+    )
+
+    output = run_command("show 1 {plain_bob} -l 60 --work-limit 30").stdout
+    expect output.starts_with("INCOMPLETE") and output.contains("Touch 1 of at least 1:")
+  })
+}
+
 test "a method may begin with a dash, and the options may come first" with scenarios {
   with_tool(() => {
     expect_output(

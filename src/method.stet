@@ -78,6 +78,10 @@ pub fn Method.changes(self, calling: [Int]) -> List<Change> {
   changes
 }
 
+pub fn Method.lead_size(self) -> Int {
+  @sections.sum(section => section.choices[plain].changes.size)
+}
+
 // A letter for each choice. If a lead has several sections, spaces separate the leads.
 pub fn Method.calling_text(self, calling: [Int]) -> Text {
   var text = ""

@@ -26,6 +26,48 @@ pub fn list(census: Census, entries: [Entry]) -> Text {
   "{warning(census)}{table}Touches listed: {entries.size} of {count_text(census, census.total())}\n"
 }
 
+// A summary of one touch, and then its rows, with a line under each lead.
+pub fn show(census: Census, entry: Entry) -> Text {
+  touch = census.ring(entry)
+  changes = touch.length().with_noun("change", "changes")
+  calls = entry.score.calls.with_noun("call", "calls")
+  var text = warning(census)
+  text.add("Touch {entry.number} of {count_text(census, census.total())}: {changes}, {calls}\n")
+  text.add("Calling: {census.method.calling_text(entry.calling)}\n\n")
+
+  notes = call_notes(census, entry)
+  for at, row in touch.rows {
+    text.add("{"{at}".pad_start(3)}  {row.text()}")
+    if notes.get(at) is some(note) { text.add("  {note}") }
+    text.add("\n")
+
+    is_between_leads = 0 < at < touch.length() and at % census.method.lead_size() == 0
+    if is_between_leads { text.add("     {"-".repeat(row.bells.size)}\n") }
+  }
+
+  text
+}
+
+// Each call's name, by the first row that its changes lead to.
+fn call_notes(census: Census, entry: Entry) -> Map<Int, Text> {
+  var notes = Map<Int, Text>(), end = 0
+  for done, index in entry.calling {
+    choice = census.method.section(done).choices[index]
+    end += choice.changes.size
+    if choice.call is some(call) { notes[end - call.changes.size + 1] = call.name }
+  }
+
+  notes
+}
+
+pub fn no_such_touch(census: Census, number: Int) -> Text {
+  found = census.total().with_noun("touch", "touches")
+  match census.coverage {
+    :complete => "there's no touch {number}, since the search has only {found}"
+    :cut_short => "touch {number} wasn't found: the search reached its work limit with {found}, which is a lower bound"
+  }
+}
+
 // Each count carries its own mark, so that a line which is copied or filtered out keeps it.
 fn count_text(census: Census, count: Int) -> Text {
   claim if census.coverage is not :complete { result == "at least {count}" }
