@@ -1,6 +1,7 @@
 // Counts the touches that a search finds, and numbers them from 1: by score, and then in the order
 // that they're found. There may be many millions, so only the counts are kept. To get a touch by
 // its number, the search is run again.
+import ./band { Band }
 import ./graph { Score }
 import ./method { Method }
 import ./search { Coverage, Limits, Positive, Search }
@@ -8,6 +9,7 @@ import ./touch { Touch }
 
 pub type Census {
   pub readonly method: Method,
+  pub readonly band: Band,
   search: Search,
   pub readonly groups: List<Group>,  // They're in order of score, and none is empty.
   pub readonly coverage: Coverage,
@@ -22,7 +24,13 @@ pub fn Census.new(method: Method, limits: Limits) -> Census {
   coverage = search.run((score, _) => counts.increment(score))
 
   groups = counts.map((score, count) => Group { score, count })
-  Census { method, search, groups: groups.sorted_by(group => group.score), coverage }
+  Census {
+    method,
+    band: limits.band,
+    search,
+    groups: groups.sorted_by(group => group.score),
+    coverage,
+  }
 }
 
 pub fn Census.total(self) -> Int { @groups.sum(group => group.count) }

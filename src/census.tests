@@ -1,3 +1,4 @@
+import ./rows { Change, Stage, rounds }
 import ./samples
 
 const all = Int.max_value()
@@ -28,4 +29,30 @@ test "a touch has the same number whichever others are asked for" {
   }
 
   expect census.entries(all, all) == []
+}
+
+// The places that a bell rings in, from rounds on.
+fn path(bell: Int, stage: Stage, changes: [Change]) -> List<Size?> {
+  var row = rounds(stage)
+  changes.map(change => {
+    row = row.after(change)
+    row.bells.find(bell)
+  })
+}
+
+test "first come just those touches in which the learner rings as if there were no calls" {
+  method = each(samples.plain_bob_doubles(), samples.grandsire_doubles(), samples.stedman_doubles())
+  bell = each(1..=5)
+  census = Census(method, Limits { max_length: 120, band: Band { learners: [bell] } })
+
+  var is_undisturbed = List<Bool>()
+  for entry in census.entries(1, all) {
+    length = entry.score.length
+    rung = path(bell, 5, method.changes(entry.calling)[..length])
+    uncalled = path(bell, 5, method.changes(entry.calling.map(_ => 0))[..length])
+    expect (rung == uncalled) == (entry.score.disturbances == 0)
+    is_undisturbed.push(rung == uncalled)
+  }
+
+  expect is_undisturbed[0] and is_undisturbed.reversed().is_sorted()
 }

@@ -1,6 +1,7 @@
 // Every way to go on from every point that a method can reach, worked out once so that the search
 // never has to ring a change. A stop is a row at the start of a section, and a leg is one of that
 // section's choices, rung from that row.
+import ./band { Band }
 import ./method { Method, Section, plain }
 import ./rows { Row, Stage, rounds }
 
@@ -18,12 +19,20 @@ pub data Leg {
 }
 
 // What a leg, or a whole touch, amounts to. Better touches have lower scores.
-pub data Score { length: Int = 0, calls: Int = 0 }
+pub data Score {
+  disturbances: Int = 0,  // How many calls disturb a learner.
+  length: Int = 0,
+  calls: Int = 0,
+}
 
 pub Score is Ordered
 
 pub fn Score.plus(self, other: Score) -> Score {
-  Score { length: @length + other.length, calls: @calls + other.calls }
+  Score {
+    disturbances: @disturbances + other.disturbances,
+    length: @length + other.length,
+    calls: @calls + other.calls,
+  }
 }
 
 // One bit for each of the 720 rows of six bells.
@@ -65,7 +74,7 @@ fn row_number(row: Row) -> Int {
 
 data Stop { section: Size, row: Row }
 
-pub fn Graph.of(method: Method) -> Graph {
+pub fn Graph.of(method: Method, band: Band = Band {}) -> Graph {
   home = rounds(method.stage)
   var stops: List<Stop> = [Stop { section: 0, row: home }], indexes = Map<Stop, Int>()
   var legs = List<List<Leg>>()
@@ -74,7 +83,7 @@ pub fn Graph.of(method: Method) -> Graph {
     section = method.section(stop.section)
     var leaving = List<Leg>()
     for choice in 0..section.choices.size {
-      (unlinked, last_row) = ring_leg(method.stage, section, choice, stop.row) else continue
+      (unlinked, last_row) = ring_leg(method.stage, band, section, choice, stop.row) else continue
       var leg = unlinked
       if last_row != home {
         next = Stop { section: (stop.section + 1) % method.sections.size, row: last_row }
@@ -93,7 +102,7 @@ pub fn Graph.of(method: Method) -> Graph {
 }
 
 // Returns the leg, with no next stop yet, and its last row. Returns none if no touch needs it.
-fn ring_leg(stage: Stage, section: Section, choice: Int, start: Row) -> (Leg, Row)? {
+fn ring_leg(stage: Stage, band: Band, section: Section, choice: Int, start: Row) -> (Leg, Row)? {
   home = rounds(stage)
   changes = section.choices[choice].changes
   var row = start, rows = RowSet.empty(), length = 0
@@ -109,6 +118,7 @@ fn ring_leg(stage: Stage, section: Section, choice: Int, start: Row) -> (Leg, Ro
     return none
   }
 
-  score = Score { length, calls: Int(choice != plain) }
+  is_disturbing = not band.disturbed_by(section, choice, start, length).is_empty()
+  score = Score { disturbances: Int(is_disturbing), length, calls: Int(choice != plain) }
   (Leg { choice, score, rows, next_stop: none }, row)
 }

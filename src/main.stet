@@ -2,6 +2,7 @@
 import cli
 import io
 import system
+import ./band { Band }
 import ./census { Census }
 import ./method { Method }
 import ./report
@@ -14,9 +15,10 @@ data Options {
   method: cli.AnyText,  // one lead in place notation, such as x16x16x16,12
   calls: List<Text>,  // a call, such as bob=14. It ends the lead, or with @N, ends at change N
   max_length: Positive,  // the most changes in a touch
+  learners: List<Int>,  // a learner's bell. Touches that disturb it least come first
   work_limit: Positive = default_work,  // give up after trying N leads
   command: Command,
-}
+} where learners.all(bell => 1 <= bell <= bells), "--learner has to be one of the bells"
 
 type Command =
   | count                   // count the touches by length and number of calls
@@ -35,8 +37,13 @@ Options is cli.Cli {
   method as "-m --method NOTATION",
   calls as "-c --call CALL",
   max_length as "-l --max-length N",
+  learners as "--learner BELL",
   work_limit as "--work-limit N",
   command as "COMMAND"
+}
+
+fn Options.limits(self) -> Limits {
+  Limits { max_length: @max_length, band: Band { learners: @learners }, work: @work_limit }
 }
 
 fn report_error(exit_code: u8, message: Str) -> u8 {
@@ -49,7 +56,7 @@ fn main() -> u8 {
     return report_error(2, problem.message())
   }
 
-  census = Census(method, Limits { max_length: options.max_length, work: options.work_limit })
+  census = Census(method, options.limits())
   output = match options.command {
     :count => report.counts(census)
     :list(page) => report.list(census, census.entries(page.from, page.limit))

@@ -144,6 +144,38 @@ test "a number past the last touch is refused, saying whether the search was com
   })
 }
 
+test "touches that leave the learner undisturbed are counted, and come first" with scenarios {
+  with_tool(() => {
+    expect_output(
+      "count {plain_bob} -l 120 --learner 5",
+      """
+        changes  calls  touches  undisturbed
+             20      2        1            0
+             40      0        1            1
+             60      3        2            0
+            100      4        5            0
+            120      3        4            1
+          total              13            2
+        """,
+    )
+    expect_output(
+      "list {plain_bob} -l 120 --learner 5 -n 3",
+      """
+        number  changes  calls  disturbing  calling
+             1       40      0           0  pppp
+             2      120      3           0  pppBpppBpppB
+             3       20      2           1  BB
+        Touches listed: 3 of 13
+        """,
+    )
+    expect_refusal(
+      "list {plain_bob} -l 120 --learner {each(0, 6)}",
+      2,
+      "--learner has to be one of the bells (see --help)",
+    )
+  })
+}
+
 test "a method may begin with a dash, and the options may come first" with scenarios {
   with_tool(() => {
     expect_output(

@@ -4,13 +4,13 @@ import random
 
 // A change is the places that it keeps, in full, such as "125". It's "" if every pair swaps.
 pub data Call { name: Text, changes: List<Text>, ends_at: Int }
-pub data Pattern { stage: Int, lead: List<Text>, calls: List<Call> }
-pub data Touch { rows: List<Text>, calls: Int }
+pub data Pattern { stage: Int, lead: List<Text>, calls: List<Call>, learners: List<Int> = [] }
+pub data Touch { rows: List<Text>, calls: Int, disturbances: Int }
 
 // Each different sequence of rows, by the calling that has the fewest calls.
 pub fn touches(pattern: Pattern, max_length: Int) -> List<Touch> {
   var found = List<Touch>()
-  start = Touch { rows: ["123456".first_bytes(pattern.stage)], calls: 0 }
+  start = Touch { rows: ["123456".first_bytes(pattern.stage)], calls: 0, disturbances: 0 }
   go_on(pattern, max_length, start, edit found)
 
   var fewest = Map<List<Text>, Touch>()
@@ -42,10 +42,15 @@ fn ring(
   changes: [Text],
   edit found: List<Touch>,
 ) {
-  var touch = so_far
+  var touch = so_far, plain_row = so_far.rows[so_far.rows.size - 1]
   for change in changes {
     if touch.rows.size > max_length { return }
+    plain_row = changed(plain_row, pattern.lead[(touch.rows.size - 1) % pattern.lead.size])
     row = changed(touch.rows[touch.rows.size - 1], change)
+    if pattern.learners.any(bell => place(bell, row) != place(bell, plain_row)) {
+      touch.disturbances = so_far.disturbances + 1
+    }
+
     is_repeat = touch.rows.has(row)
     touch.rows.push(row)
     if row == touch.rows[0] { found.push(touch) }
@@ -54,6 +59,8 @@ fn ring(
 
   go_on(pattern, max_length, touch, edit found)
 }
+
+pub fn place(bell: Int, row: Str) -> Size? { row.find_bytes("{bell}") }
 
 fn changed(row: Str, kept: Str) -> Text {
   var next = ""
@@ -105,7 +112,7 @@ pub fn any_pattern(edit rng: random.Rng) -> Pattern {
     }
   }
 
-  Pattern { stage, lead, calls }
+  Pattern { stage, lead, calls, learners: List.filled_by(rng.below(3), _ => 1 + rng.below(stage)) }
 }
 
 fn Call.start(self) -> Int { @ends_at - @changes.size }

@@ -1,28 +1,53 @@
 // The text that the commands print.
 import unicode
-import ./census { Census, Entry }
+import ./census { Census, Entry, Group }
 
 // A line for each length and number of calls that some touch has, and then the total.
 pub fn counts(census: Census) -> Text {
-  var lines: List<List<Text>> = [["changes", "calls", "touches"]]
-  for group in census.groups {
-    lines.push(["{group.score.length}", "{group.score.calls}", count_text(census, group.count)])
+  var tallies = Map<(Int, Int), Tally>(), total = Tally {}
+  for group in census.groups.sorted_by(group => (group.score.length, group.score.calls)) {
+    tallies.get_or_insert((group.score.length, group.score.calls), Tally {}).add(group)
+    total.add(group)
   }
 
-  lines.push(["total", "", count_text(census, census.total())])
-  warning(census) + unicode.format_table(lines, [:right, :right, :right])
+  var lines: List<List<Text>> = [["changes", "calls", "touches"]]
+  if census.band.has_learners() { lines[0].push("undisturbed") }
+  for (length, calls), tally in tallies { lines.push(tally.line(census, "{length}", "{calls}")) }
+  lines.push(total.line(census, "total", ""))
+
+  warning(census) + unicode.format_table(lines, [:right, :right, :right, :right])
+}
+
+type Tally { touches: Int = 0, undisturbed: Int = 0 }
+
+fn Tally.add(edit self, group: Group) {
+  @touches += group.count
+  if group.score.disturbances == 0 { @undisturbed += group.count }
+}
+
+fn Tally.line(self, census: Census, length: Str, calls: Str) -> List<Text> {
+  var cells: List<Text> = [length, calls, count_text(census, @touches)]
+  if census.band.has_learners() { cells.push(count_text(census, @undisturbed)) }
+  cells
 }
 
 // A line for each entry, and then how many touches there are in all.
 pub fn list(census: Census, entries: [Entry]) -> Text {
-  var lines: List<List<Text>> = [["number", "changes", "calls", "calling"]]
+  var headings: List<Text> = ["number", "changes", "calls"]
+  if census.band.has_learners() { headings.push("disturbing") }
+
+  var lines: List<List<Text>> = [headings + ["calling"]]
   for entry in entries {
-    length = census.ring(entry).length()
-    calling = census.method.calling_text(entry.calling)
-    lines.push(["{entry.number}", "{length}", "{entry.score.calls}", calling])
+    var cells: List<Text> = [
+      "{entry.number}",
+      "{census.ring(entry).length()}",
+      "{entry.score.calls}",
+    ]
+    if census.band.has_learners() { cells.push("{entry.score.disturbances}") }
+    lines.push(cells + [census.method.calling_text(entry.calling)])
   }
 
-  table = unicode.format_table(lines, [:right, :right, :right])
+  table = unicode.format_table(lines, List.filled(headings.size, unicode.Align.right))
   "{warning(census)}{table}Touches listed: {entries.size} of {count_text(census, census.total())}\n"
 }
 

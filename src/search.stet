@@ -1,4 +1,5 @@
 // Finds touches by a depth-first search of a method's graph.
+import ./band { Band }
 import ./graph { Graph, RowSet, Score, first_stop }
 import ./method { Method }
 
@@ -10,6 +11,7 @@ pub const default_work = 200_000_000
 // Which touches are wanted, and how hard to look for them.
 pub data Limits {
   max_length: Positive,
+  band: Band = Band {},
   work: Positive = default_work,  // How many legs may be tried.
 }
 
@@ -19,7 +21,7 @@ pub type Coverage = complete | cut_short
 pub type Search { graph: Graph, limits: Limits }
 
 pub fn Search.new(method: Method, limits: Limits) -> Search {
-  Search { graph: Graph.of(method), limits }
+  Search { graph: Graph.of(method, limits.band), limits }
 }
 
 // Calls `visit` with each touch's score and calling. Every run finds them in the same order.

@@ -27,14 +27,16 @@ test "the numbers of extents that ringers know" {
 fn expect_same_as_model(pattern: model.Pattern, max_length: Positive) {
   method =
     Method.parse(pattern.stage, model.written(pattern.lead), pattern.calls.map(call => call.text()))
-  var found = List<(List<Text>, Int)>()
-  coverage = Search(method, Limits { max_length }).run((score, calling) => {
+  var found = List<(List<Text>, Int, Int)>()
+  band = Band { learners: pattern.learners }
+  coverage = Search(method, Limits { max_length, band }).run((score, calling) => {
     rung = touch.ring(method.stage, method.changes(calling)) else panic("it isn't a touch")
     expect rung.length() == score.length
-    found.push((rung.rows.map(row => row.text()), score.calls))
+    found.push((rung.rows.map(row => row.text()), score.calls, score.disturbances))
   })
 
-  expected = model.touches(pattern, max_length).map(known => (known.rows, known.calls))
+  expected =
+    model.touches(pattern, max_length).map(known => (known.rows, known.calls, known.disturbances))
   expect coverage == :complete and found.sorted() == expected.sorted()
 }
 
@@ -48,14 +50,14 @@ test "agrees with the model on every touch of Grandsire Doubles" {
   lead: List<Text> = ["3", "1", "5", "1", "5", "1", "5", "1", "5", "1"]
   bob = model.Call { name: "bob", changes: ["3", "1"], ends_at: 10 }
   single = model.Call { name: "single", changes: ["3", "123"], ends_at: 10 }
-  expect_same_as_model(model.Pattern { stage: 5, lead, calls: [bob, single] }, 120)
+  expect_same_as_model(model.Pattern { stage: 5, lead, calls: [bob, single], learners: [3] }, 120)
 }
 
 test "agrees with the model on short touches of Plain Bob Minor" {
   lead: List<Text> = ["", "16", "", "16", "", "16", "", "16", "", "16", "", "12"]
   bob = model.Call { name: "bob", changes: ["14"], ends_at: 12 }
   single = model.Call { name: "single", changes: ["1234"], ends_at: 12 }
-  expect_same_as_model(model.Pattern { stage: 6, lead, calls: [bob, single] }, 96)
+  expect_same_as_model(model.Pattern { stage: 6, lead, calls: [bob, single], learners: [5, 6] }, 96)
 }
 
 test "at every work limit, a search finds some of the touches, and says if any may be missing" {

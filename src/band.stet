@@ -1,0 +1,30 @@
+// The ringers that a touch is wanted for.
+import ./method { Section, plain }
+import ./rows { Row }
+
+pub data Band {
+  learners: List<Int> = [],  // The bells that learners ring.
+}
+
+pub fn Band.has_learners(self) -> Bool { not @learners.is_empty() }
+
+// Returns the learners' bells that a choice puts in another place than the plain method would, in
+// any of the first `length` rows after `start`.
+pub fn Band.disturbed_by(
+  self,
+  section: Section,
+  choice: Int,
+  start: Row,
+  length: Int,
+) -> List<Int> {
+  var disturbed = List<Int>(), row = start, plain_row = start
+  for at in 0..length {
+    row = row.after(section.choices[choice].changes[at])
+    plain_row = plain_row.after(section.choices[plain].changes[at])
+    for place, bell in row.bells {
+      if @learners.has(bell) and plain_row.bells[place] != bell { disturbed.push_unique(bell) }
+    }
+  }
+
+  disturbed.sorted()
+}
