@@ -176,6 +176,41 @@ test "touches that leave the learner undisturbed are counted, and come first" wi
   })
 }
 
+test "a touch is shown with the learners' paths, and the calls that disturb them" with scenarios {
+  with_tool(() => {
+    output = run_command("show 2 {plain_bob} -l 40 --learner 4 --learner 5").stdout
+    expect output.starts_with("""
+      Touch 2 of 2: 20 changes, 2 calls
+      Calling: BB
+      Calls that disturb a learner: 2
+
+        0  12345  . . . 4 5
+        1  21435  . . 4 . 5
+        2  24153  . 4 . 5 .
+      """)
+    expect output.contains("\n 10  12354  . . . 5 4  bob (disturbs 5)\n     -----\n")
+    expect output.ends_with("\n 20  12345  . . . 4 5  bob (disturbs 4)\n")
+    expect run_command("show 2 {plain_bob} -l 120 --learner 5").stdout.count("  bob\n") == 3
+  })
+}
+
+test "a touch can come round partway through a call" with scenarios {
+  with_tool(() => {
+    expect_output(
+      "show 1 -b 5 -m 5.1.3.1 -c back=5.3.3 -l 2 --learner 1",
+      """
+        Touch 1 of 1: 2 changes, 1 call
+        Calling: B
+        Calls that disturb a learner: 1
+
+          0  12345  1 . . . .
+          1  21435  . 1 . . .
+          2  12345  1 . . . .  back (disturbs 1)
+        """,
+    )
+  })
+}
+
 test "a method may begin with a dash, and the options may come first" with scenarios {
   with_tool(() => {
     expect_output(

@@ -1,6 +1,9 @@
 // The text that the commands print.
 import unicode
+import ./band { Band }
 import ./census { Census, Entry, Group }
+import ./rows { Row }
+import ./touch { Touch }
 
 // A line for each length and number of calls that some touch has, and then the total.
 pub fn counts(census: Census) -> Text {
@@ -51,18 +54,24 @@ pub fn list(census: Census, entries: [Entry]) -> Text {
   "{warning(census)}{table}Touches listed: {entries.size} of {count_text(census, census.total())}\n"
 }
 
-// A summary of one touch, and then its rows, with a line under each lead.
+// A summary of one touch, and then its rows, with a line under each lead and the learners'
+// paths beside them.
 pub fn show(census: Census, entry: Entry) -> Text {
   touch = census.ring(entry)
   changes = touch.length().with_noun("change", "changes")
   calls = entry.score.calls.with_noun("call", "calls")
   var text = warning(census)
   text.add("Touch {entry.number} of {count_text(census, census.total())}: {changes}, {calls}\n")
-  text.add("Calling: {census.method.calling_text(entry.calling)}\n\n")
+  text.add("Calling: {census.method.calling_text(entry.calling)}\n")
+  if census.band.has_learners() {
+    text.add("Calls that disturb a learner: {entry.score.disturbances}\n")
+  }
 
-  notes = call_notes(census, entry)
+  text.add("\n")
+  notes = call_notes(census, entry, touch)
   for at, row in touch.rows {
     text.add("{"{at}".pad_start(3)}  {row.text()}")
+    if census.band.has_learners() { text.add("  {learners_only(census.band, row)}") }
     if notes.get(at) is some(note) { text.add("  {note}") }
     text.add("\n")
 
@@ -73,13 +82,30 @@ pub fn show(census: Census, entry: Entry) -> Text {
   text
 }
 
-// Each call's name, by the first row that its changes lead to.
-fn call_notes(census: Census, entry: Entry) -> Map<Int, Text> {
-  var notes = Map<Int, Text>(), end = 0
+// The row with a dot for every other bell, so that the learners' paths stand out down the page.
+fn learners_only(band: Band, row: Row) -> Text {
+  row.bells.map(bell => if band.learners.has(bell) { "{bell}" } else { "." }).join(" ")
+}
+
+// Each call's name and whom it disturbs, by the first row that its changes lead to.
+fn call_notes(census: Census, entry: Entry, touch: Touch) -> Map<Int, Text> {
+  var notes = Map<Int, Text>(), start = 0
   for done, index in entry.calling {
-    choice = census.method.section(done).choices[index]
-    end += choice.changes.size
-    if choice.call is some(call) { notes[end - call.changes.size + 1] = call.name }
+    section = census.method.section(done)
+    choice = section.choices[index]
+    end = start + choice.changes.size
+    if choice.call is some(call) {
+      length = min(end, touch.length()) - start  // It may come round partway through the call.
+      disturbed = census.band.disturbed_by(section, index, touch.rows[start], length)
+      bells = disturbed.map(bell => "{bell}").join(", ")
+      notes[end - call.changes.size + 1] = if disturbed.is_empty() {
+        call.name
+      } else {
+        "{call.name} (disturbs {bells})"
+      }
+    }
+
+    start = end
   }
 
   notes
