@@ -4,6 +4,16 @@ import ./rows { Row }
 
 pub data Band {
   learners: List<Int> = [],  // The bells that learners ring.
+  max_calls: Count? = none,
+  max_disturbances: Count? = none,  // The most calls that may disturb a learner.
+}
+
+pub type Count = Int where it >= 0, "can't be negative"
+
+pub fn Band.can_manage(self, calls: Int, disturbances: Int) -> Bool {
+  if @max_calls is some(most) and calls > most { return false }
+  if @max_disturbances is some(most) and disturbances > most { return false }
+  true
 }
 
 pub fn Band.has_learners(self) -> Bool { not @learners.is_empty() }

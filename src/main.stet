@@ -2,7 +2,7 @@
 import cli
 import io
 import system
-import ./band { Band }
+import ./band { Band, Count }
 import ./census { Census }
 import ./method { Method }
 import ./report
@@ -15,10 +15,16 @@ data Options {
   method: cli.AnyText,  // one lead in place notation, such as x16x16x16,12
   calls: List<Text>,  // a call, such as bob=14. It ends the lead, or with @N, ends at change N
   max_length: Positive,  // the most changes in a touch
+  min_length: Positive = 1,  // the fewest changes in a touch
+  max_calls: Count?,  // the most calls in a touch
   learners: List<Int>,  // a learner's bell. Touches that disturb it least come first
+  max_disturbing: Count?,  // the most calls that may disturb a learner
   work_limit: Positive = default_work,  // give up after trying N leads
   command: Command,
-} where learners.all(bell => 1 <= bell <= bells), "--learner has to be one of the bells"
+}
+  where min_length <= max_length, "--min-length is above --max-length",
+    learners.all(bell => 1 <= bell <= bells), "--learner has to be one of the bells",
+    max_disturbing is none or not learners.is_empty(), "--max-disturbing needs a --learner"
 
 type Command =
   | count                   // count the touches by length and number of calls
@@ -37,13 +43,17 @@ Options is cli.Cli {
   method as "-m --method NOTATION",
   calls as "-c --call CALL",
   max_length as "-l --max-length N",
+  min_length as "--min-length N",
+  max_calls as "--max-calls N",
   learners as "--learner BELL",
+  max_disturbing as "--max-disturbing N",
   work_limit as "--work-limit N",
   command as "COMMAND"
 }
 
 fn Options.limits(self) -> Limits {
-  Limits { max_length: @max_length, band: Band { learners: @learners }, work: @work_limit }
+  band = Band { learners: @learners, max_calls: @max_calls, max_disturbances: @max_disturbing }
+  Limits { min_length: @min_length, max_length: @max_length, band, work: @work_limit }
 }
 
 fn report_error(exit_code: u8, message: Str) -> u8 {

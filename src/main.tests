@@ -211,6 +211,41 @@ test "a touch can come round partway through a call" with scenarios {
   })
 }
 
+test "only the touches that the band can manage are listed" with scenarios {
+  with_tool(() => {
+    expect_output(
+      "list {plain_bob} -l 120 --min-length 60 --max-calls 3 --learner 5 --max-disturbing 2",
+      """
+        number  changes  calls  disturbing  calling
+             1      120      3           0  pppBpppBpppB
+             2       60      3           2  pBpBpB
+        Touches listed: 2 of 2
+        """,
+    )
+    expect run_command("list {plain_bob} -l 120 --max-calls 2").stdout.ends_with("2 of 2\n")
+  })
+}
+
+test "limits that make no sense are refused" with scenarios {
+  with_tool(() => {
+    expect_refusal(
+      "list {plain_bob} -l 9 --min-length 10",
+      2,
+      "--min-length is above --max-length (see --help)",
+    )
+    expect_refusal(
+      "list {plain_bob} -l 9 --max-disturbing 0",
+      2,
+      "--max-disturbing needs a --learner (see --help)",
+    )
+    expect_refusal(
+      "list {plain_bob} -l 9 --max-calls -1",
+      2,
+      "--max-calls: can't be negative (see --help)",
+    )
+  })
+}
+
 test "a method may begin with a dash, and the options may come first" with scenarios {
   with_tool(() => {
     expect_output(

@@ -10,9 +10,15 @@ pub const default_work = 200_000_000
 
 // Which touches are wanted, and how hard to look for them.
 pub data Limits {
+  min_length: Positive = 1,
   max_length: Positive,
   band: Band = Band {},
   work: Positive = default_work,  // How many legs may be tried.
+}
+
+// Returns true if a touch that starts with this score would break a limit, however it went on.
+fn Limits.rule_out(self, score: Score) -> Bool {
+  score.length > @max_length or not @band.can_manage(score.calls, score.disturbances)
 }
 
 // Whether a search found every touch, or reached its work limit with legs still to try.
@@ -49,14 +55,14 @@ fn Walk.explore<E>(
     @work_left -= 1
 
     score = so_far.plus(leg.score)
-    if score.length > search.limits.max_length or @rung.overlaps(leg.rows) { continue }
+    if search.limits.rule_out(score) or @rung.overlaps(leg.rows) { continue }
 
     @calling.push(leg.choice)
     if leg.next_stop is some(next) {
       @rung.toggle(leg.rows)
       @explore(search, next, score, visit)
       @rung.toggle(leg.rows)
-    } else {
+    } else if score.length >= search.limits.min_length {
       visit(score, @calling)
     }
 

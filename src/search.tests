@@ -24,26 +24,40 @@ test "the numbers of extents that ringers know" {
   expect count_of_length(Method.parse(5, "3,1.5.1.5.1", ["bob=3.1"]), 120) == 0
 }
 
-fn expect_same_as_model(pattern: model.Pattern, max_length: Positive) {
+fn expect_same_as_model(
+  pattern: model.Pattern,
+  max_length: Positive,
+  min_length: Positive = 1,
+  max_calls: Size? = none,
+  max_disturbances: Size? = none,
+) {
   method =
     Method.parse(pattern.stage, model.written(pattern.lead), pattern.calls.map(call => call.text()))
+  band = Band { learners: pattern.learners, max_calls, max_disturbances }
   var found = List<(List<Text>, Int, Int)>()
-  band = Band { learners: pattern.learners }
-  coverage = Search(method, Limits { max_length, band }).run((score, calling) => {
+  coverage = Search(method, Limits { min_length, max_length, band }).run((score, calling) => {
     rung = touch.ring(method.stage, method.changes(calling)) else panic("it isn't a touch")
     expect rung.length() == score.length
     found.push((rung.rows.map(row => row.text()), score.calls, score.disturbances))
   })
 
-  expected =
-    model.touches(pattern, max_length).map(known => (known.rows, known.calls, known.disturbances))
+  wanted = model.touches(pattern, max_length).filter(known => {
+    known.rows.size > min_length
+      and known.calls <= (max_calls else Int.max_value())
+      and known.disturbances <= (max_disturbances else Int.max_value())
+  })
+
+  expected = wanted.map(known => (known.rows, known.calls, known.disturbances))
   expect coverage == :complete and found.sorted() == expected.sorted()
 }
 
 test "finds just the touches that the model does, each of them once" (seed: u64) {
   var rng = random.new(seed)
   pattern = model.any_pattern(edit rng)
-  expect_same_as_model(pattern, (3 + rng.below(4)) * pattern.lead.size + rng.below(6))
+  max_length = (3 + rng.below(4)) * pattern.lead.size + rng.below(6)
+  expect_same_as_model(pattern, max_length)
+  expect_same_as_model(pattern, max_length, min_length: 1 + rng.below(max_length))
+  expect_same_as_model(pattern, max_length, max_calls: rng.below(6), max_disturbances: rng.below(4))
 }
 
 test "agrees with the model on every touch of Grandsire Doubles" {
