@@ -6,7 +6,13 @@ import ./method { Method, Section, plain }
 import ./rows { Row, Stage, rounds }
 
 // `legs[stop]` has the legs that leave a stop, in the order of their choices.
-pub type Graph { pub readonly legs: List<List<Leg>> }
+pub type Graph {
+  pub readonly legs: List<List<Leg>>,
+
+  // For each stop, the least that coming round could add to each part of a score, if rows were
+  // allowed to repeat. It's none if nothing comes round from there.
+  least_left: List<Score?>,
+}
 
 // Rounds, at the start of the lead.
 pub const first_stop = 0
@@ -32,6 +38,14 @@ pub fn Score.plus(self, other: Score) -> Score {
     disturbances: @disturbances + other.disturbances,
     length: @length + other.length,
     calls: @calls + other.calls,
+  }
+}
+
+fn Score.least_of_each(self, other: Score) -> Score {
+  Score {
+    disturbances: min(@disturbances, other.disturbances),
+    length: min(@length, other.length),
+    calls: min(@calls, other.calls),
   }
 }
 
@@ -98,7 +112,34 @@ pub fn Graph.of(method: Method, band: Band = Band {}) -> Graph {
     legs.push(leaving)
   }
 
-  Graph { legs }
+  var graph = Graph { least_left: List.filled(legs.size, none), legs }
+  graph.find_least_left()
+  graph
+}
+
+// The least that this leg and the rest of a touch could add to each part of its score. Returns none
+// if no touch can use the leg.
+pub fn Graph.least_via(self, leg: Leg) -> Score? {
+  next = leg.next_stop else return leg.score
+  leg.score.plus(try @least_left[next])
+}
+
+// Works back from the legs that come round, until no stop's score can be lowered.
+fn Graph.find_least_left(edit self) {
+  var is_settled = false
+  while not is_settled {
+    is_settled = true
+    for stop in reverse 0..@legs.size {
+      var least = @least_left[stop]
+      for leg in @legs[stop] {
+        via = @least_via(leg) else continue
+        least = via.least_of_each(least else via)
+      }
+
+      if least != @least_left[stop] { is_settled = false }
+      @least_left[stop] = least
+    }
+  }
 }
 
 // Returns the leg, with no next stop yet, and its last row. Returns none if no touch needs it.

@@ -33,3 +33,10 @@ test "each row of six bells has a bit of its own" {
   for word in all.words { count += Int(word.count_ones()) }
   expect count == 719  // Rounds is left out.
 }
+
+test "the least that's left counts the calls that are needed to come round" {
+  graph = Graph.of(samples.plain_bob_doubles())
+  [plain_lead, bob_lead] = graph.legs[first_stop] else panic("there are two choices")
+  expect graph.least_via(plain_lead) == Score { length: 40, calls: 0 }
+  expect graph.least_via(bob_lead) == Score { length: 20, calls: 2 }
+}

@@ -38,7 +38,7 @@ test "counts touches by length and number of calls" with scenarios {
 test "at the work limit, every count is marked as a lower bound" with scenarios {
   with_tool(() => {
     expect_output(
-      "count {plain_bob} --max-length 60 --work-limit 30",
+      "count {plain_bob} --max-length 60 --work-limit 10",
       """
         INCOMPLETE: the search reached its work limit, so its counts are lower bounds.
         Touches may be missing. To find more, raise --work-limit.
@@ -84,7 +84,7 @@ test "lists touches by number, a page at a time" with scenarios {
 
 test "a list says that it's incomplete at the work limit" with scenarios {
   with_tool(() => {
-    output = run_command("list {plain_bob} --max-length 60 --work-limit 30").stdout
+    output = run_command("list {plain_bob} --max-length 60 --work-limit 10").stdout
     expect output.starts_with("INCOMPLETE")
       and output.ends_with("Touches listed: 1 of at least 1\n")
   })
@@ -134,12 +134,12 @@ test "a number past the last touch is refused, saying whether the search was com
       "there's no touch 5, since the search has only 4 touches",
     )
     expect_refusal(
-      "show 2 {plain_bob} -l 60 --work-limit 30",
+      "show 2 {plain_bob} -l 60 --work-limit 10",
       1,
       "touch 2 wasn't found: the search reached its work limit with 1 touch, which is a lower bound",
     )
 
-    output = run_command("show 1 {plain_bob} -l 60 --work-limit 30").stdout
+    output = run_command("show 1 {plain_bob} -l 60 --work-limit 10").stdout
     expect output.starts_with("INCOMPLETE") and output.contains("Touch 1 of at least 1:")
   })
 }

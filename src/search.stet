@@ -16,7 +16,7 @@ pub data Limits {
   work: Positive = default_work,  // How many legs may be tried.
 }
 
-// Returns true if a touch that starts with this score would break a limit, however it went on.
+// Returns true if a touch with at least this score breaks a limit.
 fn Limits.rule_out(self, score: Score) -> Bool {
   score.length > @max_length or not @band.can_manage(score.calls, score.disturbances)
 }
@@ -54,9 +54,10 @@ fn Walk.explore<E>(
     if @work_left == 0 { fail OutOfWork {} }
     @work_left -= 1
 
-    score = so_far.plus(leg.score)
-    if search.limits.rule_out(score) or @rung.overlaps(leg.rows) { continue }
+    least = so_far.plus(search.graph.least_via(leg) else continue)
+    if search.limits.rule_out(least) or @rung.overlaps(leg.rows) { continue }
 
+    score = so_far.plus(leg.score)
     @calling.push(leg.choice)
     if leg.next_stop is some(next) {
       @rung.toggle(leg.rows)
