@@ -41,11 +41,12 @@ test "at the work limit, every count is marked as a lower bound" with scenarios 
       "count {plain_bob} --max-length 60 --work-limit 10",
       """
         INCOMPLETE: the search reached its work limit, so its counts are lower bounds.
-        Touches may be missing. To find more, raise --work-limit.
+        Touches of 40 changes or more may be missing. Raise --work-limit, or narrow the search.
 
         changes  calls     touches
+             20      2  at least 1
              40      0  at least 1
-          total         at least 1
+          total         at least 2
         """,
     )
   })
@@ -86,7 +87,7 @@ test "a list says that it's incomplete at the work limit" with scenarios {
   with_tool(() => {
     output = run_command("list {plain_bob} --max-length 60 --work-limit 10").stdout
     expect output.starts_with("INCOMPLETE")
-      and output.ends_with("Touches listed: 1 of at least 1\n")
+      and output.ends_with("Touches listed: 2 of at least 2\n")
   })
 }
 
@@ -134,13 +135,13 @@ test "a number past the last touch is refused, saying whether the search was com
       "there's no touch 5, since the search has only 4 touches",
     )
     expect_refusal(
-      "show 2 {plain_bob} -l 60 --work-limit 10",
+      "show 3 {plain_bob} -l 60 --work-limit 10",
       1,
-      "touch 2 wasn't found: the search reached its work limit with 1 touch, which is a lower bound",
+      "touch 3 wasn't found: the search reached its work limit with 2 touches, which is a lower bound",
     )
 
     output = run_command("show 1 {plain_bob} -l 60 --work-limit 10").stdout
-    expect output.starts_with("INCOMPLETE") and output.contains("Touch 1 of at least 1:")
+    expect output.starts_with("INCOMPLETE") and output.contains("Touch 1 of at least 2:")
   })
 }
 

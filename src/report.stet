@@ -115,7 +115,7 @@ pub fn no_such_touch(census: Census, number: Int) -> Text {
   found = census.total().with_noun("touch", "touches")
   match census.coverage {
     :complete => "there's no touch {number}, since the search has only {found}"
-    :cut_short => "touch {number} wasn't found: the search reached its work limit with {found}, which is a lower bound"
+    :cut_short(_) => "touch {number} wasn't found: the search reached its work limit with {found}, which is a lower bound"
   }
 }
 
@@ -126,16 +126,16 @@ fn count_text(census: Census, count: Int) -> Text {
 
   match census.coverage {
     :complete => "{count}"
-    :cut_short => "at least {count}"
+    :cut_short(_) => "at least {count}"
   }
 }
 
 fn warning(census: Census) -> Text {
   match census.coverage {
     :complete => ""
-    :cut_short => """
+    :cut_short(missing_from) => """
       INCOMPLETE: the search reached its work limit, so its counts are lower bounds.
-      Touches may be missing. To find more, raise --work-limit.
+      Touches of {missing_from.with_noun("change", "changes")} or more may be missing. Raise --work-limit, or narrow the search.
 
 
       """

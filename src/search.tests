@@ -74,26 +74,44 @@ test "agrees with the model on short touches of Plain Bob Minor" {
   expect_same_as_model(model.Pattern { stage: 6, lead, calls: [bob, single], learners: [5, 6] }, 96)
 }
 
-test "at every work limit, a search finds some of the touches, and says if any may be missing" {
+fn callings(method: Method, limits: Limits) -> (List<(Score, List<Int>)>, Coverage) {
+  var found = List<(Score, List<Int>)>()
+  coverage = Search(method, limits).run((score, calling) => found.push((score, calling)))
+  (found, coverage)
+}
+
+test "at every work limit, a search finds some of the touches, and says which may be missing" {
   method = samples.plain_bob_doubles()
-  var all = List<List<Int>>()
-  _ = Search(method, Limits { max_length: 120 }).run((_, calling) => all.push(calling))
+  (all, _) = callings(method, Limits { max_length: 120 })
 
   var coverages = List<Coverage>()
-  for work in 1..=1000 {
-    var found = List<List<Int>>()
-    coverage =
-      Search(method, Limits { max_length: 120, work }).run((_, calling) => found.push(calling))
+  for work in 1..=2000 {
+    (found, coverage) = callings(method, Limits { max_length: 120, work })
     expect found == all.first_items(found.size)
-    if coverage is :complete { expect found == all }
+    match coverage {
+      :complete => expect found == all
+      :cut_short(missing_from) =>
+        expect all[found.size..].all(((score, _)) => score.length >= missing_from)
+    }
+
     coverages.push(coverage)
   }
 
   expect coverages[0] != :complete and coverages.last() == :complete
 }
 
+test "a search that's far too large still finds all the short touches" {
+  method = samples.plain_bob_minor()
+  (found, coverage) = callings(method, Limits { max_length: 720, work: 100_000 })
+  expect coverage is :cut_short(missing_from) and missing_from > 96
+  expect found.map(((score, _)) => score).filter(score => score.length <= 96).sorted()
+    == scores(method, Limits { max_length: 96 })
+}
+
 test "a search that needs just the work that it's allowed is complete" {
   plain_course = Method.parse(5, "5.1.5.1.5,125", [])
-  expect Search(plain_course, Limits { max_length: 40, work: 4 }).run((_, _) => {}) == :complete
-  expect Search(plain_course, Limits { max_length: 40, work: 3 }).run((_, _) => {}) != :complete
+  expect Search(plain_course, Limits { min_length: 40, max_length: 40, work: 4 }).run((_, _) => {})
+    == :complete
+  expect Search(plain_course, Limits { min_length: 40, max_length: 40, work: 3 }).run((_, _) => {})
+    != :complete
 }
