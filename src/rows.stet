@@ -4,6 +4,12 @@
 // How many bells are rung.
 pub type Stage = Int where 5 <= it <= 6, "has to be 5 or 6"
 
+// How many different rows there are, and so the length of the longest possible touch.
+pub table extent(stage: Stage) -> Int {
+  5 => 120
+  6 => 720
+}
+
 pub type Row { pub readonly bells: List<Int> }
   // Each bell sounds once.
   claim every bell in @bells { 1 <= bell <= @bells.size }

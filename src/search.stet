@@ -2,6 +2,7 @@
 import ./band { Band }
 import ./graph { Graph, RowSet, Score, first_stop }
 import ./method { Method }
+import ./rows { Stage, extent }
 
 pub type Positive = Int where it >= 1, "has to be at least 1"
 
@@ -26,10 +27,10 @@ pub type Coverage =
   // It reached its work limit, but missed no touch shorter than this.
   | cut_short(missing_from: Int)
 
-pub type Search { graph: Graph, limits: Limits }
+pub type Search { stage: Stage, graph: Graph, limits: Limits }
 
 pub fn Search.new(method: Method, limits: Limits) -> Search {
-  Search { graph: Graph.of(method, limits.band), limits }
+  Search { stage: method.stage, graph: Graph.of(method, limits.band), limits }
 }
 
 // A pass should cost this many times the one before, so that little work goes on repeating it.
@@ -40,6 +41,8 @@ const pass_growth = 3
 // It makes passes over longer and longer lengths. A single pass could spend all its work on long
 // touches that start alike, and miss the short ones.
 pub fn Search.run<E>(self, visit: fn(Score, [Int]) fails E) -> Coverage {
+  if @limits.min_length > extent(@stage) { return :complete }
+
   var shortest: Int = @limits.min_length, longest = shortest
   var work_left: Int = @limits.work, last_cost = 0, stride = 0
   loop {

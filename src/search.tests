@@ -115,3 +115,11 @@ test "a search that needs just the work that it's allowed is complete" {
   expect Search(plain_course, Limits { min_length: 40, max_length: 40, work: 3 }).run((_, _) => {})
     != :complete
 }
+
+test "no search is needed to know that no touch is longer than the extent" {
+  limits = Limits { min_length: 721, max_length: 1260, work: 1 }
+  expect scores(samples.plain_bob_minor(), limits) == []
+  expect scores(samples.grandsire_doubles(), Limits { ..limits, min_length: 121 }) == []
+  expect scores(samples.grandsire_doubles(), Limits { min_length: 120, max_length: 1260 }).size
+    == 10
+}
