@@ -52,9 +52,14 @@ fn expect_same_as_model(
 }
 
 test "finds just the touches that the model does, each of them once" (seed: u64) {
+  set_time_limit(120s)
   var rng = random.new(seed)
   pattern = model.any_pattern(edit rng)
-  max_length = (3 + rng.below(4)) * pattern.lead.size + rng.below(6)
+
+  // The model's work multiplies at each place where a call may be made.
+  calling_points = Set.of(pattern.calls.map(call => call.ends_at)).size
+  leads = 3 + rng.below(if calling_points == 3 { 2 } else { 4 })
+  max_length = leads * pattern.lead.size + rng.below(pattern.lead.size)
   expect_same_as_model(pattern, max_length)
   expect_same_as_model(pattern, max_length, min_length: 1 + rng.below(max_length))
   expect_same_as_model(pattern, max_length, max_calls: rng.below(6), max_disturbances: rng.below(4))
