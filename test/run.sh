@@ -1,11 +1,57 @@
 #!/bin/sh
-# Runs the built program, $PROGRAM, on searches whose answers ringers already know.
+# Runs the built program, $PROGRAM, on searches whose answers ringers know, and on the largest ones.
 set -eu
 
 expect_line() {
   grep -qE -- "$1" out || { echo "expected a line like '$1', but got:"; cat out; exit 1; }
 }
 
+# Checks the touch in out as a ringer would, and that it's $1 changes long.
+expect_true_touch() {
+  awk -v length_wanted="$1" '
+    $1 !~ /^[0-9]+$/ { next }
+    {
+      row = $2
+      if (row in seen && $1 != length_wanted) { print "repeats " row; bad = 1 }
+      for (place = 1; rows > 0 && place <= length(row); place++) {
+        moved = index(last, substr(row, place, 1)) - place
+        if (moved * moved > 1) { print "jumps to " row; bad = 1 }
+      }
+      if (rows++ == 0) first = row
+      seen[row]; last = row
+    }
+    END { exit bad || rows != length_wanted + 1 || last != first || index("123456", first) != 1 }
+  ' out || { echo "expected a true touch of $1 changes, but got:"; cat out; exit 1; }
+}
+
+minor() { "$PROGRAM" -b 6 -m x16x16x16,12 -c bob=14 "$@" > out; }
+
 # Plain Bob Doubles has four extents with bobs alone, one for each bell that can be left unaffected.
 "$PROGRAM" count -b 5 -m 5.1.5.1.5,125 -c bob=145 -l 120 > out
 expect_line '^ +120 +3 +4$'
+
+# Stedman Doubles has its calls in the middle of the lead too.
+"$PROGRAM" show 10 -b 5 -m 3.1.5.3.1.3,1 -c single=345@6 -c single=145 -l 120 > out
+expect_true_touch 120
+
+# Bobs alone reach only half the rows of Plain Bob Minor.
+minor count -l 720
+expect_line '^ +360 '
+minor count -l 720 --min-length 361
+expect_line '^ +total +0$'
+
+# The last of over a million touches can be printed.
+minor -c single=1234 show 1143765 -l 240
+expect_line '^Touch 1143765 of 1143765: 240 changes'
+expect_true_touch 240
+
+# With singles there are too many touches to count, so no count may be left unmarked.
+minor -c single=1234 count -l 720
+expect_line '^INCOMPLETE'
+expect_line '^ +total +at least [0-9]+$'
+if grep -E '^ +[0-9]' out | grep -v ' at least '; then exit 1; fi
+
+# Even so, it finds extents when it's asked for them.
+minor -c single=1234 show 1 -l 720 --min-length 720 --learner 6
+expect_line '^INCOMPLETE'
+expect_true_touch 720
