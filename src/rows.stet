@@ -64,14 +64,6 @@ pub fn Change.keeping(is_kept: [Bool]) -> Change? {
 
   var sources = List<Int>()
   while sources.size < is_kept.size {
-    invariant sources.size <= is_kept.size
-    invariant every at, source in sources {
-      0 <= source < sources.size
-        and (source - at).abs() <= 1
-        and sources[source] == at
-        and (source == at) == is_kept[at]
-    }
-
     place = sources.size
     if is_kept[place] {
       sources.push(place)

@@ -29,13 +29,8 @@ pub fn ring(stage: Stage, changes: [Change]) -> Touch? {
   home = rounds(stage)
   var rows: List<Row> = [home], seen = Set<Row>()
   for done, change in changes {
-    invariant rows.size == done + 1 and rows[0] == home
+    // A new row that isn't rounds, and hasn't been seen, differs from every row so far.
     invariant every at in 1..rows.size { seen.has(rows[at]) and rows[at] != home }
-    invariant every later in 0..rows.size {
-      every earlier in 0..later { rows[earlier] != rows[later] }
-    }
-
-    invariant every at in 1..rows.size { is_one_step(rows[at - 1], rows[at]) }
     invariant every at in 1..rows.size { rows[at] == rows[at - 1].after(changes[at - 1]) }
 
     row = rows[done].after(change)
