@@ -274,6 +274,23 @@ test "a mistake on the command line is explained" with scenarios {
   })
 }
 
+test "each mistake in a method or a call has its own message" with scenarios {
+  cases = [
+    ("-m 5..1", "in the method, a change is missing"),
+    ("-m 41", "in the method, the places in '41' have to rise"),
+    ("-m x", "in the method, 'x' leaves a bell with no neighbor to swap with"),
+    ("-m 5.1 -c bob=234", "in the call bob, '234' moves no bell, so it would repeat a row"),
+    ("-m 5.1 -c bob=3@3", "the call bob doesn't fit in the lead of 2 changes"),
+    ("-m 5.1 -c bob=3.5 -c early=3@1", "the call bob overlaps one that ends at change 1"),
+    ("-m 5.1 -c bob=1", "the call bob is the same as the changes that it replaces"),
+    ("-m 5.1 -c bob=3 -c long=5.3", "the calls bob and long ring the same changes"),
+    ("-m 5.1 -c bob=3 -c big=145", "the calls bob and big need different first letters"),
+  ]
+  with_tool(() => {
+    for (arguments, message) in cases { expect_refusal("count -b 5 -l 9 {arguments}", 2, message) }
+  })
+}
+
 test "a reader that goes away ends the tool with 141" with scenarios {
   with_tool(() => {
     process = start_command("count {plain_bob} --max-length 60")

@@ -19,6 +19,8 @@ pub fn Touch.length(self) -> Int { @rows.size - 1 }
 // Rings the changes from rounds until it comes up again, and leaves out any that follow. Returns
 // none if another row repeats first, or if the changes run out.
 pub fn ring(stage: Stage, changes: [Change]) -> Touch? {
+  require changes.all(change => change.sources.size == stage)
+
   // Each row is what the next of the given changes makes of the row before it.
   claim if result is some(touch) {
     touch.length() <= changes.size and every at in 1..touch.rows.size {
