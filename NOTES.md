@@ -22,3 +22,23 @@ SPEC.md is a brief, so each of these is a decision that the owner may want to ch
 5. Every touch that's counted has one number, and I can print it by that number.
 6. Touches that leave my learners alone come first, and in those the learners ring just their plain
    course.
+
+## Other rules
+
+- A touch's length is its number of changes, so the closing rounds counts and the opening one doesn't.
+- A call that would come round before it differs from the plain method isn't made, and isn't counted.
+  If two calls would come round before they differ from each other, the one given first is named.
+- Touches that tie are in order of their callings: plain first, and then the calls as they were given.
+- If a search is cut short, only the touches that it found are numbered, so another work limit may
+  give other numbers. A long touch that would have come first for a learner may be among the missing.
+- If calls are made partway through a lead, a calling has a letter for each part of the lead, with
+  spaces between leads, and each part that's tried counts toward the work limit.
+- `list` and `show` run the search a second time to fetch their touches, so they may do twice the work.
+- A call lies within one lead. Calls that end at different changes can't overlap. Calls that end at
+  the same change need different first letters and different changes, and can't equal the plain method.
+- A call's name is an ASCII letter, and then any letters, digits and dashes.
+- Places are written in rising order, and first and last place may be left out where they're implied.
+  A change that moves no bell is refused, and so is `x` on five bells.
+- `show` writes a call's name at the first row that it replaces, and not where it would be spoken.
+- The exit code is 0 even if the search was cut short or found nothing, 1 if `show` has no touch with
+  that number, and 2 for a mistake on the command line.
