@@ -30,6 +30,10 @@ minor() { "$PROGRAM" -b 6 -m x16x16x16,12 -c bob=14 "$@" > out; }
 "$PROGRAM" count -b 5 -m 5.1.5.1.5,125 -c bob=145 -l 120 > out
 expect_line '^ +120 +3 +4$'
 
+# Cambridge Surprise Minor has 400 extents with bobs alone.
+"$PROGRAM" count -b 6 -m x36x14x12x36x14x56,12 -c bob=14 -l 720 --min-length 720 > out
+expect_line '^ +total +400$'
+
 # Stedman Doubles has its calls in the middle of the lead too.
 "$PROGRAM" show 10 -b 5 -m 3.1.5.3.1.3,1 -c single=345@6 -c single=145 -l 120 > out
 expect_true_touch 120
