@@ -79,6 +79,30 @@ test "agrees with the model on short touches of Plain Bob Minor" {
   expect_same_as_model(model.Pattern { stage: 6, lead, calls: [bob, single], learners: [5, 6] }, 96)
 }
 
+test "a touch that two calls would both bring round is counted once" {
+  // The bob and the single start alike, and rounds can come up before they differ.
+  bob = model.Call { name: "bob", changes: ["3", "1"], ends_at: 2 }
+  single = model.Call { name: "single", changes: ["3", "123"], ends_at: 2 }
+  expect_same_as_model(model.Pattern { stage: 5, lead: ["5", "1"], calls: [bob, single] }, 20)
+
+  method = Method.parse(5, "5.1", ["bob=3.1", "single=3.123"])
+  expect scores(method, Limits { max_length: 20 }).size == 301
+}
+
+// Made-up methods seldom have two calls that start alike, so this tries a small world in full.
+test "agrees with the model on every two calls that replace a whole lead of two changes" {
+  changes: List<Text> = ["1", "5", "125", "345"]  // The last three come round, in any order.
+  leads = changes.flat_map(first => changes.map(second => List<Text>() + [first, second]))
+  for first in leads {
+    for second in leads {
+      if Set.of([["5", "345"], first, second]).size < 3 { continue }
+      bob = model.Call { name: "bob", changes: first, ends_at: 2 }
+      single = model.Call { name: "single", changes: second, ends_at: 2 }
+      expect_same_as_model(model.Pattern { stage: 5, lead: ["5", "345"], calls: [bob, single] }, 9)
+    }
+  }
+}
+
 fn callings(method: Method, limits: Limits) -> (List<(Score, List<Int>)>, Coverage) {
   var found = List<(Score, List<Int>)>()
   coverage = Search(method, limits).run((score, calling) => found.push((score, calling)))
