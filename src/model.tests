@@ -5,32 +5,57 @@ import random
 // A change is the places that it keeps, in full, such as "125". It's "" if every pair swaps.
 pub data Call { name: Text, changes: List<Text>, ends_at: Int }
 pub data Pattern { stage: Int, lead: List<Text>, calls: List<Call>, learners: List<Int> = [] }
-pub data Touch { rows: List<Text>, calls: Int, disturbances: Int }
+pub data Touch { rows: List<Text>, made: List<Made> = [] }
 
-// Each different sequence of rows, by the calling that has the fewest calls.
+// One call in a touch. `after` is how many changes were rung before its first.
+pub data Made { call: Call, after: Int, disturbed: List<Int> = [] }
+
+pub fn Touch.length(self) -> Int { @rows.size - 1 }
+
+pub fn Touch.calls(self) -> Int { @made.size }
+
+pub fn Touch.disturbances(self) -> Int { @made.count(made => not made.disturbed.is_empty()) }
+
+// Each different sequence of rows, by the calling that has the fewest calls, and of those the
+// first.
 pub fn touches(pattern: Pattern, max_length: Int) -> List<Touch> {
   var found = List<Touch>()
-  start = Touch { rows: ["123456".first_bytes(pattern.stage)], calls: 0, disturbances: 0 }
-  go_on(pattern, max_length, start, edit found)
+  go_on(pattern, max_length, Touch { rows: ["123456".first_bytes(pattern.stage)] }, edit found)
 
   var fewest = Map<List<Text>, Touch>()
-  for touch in found.sorted_by(touch => touch.calls) { _ = fewest.get_or_insert(touch.rows, touch) }
+  for touch in found.sorted_by(touch => (touch.calls(), pattern.calling(touch))) {
+    _ = fewest.get_or_insert(touch.rows, touch)
+  }
+
   fewest.values()
+}
+
+// The changes of the lead at which a part of it ends.
+pub fn Pattern.part_ends(self) -> List<Int> {
+  Set.of(@calls.map(call => call.ends_at) + [@lead.size]).keys().sorted()
+}
+
+// For each part of a lead that the touch begins, the call that's made in it, from 1, or else 0.
+pub fn Pattern.calling(self, touch: Touch) -> List<Int> {
+  var calling = List<Int>()
+  for at in 0..touch.length() {
+    if at == 0 or @part_ends().has((at - 1) % @lead.size + 1) { calling.push(0) }
+    if touch.made.first_where(made => made.after == at) is some(made) {
+      calling[calling.size - 1] = 1 + (@calls.find(made.call) else panic("it was given"))
+    }
+  }
+
+  calling
 }
 
 // Rings either the next plain change, or the whole of a call that starts at that change.
 fn go_on(pattern: Pattern, max_length: Int, so_far: Touch, edit found: List<Touch>) {
-  position = (so_far.rows.size - 1) % pattern.lead.size
+  position = so_far.length() % pattern.lead.size
   ring(pattern, max_length, so_far, [pattern.lead[position]], edit found)
   for call in pattern.calls {
     if call.start() == position {
-      ring(
-        pattern,
-        max_length,
-        Touch { ..so_far, calls: so_far.calls + 1 },
-        call.changes,
-        edit found,
-      )
+      made = so_far.made + [Made { call, after: so_far.length() }]
+      ring(pattern, max_length, Touch { ..so_far, made }, call.changes, edit found)
     }
   }
 }
@@ -47,8 +72,10 @@ fn ring(
     if touch.rows.size > max_length { return }
     plain_row = changed(plain_row, pattern.lead[(touch.rows.size - 1) % pattern.lead.size])
     row = changed(touch.rows[touch.rows.size - 1], change)
-    if pattern.learners.any(bell => place(bell, row) != place(bell, plain_row)) {
-      touch.disturbances = so_far.disturbances + 1
+    for bell in pattern.learners {
+      if place(bell, row) != place(bell, plain_row) {
+        touch.made[touch.made.size - 1].disturbed.push_unique(bell)
+      }
     }
 
     is_repeat = touch.rows.has(row)

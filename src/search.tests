@@ -43,11 +43,11 @@ fn expect_same_as_model(
 
   wanted = model.touches(pattern, max_length).filter(known => {
     known.rows.size > min_length
-      and known.calls <= (max_calls else Int.max_value())
-      and known.disturbances <= (max_disturbances else Int.max_value())
+      and known.calls() <= (max_calls else Int.max_value())
+      and known.disturbances() <= (max_disturbances else Int.max_value())
   })
 
-  expected = wanted.map(known => (known.rows, known.calls, known.disturbances))
+  expected = wanted.map(known => (known.rows, known.calls(), known.disturbances()))
   expect coverage == :complete and found.sorted() == expected.sorted()
 }
 

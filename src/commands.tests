@@ -1,0 +1,177 @@
+// Compares all that each command prints with what the model's touches say that it should.
+import random
+import server/scenarios { CommandResult, run_command }
+import ./main
+import ./model { Pattern, Touch }
+
+// The touches that a search should have found, by number, and from what length it may lack some.
+data Answer { pattern: Pattern, touches: List<Touch>, missing_from: Int? = none }
+
+fn Answer.complete(pattern: Pattern, max_length: Int) -> Answer {
+  touches = model.touches(pattern, max_length).sorted_by(
+    touch => (touch.disturbances(), touch.length(), touch.calls(), pattern.calling(touch))
+  )
+  Answer { pattern, touches }
+}
+
+fn Answer.has_learners(self) -> Bool { not @pattern.learners.is_empty() }
+
+fn Answer.figure(self, count: Int) -> Text {
+  if @missing_from is none { "{count}" } else { "at least {count}" }
+}
+
+fn Answer.warning(self) -> Text {
+  length = @missing_from else return ""
+  "INCOMPLETE: the search reached its work limit, so its counts are lower bounds.\n"
+    + "Touches of {length.with_noun("change", "changes")} or more may be missing. "
+    + "Raise --work-limit, or narrow the search.\n\n"
+}
+
+fn Answer.counts(self) -> Text {
+  var text = @warning() + "changes calls touches"
+  text.add(if @has_learners() { " undisturbed\n" } else { "\n" })
+  groups = @touches.group_by(touch => (touch.length(), touch.calls()))
+  for (length, calls) in groups.keys().sorted() {
+    text.add("{length} {calls} {@figures(groups[(length, calls)])}\n")
+  }
+
+  text + "total {@figures(@touches)}\n"
+}
+
+fn Answer.figures(self, touches: [Touch]) -> Text {
+  if not @has_learners() { return @figure(touches.size) }
+  "{@figure(touches.size)} {@figure(touches.count(touch => touch.disturbances() == 0))}"
+}
+
+fn Answer.list(self) -> Text {
+  var text = @warning() + "number changes calls"
+  text.add(if @has_learners() { " disturbing calling\n" } else { " calling\n" })
+  for at, touch in @touches { text.add("{at + 1} {@summary(touch)}\n") }
+  text + "Touches listed: {@touches.size} of {@figure(@touches.size)}\n"
+}
+
+fn Answer.summary(self, touch: Touch) -> Text {
+  disturbing = if @has_learners() { " {touch.disturbances()}" } else { "" }
+  "{touch.length()} {touch.calls()}{disturbing} {@calling(touch)}"
+}
+
+fn Answer.calling(self, touch: Touch) -> Text {
+  letters = @pattern.calling(touch).map(call => if call == 0 {
+    "p"
+  } else {
+    @pattern.calls[call - 1].name.first_bytes(1).upper_ascii()
+  })
+
+  parts = @pattern.part_ends().size
+  letters.chunks(parts).map(lead => lead.join("")).join(if parts == 1 { "" } else { " " })
+}
+
+fn Answer.show(self, number: Int) -> Text {
+  touch = @touches[number - 1]
+  var text = @warning() + "Touch {number} of {@figure(@touches.size)}: "
+  text.add("{touch.length().with_noun("change", "changes")}, ")
+  text.add("{touch.calls().with_noun("call", "calls")}\nCalling: {@calling(touch)}\n")
+  if @has_learners() {
+    text.add("Calls that disturb a learner: {touch.disturbances()}\n")
+  }
+
+  text.add("\n")
+  for at, row in touch.rows {
+    text.add("{"{at}".pad_start(3)}  {row}")
+    if @has_learners() {
+      text.add(" ")
+      for bell in row.chars {
+        text.add(if @pattern.learners.has(Int(bell) - Int('0')) { " {bell}" } else { " ." })
+      }
+    }
+
+    for made in touch.made.filter(made => made.after + 1 == at) {
+      text.add("  {made.call.name}")
+      bells = made.disturbed.sorted().map(bell => "{bell}")
+      if not bells.is_empty() { text.add(" (disturbs {bells.join(", ")})") }
+    }
+
+    text.add("\n")
+    if at % @pattern.lead.size == 0 and row != touch.rows[0] {
+      text.add("     {"-".repeat(row.size)}\n")
+    }
+  }
+
+  text
+}
+
+fn options(pattern: Pattern, max_length: Int) -> Text {
+  calls = pattern.calls.map(call => " -c {call.text()}").join("")
+  learners = pattern.learners.map(bell => " --learner {bell}").join("")
+  "-b {pattern.stage} -m {model.written(pattern.lead)} -l {max_length}{calls}{learners}"
+}
+
+// How columns line up is left to main.tests, so this puts one space between words.
+fn table_printed(arguments: Str) -> Text {
+  result = run_command(arguments)
+  expect result.exit_code == 0 and result.stderr == ""
+  result.stdout.split('\n').map(line => line.words().list().join(" ")).join("\n")
+}
+
+// Shows about `shown` of the touches, spread evenly.
+fn expect_printed(arguments: Str, answer: Answer, shown: Int) {
+  expect table_printed("count {arguments}") == answer.counts()
+  expect table_printed("list {arguments} -n 1000000") == answer.list()
+  for at in 0..min(shown, answer.touches.size) {
+    number = answer.touches.size - at * max(1, answer.touches.size / shown)
+    expect run_command("show {number} {arguments}") == CommandResult { stdout: answer.show(number) }
+  }
+
+  expect run_command("show {answer.touches.size + 1} {arguments}").exit_code == 1
+}
+
+// The model can't know where a search stops, so this takes that from the list. Only a list with a
+// warning may leave out touches, and only those of the lengths that it warns of.
+fn Answer.as_far_as_listed(self, arguments: Str) -> Answer {
+  list = table_printed("list {arguments} -n 1000000")
+  if not list.starts_with("INCOMPLETE") { return self }
+
+  missing_from = list.lines()[1].words().get(2)?.to_int() else panic("the warning has a length")
+  listed = Set.of(list.lines().filter_map(line => line.cut(' ').1))
+  touches = @touches.filter(touch => touch.length() < missing_from or listed.has(@summary(touch)))
+  Answer { pattern: @pattern, touches, missing_from }
+}
+
+fn stedman(learners: List<Int>) -> Pattern {
+  lead: List<Text> = ["3", "1", "5", "3", "1", "3", "1", "3", "5", "1", "3", "1"]
+  slow = model.Call { name: "slow", changes: ["345"], ends_at: 6 }
+  quick = model.Call { name: "quick", changes: ["145"], ends_at: 12 }
+  Pattern { stage: 5, lead, calls: [slow, quick], learners }
+}
+
+test "every touch of Stedman Doubles is printed as the model says" with scenarios {
+  pattern = stedman(each([], [2, 5]))
+  answer = Answer.complete(pattern, 120)
+  expect answer.touches.any(touch => Set.of(touch.made.map(made => made.call)).size == 2)
+  scenarios.run(main.main, autostart: false, () => {
+    expect_printed(options(pattern, 120), answer, answer.touches.size)
+  })
+}
+
+test "a search that's cut short warns in every command, and marks every count" with scenarios {
+  pattern = stedman(each([], [2, 5]))
+  arguments = "{options(pattern, 120)} --work-limit {each(1, 300)}"
+  scenarios.run(main.main, autostart: false, () => {
+    answer = Answer.complete(pattern, 120).as_far_as_listed(arguments)
+    expect answer.missing_from is not none
+    expect_printed(arguments, answer, 2)
+  })
+}
+
+test "a made-up method is printed as the model says, at any work limit" (seed: u64) with scenarios {
+  set_time_limit(120s)
+  var rng = random.new(seed)
+  pattern = model.any_pattern(edit rng)
+  max_length = (if pattern.part_ends().size > 2 { 3 } else { 4 }) * pattern.lead.size + rng.below(3)
+  answer = Answer.complete(pattern, max_length)
+  limited = "{options(pattern, max_length)} --work-limit {1 + rng.below(100)}"
+  scenarios.run(main.main, autostart: false, () => {
+    expect_printed(options(pattern, max_length), answer, 4)
+    expect_printed(limited, answer.as_far_as_listed(limited), 2)
+  })
+}
