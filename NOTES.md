@@ -41,4 +41,4 @@ SPEC.md is a brief, so each of these is a decision that the owner may want to ch
   A change that moves no bell is refused, and so is `x` on five bells.
 - `show` writes a call's name at the first row that it replaces, and not where it would be spoken.
 - The exit code is 0 even if the search was cut short or found nothing, 1 if `show` has no touch with
-  that number, and 2 for a mistake on the command line.
+  that number, 2 for a mistake on the command line, and 3 if the output couldn't be written.

@@ -212,6 +212,29 @@ test "a touch can come round partway through a call" with scenarios {
   })
 }
 
+test "a call isn't said to disturb a learner in rows that come after rounds" with scenarios {
+  with_tool(() => {
+    output = run_command("show 1 -b 5 -m 5.345.1 -c back=5.3 -l 2 --learner 1").stdout
+    expect output.ends_with("\n  2  12345  1 . . . .  back\n")
+  })
+}
+
+test "a list has 20 touches unless it's asked for more, and then it has them all" with scenarios {
+  with_tool(() => {
+    hunt = "list -b 5 -m 5.1 -c bob=3.1 -c single=3.123 -l 26"
+    expect run_command(hunt).stdout.contains("Touches listed: 20 of ")
+    expect run_command("{hunt} -n 1001").stdout.contains("Touches listed: 1001 of ")
+  })
+}
+
+test "the two lengths may be equal, and the last bell may be a learner's" with scenarios {
+  with_tool(() => {
+    minor = "-b 6 -m x16x16x16,12 --min-length 60 --max-length 60 --learner 6"
+    expect run_command("list {minor}").stdout.ends_with("Touches listed: 1 of 1\n")
+    expect_refusal("show 2 {minor}", 1, "there's no touch 2, since the search has only 1 touch")
+  })
+}
+
 test "only the touches that the band can manage are listed" with scenarios {
   with_tool(() => {
     expect_output(

@@ -29,12 +29,16 @@ test "the lead end closes a section, even if no call is made there" {
 }
 
 test "a call that's badly written is refused" {
-  for text in ["145", "=145", "2nd=145", "a b=145", "bob=145@", "bob=145@end"] {
+  for text in ["145", "=145", "2nd=145", "-bob=145", "a b=145", "bob=145@", "bob=145@end"] {
     expect doubles_with([text]) fails :not_a_call(_)
   }
 
   expect doubles_with(["bob=16"]) fails :bad_call("bob", :not_a_place('6', 5))
   expect Method.parse(5, "", []) fails :bad_method(:missing_change)
+}
+
+test "a call's name may go on with digits and dashes" {
+  expect letters(doubles_with(["place4=145", "bob-2=123"])) == ["pPB"]
 }
 
 test "a call has to fit in the lead, clear of the calls before it" {
@@ -50,6 +54,16 @@ test "choices that couldn't be told apart are refused" {
   expect doubles_with(["bob=125"]) fails :changes_nothing("bob")
   expect doubles_with(["bob=145", "long=5.4"]) fails :same_changes("bob", "long")
   expect doubles_with(["bob=145", "Big=123"]) fails :same_letter("bob", "Big")
+}
+
+test "a call is compared with every choice before it" {
+  calls: List<Text> = ["bob=145", "single=123", "extreme=345"]
+  expect doubles_with(calls + ["new=125"]) fails :changes_nothing("new")
+  for (name, changes) in [("bob", "145"), ("single", "123"), ("extreme", "345")] {
+    expect doubles_with(calls + ["new={changes}"]) fails :same_changes(rival, "new")
+      and rival == name
+    expect doubles_with(calls + ["{name}=3"]) fails :same_letter(_, _)
+  }
 }
 
 expect samples.grandsire_doubles().calling_text([0, 1, 2, 0]) == "pBSp"

@@ -28,6 +28,7 @@ test "first and last place may be left out" {
 test "a symmetric block is rung forward and back" {
   expect expanded("x16x16x16,12", 6) == "x 16 x 16 x 16 x 16 x 16 x 12"
   expect expanded("3,1.5.1.5.1", 5) == "3 1 5 1 5 1 5 1 5 1"
+  expect expanded("5.1,3,145.1", 5) == "5 1 5 3 145 1 145"
   expect expanded("&x14x36", 6) == "x 14 x 36 x 14 x"
   expect expanded("&5.1,+3.125", 5) == "5 1 5 3 125"
 }

@@ -59,3 +59,11 @@ if grep -E '^ +[0-9]' out | grep -v ' at least '; then exit 1; fi
 minor -c single=1234 show 1 -l 720 --min-length 720 --learner 6
 expect_line '^INCOMPLETE'
 expect_true_touch 720
+
+# Counts that couldn't be written aren't a success.
+if [ -c /dev/full ]; then
+  status=0
+  "$PROGRAM" count -b 5 -m 5.1 -l 10 > /dev/full 2> out || status=$?
+  [ "$status" -eq 3 ] || { echo "expected exit code 3, but got $status"; exit 1; }
+  expect_line '^touches: the output is incomplete'
+fi
