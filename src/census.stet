@@ -11,11 +11,11 @@ pub type Census {
   pub readonly method: Method,
   pub readonly band: Band,
   search: Search,
-  pub readonly groups: List<Group>,  // They're in order of score, and none is empty.
+  groups: List<Group>,  // They're in order of score, and none is empty.
   pub readonly coverage: Coverage,
 }
 
-pub data Group { score: Score, count: Int }
+data Group { score: Score, count: Int }
 pub data Entry { number: Int, score: Score, calling: List<Int> }
 
 pub fn Census.new(method: Method, limits: Limits) -> Census {
@@ -33,14 +33,46 @@ pub fn Census.new(method: Method, limits: Limits) -> Census {
   }
 }
 
-pub fn Census.total(self) -> Int { @groups.sum(group => group.count) }
+// The scores that some touch has, best first.
+pub fn Census.scores(self) -> List<Score> { @groups.map(group => group.score) }
+
+// How many touches have a score that passes the test.
+pub fn Census.count(self, is_counted: fn(Score) -> Bool) -> Figure {
+  claim result.is_exact == (@coverage is :complete)
+  claim result.number == @groups.sum(group => if is_counted(group.score) { group.count } else { 0 })
+
+  number = @groups.sum(group => if is_counted(group.score) { group.count } else { 0 })
+  Figure { number, is_exact: @coverage is :complete }
+}
+
+pub fn Census.total(self) -> Figure { @count(_ => true) }
+
+// A count of touches. Its number is private, so other modules can't print it without its mark.
+pub type Figure { number: Int, is_exact: Bool }
+
+// Each count carries its own mark, so that a line which is copied or filtered out keeps it.
+pub fn Figure.text(self) -> Text {
+  claim if not @is_exact { result == "at least {@number}" }
+  claim if @is_exact { result == "{@number}" }
+
+  if @is_exact { "{@number}" } else { "at least {@number}" }
+}
+
+// The count in words that can end a sentence.
+pub fn Figure.phrase(self) -> Text {
+  claim if not @is_exact { result.ends_with(", which is a lower bound") }
+
+  touches = @number.with_noun("touch", "touches")
+  if @is_exact { touches } else { "{touches}, which is a lower bound" }
+}
 
 type AllFound {}
 
 // Returns `most` touches in order from number `first`, or fewer if the numbers run out.
 pub fn Census.entries(self, first: Positive, most: Positive) -> List<Entry> {
-  if first > @total() { return [] }
-  wanted = min(most, @total() - first + 1)
+  total = @total().number
+  if first > total { return [] }
+  wanted = min(most, total - first + 1)
 
   var next_numbers = @first_numbers(), entries = List<Entry>()
   _ = @search.run((score, calling) => {

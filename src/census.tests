@@ -11,8 +11,8 @@ test "every touch that's counted has one number, best first, even if the search 
   census = grandsire(each(300, 1000, all))
   entries = census.entries(1, all)
   expect entries.size > 1
-  expect entries.map(entry => entry.number) == List.filled_by(census.total(), at => at + 1)
-  expect Set.of(entries.map(entry => census.ring(entry).rows)).size == census.total()
+  expect entries.map(entry => entry.number) == List.filled_by(census.total().number, at => at + 1)
+  expect Set.of(entries.map(entry => census.ring(entry).rows)).size == census.total().number
   expect entries.map(entry => entry.score).is_sorted()
   expect census.groups.all(
     group => entries.count(entry => entry.score == group.score) == group.count

@@ -60,6 +60,21 @@ fn report_error(exit_code: u8, message: Str) -> u8 {
   io.report(exit_code, "touches: {system.unquoted_line(message)}")
 }
 
+// Apart from the help, all that's printed goes through `print_answer`.
+claim never uses Stdout except [print_answer, cli.read, cli.report]
+
+fn print_answer(census: Census, answer: Str) {
+  // A search that was cut short says so first, and a complete one doesn't.
+  claim if succeeds and census.coverage is not :complete {
+    io.printed() is some(out) and out.starts_with("INCOMPLETE") and out.ends_with(answer)
+  }
+
+  claim if succeeds and census.coverage is :complete { io.printed() == answer.bytes }
+
+  output = report.warning(census) + answer
+  io.with_stdout(add => add(output))
+}
+
 fn main() -> u8 {
   options = cli.read<Options>("touches") catch e { return cli.report(e) }
   method = Method.parse(options.bells, options.method.text(), options.calls) catch problem {
@@ -77,7 +92,7 @@ fn main() -> u8 {
     }
   }
 
-  io.with_stdout(add => add(output)) catch e {
+  print_answer(census, output) catch e {
     return report_error(3, "the output is incomplete: {e.text()}")
   }
 

@@ -1,36 +1,32 @@
 // The text that the commands print.
 import unicode
 import ./band { Band }
-import ./census { Census, Entry, Group }
+import ./census { Census, Entry }
+import ./graph { Score }
 import ./rows { Row }
 import ./touch { Touch }
 
 // A line for each length and number of calls that some touch has, and then the total.
 pub fn counts(census: Census) -> Text {
-  var tallies = Map<(Int, Int), Tally>(), total = Tally {}
-  for group in census.groups.sorted_by(group => (group.score.length, group.score.calls)) {
-    tallies.get_or_insert((group.score.length, group.score.calls), Tally {}).add(group)
-    total.add(group)
-  }
-
   var lines: List<List<Text>> = [["changes", "calls", "touches"]]
   if census.band.has_learners() { lines[0].push("undisturbed") }
-  for (length, calls), tally in tallies { lines.push(tally.line(census, "{length}", "{calls}")) }
-  lines.push(total.line(census, "total", ""))
 
-  warning(census) + unicode.format_table(lines, [:right, :right, :right, :right])
+  kinds = Set.of(census.scores().map(score => (score.length, score.calls)))
+  for (length, calls) in kinds.keys().sorted() {
+    cells = count_cells(census, score => score.length == length and score.calls == calls)
+    lines.push(["{length}", "{calls}"] + cells)
+  }
+
+  lines.push(["total", ""] + count_cells(census, _ => true))
+  unicode.format_table(lines, [:right, :right, :right, :right])
 }
 
-type Tally { touches: Int = 0, undisturbed: Int = 0 }
+fn count_cells(census: Census, is_counted: fn(Score) -> Bool) -> List<Text> {
+  var cells: List<Text> = [census.count(is_counted).text()]
+  if census.band.has_learners() {
+    cells.push(census.count(score => is_counted(score) and score.disturbances == 0).text())
+  }
 
-fn Tally.add(edit self, group: Group) {
-  @touches += group.count
-  if group.score.disturbances == 0 { @undisturbed += group.count }
-}
-
-fn Tally.line(self, census: Census, length: Str, calls: Str) -> List<Text> {
-  var cells: List<Text> = [length, calls, count_text(census, @touches)]
-  if census.band.has_learners() { cells.push(count_text(census, @undisturbed)) }
   cells
 }
 
@@ -51,7 +47,7 @@ pub fn list(census: Census, entries: [Entry]) -> Text {
   }
 
   table = unicode.format_table(lines, List.filled(headings.size, unicode.Align.right))
-  "{warning(census)}{table}Touches listed: {entries.size} of {count_text(census, census.total())}\n"
+  "{table}Touches listed: {entries.size} of {census.total().text()}\n"
 }
 
 // A summary of one touch, and then its rows, with a line under each lead and the learners'
@@ -60,8 +56,7 @@ pub fn show(census: Census, entry: Entry) -> Text {
   touch = census.ring(entry)
   changes = touch.length().with_noun("change", "changes")
   calls = entry.score.calls.with_noun("call", "calls")
-  var text = warning(census)
-  text.add("Touch {entry.number} of {count_text(census, census.total())}: {changes}, {calls}\n")
+  var text = "Touch {entry.number} of {census.total().text()}: {changes}, {calls}\n"
   text.add("Calling: {census.method.calling_text(entry.calling)}\n")
   if census.band.has_learners() {
     text.add("Calls that disturb a learner: {entry.score.disturbances}\n")
@@ -112,25 +107,15 @@ fn call_notes(census: Census, entry: Entry, touch: Touch) -> Map<Int, Text> {
 }
 
 pub fn no_such_touch(census: Census, number: Int) -> Text {
-  found = census.total().with_noun("touch", "touches")
+  found = census.total().phrase()
   match census.coverage {
     :complete => "there's no touch {number}, since the search has only {found}"
-    :cut_short(_) => "touch {number} wasn't found: the search reached its work limit with {found}, which is a lower bound"
+    :cut_short(_) => "touch {number} wasn't found: the search reached its work limit with {found}"
   }
 }
 
-// Each count carries its own mark, so that a line which is copied or filtered out keeps it.
-fn count_text(census: Census, count: Int) -> Text {
-  claim if census.coverage is not :complete { result == "at least {count}" }
-  claim if census.coverage is :complete { result == "{count}" }
-
-  match census.coverage {
-    :complete => "{count}"
-    :cut_short(_) => "at least {count}"
-  }
-}
-
-fn warning(census: Census) -> Text {
+// What goes above the output of every command.
+pub fn warning(census: Census) -> Text {
   match census.coverage {
     :complete => ""
     :cut_short(missing_from) => """
