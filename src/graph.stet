@@ -3,6 +3,7 @@
 // section's choices, rung from that row.
 import ./band { Band }
 import ./method { Method, Section, plain }
+import ./row_set { RowSet }
 import ./rows { Row, Stage, rounds }
 
 // `legs[stop]` has the legs that leave a stop, in the order of their choices.
@@ -47,43 +48,6 @@ fn Score.least_of_each(self, other: Score) -> Score {
     length: min(@length, other.length),
     calls: min(@calls, other.calls),
   }
-}
-
-// One bit for each of the 720 rows of six bells.
-pub type RowSet { words: [u64; row_words] = [0; row_words] }
-
-const row_words = 12
-
-pub fn RowSet.empty() -> RowSet { RowSet {} }
-
-pub fn RowSet.overlaps(self, other: RowSet) -> Bool {
-  var both = u64(0)
-  for at in 0..row_words { both |= @words[at] & other.words[at] }
-  both != 0
-}
-
-// Adds rows that aren't in the set, or takes out rows that are.
-pub fn RowSet.toggle(edit self, other: RowSet) {
-  for at in 0..row_words { @words[at] ^= other.words[at] }
-}
-
-// Returns false if the row was already there.
-fn RowSet.add(edit self, row: Row) -> Bool {
-  number = row_number(row)
-  bit = u64(1) << (number % 64)
-  is_new = (@words[number / 64] & bit) == 0
-  @words[number / 64] |= bit
-  is_new
-}
-
-// The row's position among all the rows of its stage, in sorted order.
-fn row_number(row: Row) -> Int {
-  var number = 0
-  for place, bell in row.bells {
-    number = number * (row.bells.size - place) + row.bells[place..].count(later => later < bell)
-  }
-
-  number
 }
 
 data Stop { section: Size, row: Row }

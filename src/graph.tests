@@ -22,18 +22,6 @@ test "a call that comes round before it alters anything has no leg" {
   expect graph.legs.map(legs => legs.map(leg => leg.score)) == [[Score { length: 2 }]]
 }
 
-test "each row of six bells has a bit of its own" {
-  var all = RowSet.empty(), count = 0
-  for legs in Graph.of(samples.plain_bob_minor()).legs {
-    for leg in legs {
-      for at in 0..row_words { all.words[at] |= leg.rows.words[at] }
-    }
-  }
-
-  for word in all.words { count += Int(word.count_ones()) }
-  expect count == 719  // Rounds is left out.
-}
-
 test "the least that's left counts the calls that are needed to come round" {
   graph = Graph.of(samples.plain_bob_doubles())
   [plain_lead, bob_lead] = graph.legs[first_stop] else panic("there are two choices")

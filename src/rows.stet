@@ -11,6 +11,7 @@ pub table extent(stage: Stage) -> Int {
 }
 
 pub type Row { pub readonly bells: List<Int> }
+  claim 5 <= @bells.size <= 6
   // Each bell sounds once.
   claim every bell in @bells { 1 <= bell <= @bells.size }
   claim every a in 0..@bells.size {

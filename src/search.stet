@@ -1,7 +1,8 @@
 // Finds touches by a depth-first search of a method's graph.
 import ./band { Band }
-import ./graph { Graph, RowSet, Score, first_stop }
+import ./graph { Graph, Score, first_stop }
 import ./method { Method }
+import ./row_set { RowSet }
 import ./rows { Stage, extent }
 
 pub type Positive = Int where it >= 1, "has to be at least 1"
