@@ -1,4 +1,5 @@
 // The ringers that a touch is wanted for.
+import ./definition { moves_learner, row_after }
 import ./method { Section, plain }
 import ./rows { Row }
 
@@ -27,8 +28,29 @@ pub fn Band.disturbed_by(
   start: Row,
   length: Int,
 ) -> List<Int> {
+  require 0 <= choice < section.choices.size
+  spec changes = section.choices[choice].changes
+  spec plain_changes = section.choices[plain].changes
+  claim result.is_empty() == every at in 0..length {
+    not moves_learner(
+      self,
+      row_after(start, changes, at + 1),
+      row_after(start, plain_changes, at + 1),
+    )
+  }
+
   var disturbed = List<Int>(), row = start, plain_row = start
   for at in 0..length {
+    invariant row == row_after(start, changes, at)
+      and plain_row == row_after(start, plain_changes, at)
+    invariant disturbed.is_empty() == every done in 0..at {
+      not moves_learner(
+        self,
+        row_after(start, changes, done + 1),
+        row_after(start, plain_changes, done + 1),
+      )
+    }
+
     row = row.after(section.choices[choice].changes[at])
     plain_row = plain_row.after(section.choices[plain].changes[at])
     for place, bell in row.bells {

@@ -1,10 +1,13 @@
 // Every way to go on from every point that a method can reach, worked out once so that the search
 // never has to ring a change. A stop is a row at the start of a section, and a leg is one of that
 // section's choices, rung from that row.
+part proofs/graph
+
 import ./band { Band }
+import ./definition { choice_rows, disturbs, has_no_repeat, is_first_choice, row_after, rows_from }
 import ./method { Method, Section, plain }
-import ./row_set { RowSet }
-import ./rows { Row, Stage, rounds }
+import ./row_set { RowSet, number_of, numbers_differ }
+import ./rows { Change, Row, Stage, is_rounds, rounds }
 
 // `legs[stop]` has the legs that leave a stop, in the order of their choices.
 pub type Graph {
@@ -106,16 +109,60 @@ fn Graph.find_least_left(edit self) {
   }
 }
 
+// Some touch might make this choice from this row.
+pub spec fn needs_leg(section: Section, choice: Int, start: Row) -> Bool {
+  is_first_choice(section, choice, start) and has_no_repeat(choice_rows(section, choice, start))
+}
+
+// The leg has the rows and the score of its choice, rung from `start`.
+pub spec fn Leg.is_rung_from(self, band: Band, section: Section, start: Row) -> Bool {
+  rows = choice_rows(section, @choice, start)
+  @rows.is_set_of(rows)
+    and @score.length == rows.size
+    and @score.calls == Int(@choice != plain)
+    and @score.disturbances == Int(disturbs(band, section, @choice, start))
+}
+
 // Returns the leg, with no next stop yet, and its last row. Returns none if no touch needs it.
 fn ring_leg(stage: Stage, band: Band, section: Section, choice: Int, start: Row) -> (Leg, Row)? {
+  proved require section.fits(stage), start.bells.size == stage, 0 <= choice < section.choices.size
+  spec rung = choice_rows(section, choice, start)
+  claim (result is not none) == needs_leg(section, choice, start)
+  claim if result is some((leg, last_row)) {
+    leg.choice == choice
+      and leg.next_stop is none
+      and leg.is_rung_from(band, section, start)
+      and rung.last() == last_row
+  }
+
   home = rounds(stage)
   changes = section.choices[choice].changes
   var row = start, rows = RowSet.empty(), length = 0
-  for change in changes {
+  for done, change in changes {
+    invariant length == done and length <= rung.size and row == row_after(start, changes, length)
+    invariant every at in 0..length { not is_rounds(rung[at]) }
+    invariant rows.is_set_of(rung[..length]) and has_no_repeat(rung[..length])
+
     row = row.after(change)
     length += 1
+    prove length <= rung.size and row == rung[length - 1]
+    prove (row == home) == is_rounds(row)
+    prove every at in 0..length {
+      if number_of(rung[at]) == number_of(row) { rung[at] == row }
+    } by {
+      numbers_differ(rung[at], row)
+    }
+
     if row == home { break }
     if not rows.add(row) { return none }
+  }
+
+  prove length == rung.size and rows.is_set_of(rung) and has_no_repeat(rung)
+  prove every other in 0..choice {
+    (section.choices[other].changes[..length] == changes[..length])
+      == (choice_rows(section, other, start) == rung)
+  } by {
+    same_changes_same_rows(start, section.choices[other].changes, changes)
   }
 
   // If it comes round before it parts from an earlier choice, both would give the same touch.

@@ -5,9 +5,18 @@ import ./notation
 import ./rows { Change, Stage }
 
 pub type Method { pub readonly stage: Stage, pub readonly sections: List<Section> }
+  where not sections.is_empty(), every section in sections { section.fits(stage) }
 
 // The choices have the same number of changes, and no two have the same changes.
 pub type Section { pub readonly choices: List<Choice> }
+
+// There's a plain choice, and every choice is as long as that one, and is for this many bells.
+pub fn Section.fits(self, stage: Int) -> Bool {
+  not @choices.is_empty() and @choices.all(choice => {
+    1 <= choice.changes.size == @choices[plain].changes.size
+      and choice.changes.all(change => change.sources.size == stage)
+  })
+}
 
 // The index of the choice that makes no call. The calls follow it in the order they were given.
 pub const plain = 0

@@ -1,7 +1,7 @@
 // Sets of rows, with a bit for each row, which is how the search tells whether a row repeats.
 part proofs/row_set
 
-import ./rows { Row, extent }
+import ./rows { Row, extent, is_rounds }
 
 // One bit for each of the 720 rows of six bells.
 pub type RowSet { words: [u64; row_words] = [0; row_words] }
@@ -10,6 +10,13 @@ const row_words = 12
 
 pub spec fn RowSet.has(self, number: Int) -> Bool {
   0 <= number < 64 * row_words and has_bit(@words[number / 64], number % 64)
+}
+
+// It has these rows, apart from rounds, and no others.
+pub spec fn RowSet.is_set_of(self, rows: [Row]) -> Bool {
+  every number: Int {
+    @has(number) == any row in rows { not is_rounds(row) and number_of(row) == number }
+  }
 }
 
 pub fn RowSet.empty() -> RowSet {

@@ -1,0 +1,60 @@
+// What the brief means by a touch, written for claims to use. None of this is ever run, so it's
+// meant to be plain and not fast, and it shares nothing with the graph or the search.
+import ./band { Band }
+import ./method { Section, plain }
+import ./rows { Change, Row, is_rounds }
+
+// The row that the first `count` changes lead to.
+pub spec fn row_after(start: Row, changes: [Change], count: Int) -> Row {
+  claim result.bells.size == start.bells.size
+
+  if count <= 0 { return start }
+  before = row_after(start, changes, count - 1)
+  change = changes.get(count - 1) else return before
+  if change.sources.size == before.bells.size { before.after(change) } else { before }
+}
+
+// The rows that the changes lead to, until they run out or rounds comes up.
+pub spec fn rows_from(start: Row, changes: [Change]) -> [Row] {
+  opaque
+
+  claim min(changes.size, 1) <= result.size <= changes.size
+  claim every at, row in result { row == row_after(start, changes, at + 1) }
+  claim every at in 0..result.size - 1 { not is_rounds(result[at]) }
+  claim result.size == changes.size or is_rounds(result[result.size - 1])
+
+  rows = range_list(0, changes.size).map(at => row_after(start, changes, at + 1))
+  if rows.find_where(row => is_rounds(row)) is some(at) { rows[..at + 1] } else { rows }
+}
+
+pub spec fn has_no_repeat(rows: [Row]) -> Bool {
+  every later in 0..rows.size {
+    every earlier in 0..later { rows[earlier] != rows[later] }
+  }
+}
+
+// The rows that one of a section's choices rings from `start`.
+pub spec fn choice_rows(section: Section, choice: Int, start: Row) -> [Row] {
+  chosen = section.choices.get(choice) else return []
+  rows_from(start, chosen.changes)
+}
+
+// If several choices would ring the same rows, only the first of them counts.
+pub spec fn is_first_choice(section: Section, choice: Int, start: Row) -> Bool {
+  0 <= choice < section.choices.size and every earlier in 0..choice {
+    choice_rows(section, earlier, start) != choice_rows(section, choice, start)
+  }
+}
+
+// In one of the choice's rows, a learner's bell isn't where the plain method would have put it.
+pub spec fn disturbs(band: Band, section: Section, choice: Int, start: Row) -> Bool {
+  0 <= choice < section.choices.size and any at, row in choice_rows(section, choice, start) {
+    moves_learner(band, row, row_after(start, section.choices[plain].changes, at + 1))
+  }
+}
+
+pub spec fn moves_learner(band: Band, row: Row, plain_row: Row) -> Bool {
+  any place, bell in row.bells {
+    band.learners.has(bell) and plain_row.bells.get(place) != bell
+  }
+}

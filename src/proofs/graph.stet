@@ -1,0 +1,28 @@
+part of graph
+
+// Two choices ring the same rows just when their changes agree for as long as they're rung.
+proof fn same_changes_same_rows(start: Row, a: [Change], b: [Change]) {
+  require a.size == b.size
+  require every change in a { change.sources.size == start.bells.size }
+  require every change in b { change.sources.size == start.bells.size }
+
+  spec length = rows_from(start, b).size
+  claim (a[..length] == b[..length]) == (rows_from(start, a) == rows_from(start, b))
+
+  if a[..length] == b[..length] {
+    prove every count in 0..length + 1 { row_after(start, a, count) == row_after(start, b, count) }
+    prove rows_from(start, a).size == length
+  }
+
+  if rows_from(start, a) == rows_from(start, b) {
+    prove every count in 0..length + 1 { row_after(start, a, count) == row_after(start, b, count) }
+    prove every at in 0..length { a[at] == b[at] } by {
+      rows_settle_change(row_after(start, a, at), a[at], b[at])
+    }
+  }
+}
+
+proof fn rows_settle_change(row: Row, a: Change, b: Change) {
+  require a.sources.size == row.bells.size, b.sources.size == row.bells.size
+  claim if row.after(a) == row.after(b) { a == b }
+}
