@@ -16,6 +16,61 @@ pub type Graph {
   // For each stop, the least that coming round could add to each part of a score, if rows were
   // allowed to repeat. It's none if nothing comes round from there.
   least_left: List<Score?>,
+
+  pub readonly method: ProofOnly<Method>,
+  pub readonly band: ProofOnly<Band>,
+  pub readonly stops: ProofOnly<List<Stop>>,
+}
+  claim @stops.size == @legs.size, @stops.size > first_stop
+  claim @stops[first_stop].section == 0 and @stops[first_stop].row == rounds(@method.stage)
+  claim every at, stop in @stops { are_legs_of(@legs[at], stop, @method, @band, @stops) }
+
+pub data Stop { section: Size, row: Row }
+
+// There's one leg for each choice that needs one, in order, and each leads to the right stop.
+pub spec fn are_legs_of(
+  legs: [Leg],
+  stop: Stop,
+  method: Method,
+  band: Band,
+  stops: [Stop],
+) -> Bool {
+  section = method.sections.get(stop.section) else return false
+  are_legs_up_to(section.choices.size, legs, section, stop.row, band)
+    and every leg in legs { leg.leads_on(stop, method, stops) }
+}
+
+pub spec fn are_legs_up_to(
+  end: Int,
+  legs: [Leg],
+  section: Section,
+  start: Row,
+  band: Band,
+) -> Bool {
+  (every leg in legs {
+    leg.choice < end
+      and needs_leg(section, leg.choice, start)
+      and leg.is_rung_from(band, section, start)
+  })
+    and (every later in 0..legs.size {
+      every earlier in 0..later { legs[earlier].choice < legs[later].choice }
+    })
+    and every choice in 0..end {
+      if needs_leg(section, choice, start) {
+        any leg in legs { leg.choice == choice }
+      }
+    }
+}
+
+// The leg's next stop is its last row at the start of the next section, unless that row is rounds.
+pub spec fn Leg.leads_on(self, from: Stop, method: Method, stops: [Stop]) -> Bool {
+  section = method.sections.get(from.section) else return false
+  last_row = choice_rows(section, @choice, from.row).last() else return false
+  next = @next_stop else return is_rounds(last_row)
+  0 <= next < stops.size
+    and not is_rounds(last_row)
+    and stops[next].row == last_row
+    and stops[next].section == (from.section + 1) % method.sections.size
 }
 
 // Rounds, at the start of the lead.
@@ -53,17 +108,25 @@ fn Score.least_of_each(self, other: Score) -> Score {
   }
 }
 
-data Stop { section: Size, row: Row }
-
 pub fn Graph.of(method: Method, band: Band = Band {}) -> Graph {
+  claim identical(result.method, method) and identical(result.band, band)
+
   home = rounds(method.stage)
   var stops: List<Stop> = [Stop { section: 0, row: home }], indexes = Map<Stop, Int>()
   var legs = List<List<Leg>>()
   while legs.size < stops.size {
+    invariant legs.size <= stops.size and are_stops(stops, indexes, method)
+    invariant every at, leaving in legs { are_legs_of(leaving, stops[at], method, band, stops) }
+
+    spec known = stops
     stop = stops[legs.size]
     section = method.section(stop.section)
     var leaving = List<Leg>()
     for choice in 0..section.choices.size {
+      invariant known.is_prefix_of(stops) and are_stops(stops, indexes, method)
+      invariant are_legs_up_to(choice, leaving, section, stop.row, band)
+      invariant every leg in leaving { leg.leads_on(stop, method, stops) }
+
       (unlinked, last_row) = ring_leg(method.stage, band, section, choice, stop.row) else continue
       var leg = unlinked
       if last_row != home {
@@ -79,34 +142,42 @@ pub fn Graph.of(method: Method, band: Band = Band {}) -> Graph {
     legs.push(leaving)
   }
 
-  var graph = Graph { least_left: List.filled(legs.size, none), legs }
-  graph.find_least_left()
-  graph
+  Graph {
+    least_left: find_least_left(legs),
+    legs,
+    method: proof_only(method),
+    band: proof_only(band),
+    stops: proof_only(stops),
+  }
 }
 
 // The least that this leg and the rest of a touch could add to each part of its score. Returns none
 // if no touch can use the leg.
-pub fn Graph.least_via(self, leg: Leg) -> Score? {
-  next = leg.next_stop else return leg.score
-  leg.score.plus(try @least_left[next])
+pub fn Graph.least_via(self, leg: Leg) -> Score? { leg.least_with(@least_left) }
+
+fn Leg.least_with(self, least_left: [Score?]) -> Score? {
+  next = @next_stop else return @score
+  @score.plus(try least_left[next])
 }
 
 // Works back from the legs that come round, until no stop's score can be lowered.
-fn Graph.find_least_left(edit self) {
-  var is_settled = false
+fn find_least_left(legs: [List<Leg>]) -> List<Score?> {
+  var least_left: List<Score?> = List.filled(legs.size, none), is_settled = false
   while not is_settled {
     is_settled = true
-    for stop in reverse 0..@legs.size {
-      var least = @least_left[stop]
-      for leg in @legs[stop] {
-        via = @least_via(leg) else continue
+    for stop in reverse 0..legs.size {
+      var least = least_left[stop]
+      for leg in legs[stop] {
+        via = leg.least_with(least_left) else continue
         least = via.least_of_each(least else via)
       }
 
-      if least != @least_left[stop] { is_settled = false }
-      @least_left[stop] = least
+      if least != least_left[stop] { is_settled = false }
+      least_left[stop] = least
     }
   }
+
+  least_left
 }
 
 // Some touch might make this choice from this row.

@@ -26,3 +26,14 @@ proof fn rows_settle_change(row: Row, a: Change, b: Change) {
   require a.sources.size == row.bells.size, b.sources.size == row.bells.size
   claim if row.after(a) == row.after(b) { a == b }
 }
+
+// What holds of the stops all the while that they're being found.
+spec fn are_stops(stops: [Stop], indexes: Map<Stop, Int>, method: Method) -> Bool {
+  stops.size > 0
+    and stops[0].section == 0
+    and stops[0].row == rounds(method.stage)
+    and (every stop in stops {
+      stop.section < method.sections.size and stop.row.bells.size == method.stage
+    })
+    and every stop, index in indexes { stops.get(index) == stop }
+}
