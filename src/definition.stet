@@ -1,8 +1,73 @@
 // What the brief means by a touch, written for claims to use. None of this is ever run, so it's
 // meant to be plain and not fast, and it shares nothing with the graph or the search.
 import ./band { Band }
-import ./method { Section, plain }
-import ./rows { Change, Row, is_rounds }
+import ./graph { Score }
+import ./method { Method, Section, plain }
+import ./rows { Change, Row, is_rounds, rounds }
+import ./search { Limits }
+
+// The calling is a touch that keeps within the limits.
+pub spec fn is_wanted(method: Method, limits: Limits, calling: [Int]) -> Bool {
+  is_touch(method, calling)
+    and limits.min_length <= length_of(method, calling) <= limits.max_length
+    and is_at_most(calls_in(calling), limits.band.max_calls)
+    and is_at_most(disturbances_in(method, limits.band, calling), limits.band.max_disturbances)
+}
+
+pub spec fn is_at_most(count: Int, limit: Int?) -> Bool { count <= (limit else count) }
+
+// The calling comes round, and repeats no row on the way.
+pub spec fn is_touch(method: Method, calling: [Int]) -> Bool {
+  calling.size > 0
+    and is_calling(method, calling)
+    and has_no_repeat(rows_of(method, calling))
+    and is_rounds(row_reached(method, calling))
+}
+
+// It has a choice for each section in turn, and doesn't go on once it has come round.
+pub spec fn is_calling(method: Method, calling: [Int]) -> Bool {
+  choice = calling.last() else return true
+  before = calling[..calling.size - 1]
+  start = row_reached(method, before)
+  is_calling(method, before)
+    and (before.size == 0 or not is_rounds(start))
+    and is_first_choice(section_after(method, before), choice, start)
+}
+
+// The rows that a calling rings after the opening rounds.
+pub spec fn rows_of(method: Method, calling: [Int]) -> [Row] {
+  claim every row in result { row.bells.size == method.stage }
+
+  choice = calling.last() else return []
+  before = calling[..calling.size - 1]
+  rows = rows_of(method, before)
+  rows + choice_rows(section_after(method, before), choice, rows.last() else rounds(method.stage))
+}
+
+pub spec fn row_reached(method: Method, calling: [Int]) -> Row {
+  rows_of(method, calling).last() else rounds(method.stage)
+}
+
+pub spec fn section_after(method: Method, calling: [Int]) -> Section {
+  method.sections[calling.size % method.sections.size]
+}
+
+pub spec fn has_score(method: Method, band: Band, calling: [Int], score: Score) -> Bool {
+  score.length == length_of(method, calling)
+    and score.calls == calls_in(calling)
+    and score.disturbances == disturbances_in(method, band, calling)
+}
+
+pub spec fn length_of(method: Method, calling: [Int]) -> Int { rows_of(method, calling).size }
+
+pub spec fn calls_in(calling: [Int]) -> Int { calling.count(choice => choice != plain) }
+
+pub spec fn disturbances_in(method: Method, band: Band, calling: [Int]) -> Int {
+  choice = calling.last() else return 0
+  before = calling[..calling.size - 1]
+  disturbances_in(method, band, before)
+    + Int(disturbs(band, section_after(method, before), choice, row_reached(method, before)))
+}
 
 // The row that the first `count` changes lead to.
 pub spec fn row_after(start: Row, changes: [Change], count: Int) -> Row {

@@ -1,9 +1,15 @@
 // Finds touches by a depth-first search of a method's graph.
+part proofs/search
+
 import ./band { Band }
-import ./graph { Graph, Score, first_stop }
+import ./definition {
+  choice_rows, has_no_repeat, has_score, is_calling, is_touch, is_wanted, length_of, row_reached,
+  rows_of, section_after,
+}
+import ./graph { Graph, Leg, Score, needs_leg, first_stop }
 import ./method { Method }
-import ./row_set { RowSet }
-import ./rows { Stage, extent }
+import ./row_set { RowSet, number_of, numbers_differ }
+import ./rows { Stage, extent, is_rounds }
 
 pub type Positive = Int where it >= 1, "has to be at least 1"
 
@@ -29,6 +35,7 @@ pub type Coverage =
   | cut_short(missing_from: Int)
 
 pub type Search { stage: Stage, graph: Graph, limits: Limits }
+  claim @stage == @graph.method.stage and identical(@graph.band, @limits.band)
 
 pub fn Search.new(method: Method, limits: Limits) -> Search {
   Search { stage: method.stage, graph: Graph.of(method, limits.band), limits }
@@ -47,6 +54,8 @@ pub fn Search.run<E>(self, visit: fn(Score, [Int]) fails E) -> Coverage {
   var shortest: Int = @limits.min_length, longest = shortest
   var work_left: Int = @limits.work, last_cost = 0, stride = 0
   loop {
+    invariant @limits.min_length <= shortest <= longest and stride >= 0
+
     var pass = Pass { shortest, longest, work_left }
     pass.explore(self, first_stop, Score {}, visit) catch OutOfWork { .. } {
       return :cut_short(shortest)
@@ -82,7 +91,22 @@ fn Pass.explore<E>(
   so_far: Score,
   visit: fn(Score, [Int]) fails E,
 ) {
-  for leg in search.graph.legs[stop] {
+  proved require @shortest >= search.limits.min_length
+  proved require search.has_reached(stop, @calling, so_far)
+  proved require @rung.is_set_of(rows_of(search.graph.method, @calling))
+  claim @shortest == old @shortest and @longest == old @longest
+  claim if @next_length is some(next) { next > @longest or @next_length == old @next_length }
+  claim if succeeds {
+    @calling == old @calling and @rung.is_set_of(rows_of(search.graph.method, @calling))
+  }
+
+  spec method = search.graph.method
+  spec calling = @calling
+  for at, leg in search.graph.legs[stop] {
+    invariant @shortest == old @shortest and @longest == old @longest
+    invariant if @next_length is some(next) { next > @longest or @next_length == old @next_length }
+    invariant @calling == calling and @rung.is_set_of(rows_of(method, calling))
+
     if @work_left == 0 { fail OutOfWork {} }
     @work_left -= 1
 
@@ -94,15 +118,24 @@ fn Pass.explore<E>(
     }
 
     score = so_far.plus(leg.score)
+    proof take_leg(search, stop, calling, so_far, @rung, at, score)
     @calling.push(leg.choice)
     if leg.next_stop is some(next) {
       @rung.toggle(leg.rows)
       @explore(search, next, score, visit)
       @rung.toggle(leg.rows)
     } else if score.length >= @shortest {
-      visit(score, @calling)
+      search.hand_over(score, @calling, visit)
     }
 
     _ = @calling.pop()
   }
+}
+
+// Every touch that's found goes through here, whether it's to be counted, listed or shown.
+fn Search.hand_over<E>(self, score: Score, calling: [Int], visit: fn(Score, [Int]) fails E) {
+  proved require is_wanted(@graph.method, @limits, calling)
+  proved require has_score(@graph.method, @limits.band, calling, score)
+
+  visit(score, calling)
 }
