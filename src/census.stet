@@ -4,7 +4,7 @@
 import ./band { Band }
 import ./graph { Score }
 import ./method { Method }
-import ./search { Coverage, Limits, Positive, Search }
+import ./search { Coverage, Limits, Outcome, Positive, Search }
 import ./touch { Touch }
 
 pub type Census {
@@ -20,10 +20,9 @@ pub data Entry { number: Int, score: Score, calling: List<Int> }
 
 pub fn Census.new(method: Method, limits: Limits) -> Census {
   search = Search(method, limits)
-  var counts = Map<Score, Int>()
-  coverage = search.run((score, _) => counts.increment(score))
+  Outcome { tally, coverage } = search.run((_, _) => {})
 
-  groups = counts.map((score, count) => Group { score, count })
+  groups = tally.counts.map((score, count) => Group { score, count })
   Census {
     method,
     band: limits.band,

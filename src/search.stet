@@ -10,6 +10,7 @@ import ./graph { Graph, Leg, Score, needs_leg, first_stop }
 import ./method { Method }
 import ./row_set { RowSet, number_of, numbers_differ }
 import ./rows { Stage, extent, is_rounds }
+import ./tally { Found, Tally }
 
 pub type Positive = Int where it >= 1, "has to be at least 1"
 
@@ -34,6 +35,16 @@ pub type Coverage =
   // It reached its work limit, but missed no touch shorter than this.
   | cut_short(missing_from: Int)
 
+pub data Outcome { tally: Tally, coverage: Coverage }
+
+// Each is a touch within the limits, and has been given its true score.
+pub spec fn are_wanted(method: Method, limits: Limits, found: [Found]) -> Bool {
+  every touch in found {
+    is_wanted(method, limits, touch.calling)
+      and has_score(method, limits.band, touch.calling, touch.score)
+  }
+}
+
 pub type Search { stage: Stage, graph: Graph, limits: Limits }
   claim @stage == @graph.method.stage and identical(@graph.band, @limits.band)
 
@@ -44,24 +55,30 @@ pub fn Search.new(method: Method, limits: Limits) -> Search {
 // A pass should cost this many times the one before, so that little work goes on repeating it.
 const pass_growth = 3
 
-// Calls `visit` with each touch's score and calling. Every run finds them in the same order.
+// Counts the touches, and calls `visit` with each one's score and calling. Every run finds them in
+// the same order.
 //
 // It makes passes over longer and longer lengths. A single pass could spend all its work on long
 // touches that start alike, and miss the short ones.
-pub fn Search.run<E>(self, visit: fn(Score, [Int]) fails E) -> Coverage {
-  if @limits.min_length > extent(@stage) { return :complete }
+pub fn Search.run<E>(self, visit: fn(Score, [Int]) fails E) -> Outcome {
+  claim if succeeds { are_wanted(@graph.method, @limits, result.tally.found) }
+
+  var tally = Tally()
+  if @limits.min_length > extent(@stage) { return Outcome { tally, coverage: :complete } }
 
   var shortest: Int = @limits.min_length, longest = shortest
   var work_left: Int = @limits.work, last_cost = 0, stride = 0
   loop {
     invariant @limits.min_length <= shortest <= longest and stride >= 0
+    invariant are_wanted(@graph.method, @limits, tally.found)
+    invariant every touch in tally.found { touch.score.length < shortest }
 
     var pass = Pass { shortest, longest, work_left }
-    pass.explore(self, first_stop, Score {}, visit) catch OutOfWork { .. } {
-      return :cut_short(shortest)
+    pass.explore(self, first_stop, Score {}, edit tally, visit) catch OutOfWork { .. } {
+      return Outcome { tally, coverage: :cut_short(shortest) }
     }
 
-    next_length = pass.next_length else return :complete
+    next_length = pass.next_length else return Outcome { tally, coverage: :complete }
     cost = work_left - pass.work_left
     stride = if cost / pass_growth < last_cost { 2 * stride + 1 } else { stride / 2 }
     (shortest, longest) = (next_length, next_length + stride)
@@ -89,11 +106,23 @@ fn Pass.explore<E>(
   search: Search,
   stop: Int,
   so_far: Score,
+  edit tally: Tally,
   visit: fn(Score, [Int]) fails E,
 ) {
   proved require @shortest >= search.limits.min_length
   proved require search.has_reached(stop, @calling, so_far)
   proved require @rung.is_set_of(rows_of(search.graph.method, @calling))
+  proved require are_wanted(search.graph.method, search.limits, tally.found)
+  proved require every touch in tally.found {
+    touch.score.length < @shortest or not goes_on_from(touch.calling, @calling)
+  }
+
+  claim are_wanted(search.graph.method, search.limits, tally.found)
+  claim (old tally.found).is_prefix_of(tally.found)
+  claim every at in (old tally.found.size)..tally.found.size {
+    goes_on_from(tally.found[at].calling, old @calling) and tally.found[at].score.length <= @longest
+  }
+
   claim @shortest == old @shortest and @longest == old @longest
   claim if @next_length is some(next) { next > @longest or @next_length == old @next_length }
   claim if succeeds {
@@ -103,6 +132,15 @@ fn Pass.explore<E>(
   spec method = search.graph.method
   spec calling = @calling
   for at, leg in search.graph.legs[stop] {
+    invariant are_wanted(method, search.limits, tally.found)
+    invariant (old tally.found).is_prefix_of(tally.found)
+    invariant every new in (old tally.found.size)..tally.found.size {
+      goes_on_from(tally.found[new].calling, calling)
+        and tally.found[new].score.length <= @longest
+        and at > 0
+        and tally.found[new].calling[calling.size] <= search.graph.legs[stop][at - 1].choice
+    }
+
     invariant @shortest == old @shortest and @longest == old @longest
     invariant if @next_length is some(next) { next > @longest or @next_length == old @next_length }
     invariant @calling == calling and @rung.is_set_of(rows_of(method, calling))
@@ -119,12 +157,18 @@ fn Pass.explore<E>(
 
     score = so_far.plus(leg.score)
     proof take_leg(search, stop, calling, so_far, @rung, at, score)
+    prove at == 0 or search.graph.legs[stop][at - 1].choice < leg.choice
     @calling.push(leg.choice)
+    prove every touch in tally.found {
+      touch.score.length < @shortest or not begins_with(touch.calling, @calling)
+    }
+
     if leg.next_stop is some(next) {
       @rung.toggle(leg.rows)
-      @explore(search, next, score, visit)
+      @explore(search, next, score, edit tally, visit)
       @rung.toggle(leg.rows)
     } else if score.length >= @shortest {
+      tally.add(score, proof_only(@calling))
       search.hand_over(score, @calling, visit)
     }
 

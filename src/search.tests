@@ -5,7 +5,7 @@ import ./touch
 
 fn scores(method: Method, limits: Limits) -> List<Score> {
   var found = List<Score>()
-  expect Search(method, limits).run((score, _) => found.push(score)) == :complete
+  expect Search(method, limits).run((score, _) => found.push(score)).coverage == :complete
   found.sorted()
 }
 
@@ -35,7 +35,7 @@ fn expect_same_as_model(
     Method.parse(pattern.stage, model.written(pattern.lead), pattern.calls.map(call => call.text()))
   band = Band { learners: pattern.learners, max_calls, max_disturbances }
   var found = List<(List<Text>, Int, Int)>()
-  coverage = Search(method, Limits { min_length, max_length, band }).run((score, calling) => {
+  outcome = Search(method, Limits { min_length, max_length, band }).run((score, calling) => {
     rung = touch.ring(method.stage, method.changes(calling)) else panic("it isn't a touch")
     expect rung.length() == score.length
     found.push((rung.rows.map(row => row.text()), score.calls, score.disturbances))
@@ -48,7 +48,7 @@ fn expect_same_as_model(
   })
 
   expected = wanted.map(known => (known.rows, known.calls(), known.disturbances()))
-  expect coverage == :complete and found.sorted() == expected.sorted()
+  expect outcome.coverage == :complete and found.sorted() == expected.sorted()
 }
 
 test "finds just the touches that the model does, each of them once" (seed: u64) {
@@ -105,8 +105,8 @@ test "agrees with the model on every two calls that replace a whole lead of two 
 
 fn callings(method: Method, limits: Limits) -> (List<(Score, List<Int>)>, Coverage) {
   var found = List<(Score, List<Int>)>()
-  coverage = Search(method, limits).run((score, calling) => found.push((score, calling)))
-  (found, coverage)
+  outcome = Search(method, limits).run((score, calling) => found.push((score, calling)))
+  (found, outcome.coverage)
 }
 
 test "at every work limit, a search finds some of the touches, and says which may be missing" {
@@ -139,9 +139,11 @@ test "a search that's far too large still finds all the short touches" {
 
 test "a search that needs just the work that it's allowed is complete" {
   plain_course = Method.parse(5, "5.1.5.1.5,125", [])
-  expect Search(plain_course, Limits { min_length: 40, max_length: 40, work: 4 }).run((_, _) => {})
+  expect Search(plain_course, Limits { min_length: 40, max_length: 40, work: 4 })
+      .run((_, _) => {}).coverage
     == :complete
-  expect Search(plain_course, Limits { min_length: 40, max_length: 40, work: 3 }).run((_, _) => {})
+  expect Search(plain_course, Limits { min_length: 40, max_length: 40, work: 3 })
+      .run((_, _) => {}).coverage
     != :complete
 }
 

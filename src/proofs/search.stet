@@ -63,3 +63,11 @@ proof fn take_leg(
   prove longer.size % method.sections.size
     == (calling.size % method.sections.size + 1) % method.sections.size
 }
+
+spec fn goes_on_from(calling: [Int], start: [Int]) -> Bool {
+  start.size < calling.size and begins_with(calling, start)
+}
+
+spec fn begins_with(calling: [Int], start: [Int]) -> Bool {
+  start.size <= calling.size and every at, choice in start { calling[at] == choice }
+}

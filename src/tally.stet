@@ -1,0 +1,40 @@
+// How many touches of each score have been found. The touches themselves are only kept for proofs.
+import ./graph { Score }
+
+pub spec data Found { score: Score, calling: List<Int> }
+
+pub type Tally { pub readonly counts: Map<Score, Int>, pub readonly found: ProofOnly<List<Found>> }
+  // Each count is the number of touches found with that score, and none of them is there twice.
+  claim every score: Score {
+    (@counts.get(score) else 0) == count_with_score(@found, score)
+  }
+  claim every _, count in @counts { count > 0 }
+  claim @found.all_distinct(touch => touch.calling)
+
+pub spec fn count_with_score(found: [Found], score: Score) -> Int {
+  opaque
+  found.count(touch => touch.score == score)
+}
+
+pub fn Tally.new() -> Tally {
+  claim result.found.is_empty()
+
+  Tally { counts: Map(), found: proof_only([]) }
+}
+
+pub fn Tally.add(edit self, score: Score, calling: ProofOnly<List<Int>>) {
+  proved require every touch in @found { touch.calling != calling }
+  claim @found == old @found + [Found { score, calling }]
+
+  prove every other: Score {
+    count_with_score(@found + [Found { score, calling }], other)
+      == count_with_score(@found, other) + Int(other == score)
+  }
+
+  @counts.get_or_insert(score, 0) += 1
+  prove every other: Score {
+    (@counts.get(other) else 0) == ((old @counts).get(other) else 0) + Int(other == score)
+  }
+
+  @found = proof_only(@found + [Found { score, calling }])
+}
