@@ -15,7 +15,7 @@ pub type Graph {
 
   // For each stop, the least that coming round could add to each part of a score, if rows were
   // allowed to repeat. It's none if nothing comes round from there.
-  least_left: List<Score?>,
+  pub readonly least_left: List<Score?>,
 
   pub readonly method: ProofOnly<Method>,
   pub readonly band: ProofOnly<Band>,
@@ -24,6 +24,8 @@ pub type Graph {
   claim @stops.size == @legs.size, @stops.size > first_stop
   claim @stops[first_stop].section == 0 and @stops[first_stop].row == rounds(@method.stage)
   claim every at, stop in @stops { are_legs_of(@legs[at], stop, @method, @band, @stops) }
+  claim @least_left.size == @legs.size
+  claim every at, leaving in @legs { is_least_of(@least_left[at], leaving, @least_left) }
 
 pub data Stop { section: Size, row: Row }
 
@@ -160,14 +162,46 @@ fn Leg.least_with(self, least_left: [Score?]) -> Score? {
   @score.plus(try least_left[next])
 }
 
+// No leg offers a way round with less of anything than `least`.
+pub spec fn is_least_of(least: Score?, legs: [Leg], least_left: [Score?]) -> Bool {
+  every leg in legs {
+    if leg.least_after(least_left) is some(rest) {
+      least is some(score)
+        and score.disturbances <= leg.score.disturbances + rest.disturbances
+        and score.length <= leg.score.length + rest.length
+        and score.calls <= leg.score.calls + rest.calls
+    }
+  }
+}
+
+pub spec fn Leg.least_after(self, least_left: [Score?]) -> Score? {
+  next = @next_stop else return Score {}
+  if 0 <= next < least_left.size { least_left[next] } else { none }
+}
+
 // Works back from the legs that come round, until no stop's score can be lowered.
 fn find_least_left(legs: [List<Leg>]) -> List<Score?> {
+  claim result.size == legs.size
+  claim every at, leaving in legs { is_least_of(result[at], leaving, result) }
+
   var least_left: List<Score?> = List.filled(legs.size, none), is_settled = false
   while not is_settled {
+    invariant least_left.size == legs.size
+    invariant if is_settled {
+      every at, leaving in legs { is_least_of(least_left[at], leaving, least_left) }
+    }
+
     is_settled = true
     for stop in reverse 0..legs.size {
+      invariant least_left.size == legs.size
+      invariant if is_settled {
+        every at in stop..legs.size { is_least_of(least_left[at], legs[at], least_left) }
+      }
+
       var least = least_left[stop]
-      for leg in legs[stop] {
+      for done, leg in legs[stop] {
+        invariant is_least_of(least, legs[stop][..done], least_left)
+
         via = leg.least_with(least_left) else continue
         least = via.least_of_each(least else via)
       }

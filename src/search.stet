@@ -3,13 +3,13 @@ part proofs/search
 
 import ./band { Band }
 import ./definition {
-  choice_rows, has_no_repeat, has_score, is_calling, is_touch, is_wanted, length_of, row_reached,
-  rows_of, section_after,
+  calls_in, choice_rows, disturbances_in, has_no_repeat, has_score, is_calling, is_touch, is_wanted,
+  length_of, row_reached, rows_of, section_after,
 }
-import ./graph { Graph, Leg, Score, needs_leg, first_stop }
+import ./graph { Graph, Leg, Score, is_least_of, needs_leg, first_stop }
 import ./method { Method }
-import ./row_set { RowSet, number_of, numbers_differ }
-import ./rows { Stage, extent, is_rounds }
+import ./row_set { RowSet, number_is_in_range, number_of, numbers_differ }
+import ./rows { Row, Stage, extent, is_rounds }
 import ./tally { Found, Tally }
 
 pub type Positive = Int where it >= 1, "has to be at least 1"
@@ -45,6 +45,25 @@ pub spec fn are_wanted(method: Method, limits: Limits, found: [Found]) -> Bool {
   }
 }
 
+// Every touch within the limits was found, unless the search was cut short before its length.
+pub spec fn misses_none(
+  method: Method,
+  limits: Limits,
+  found: [Found],
+  coverage: Coverage,
+) -> Bool {
+  every calling: List<Int> {
+    if is_wanted(method, limits, calling) {
+      is_among(calling, found)
+        or (coverage is :cut_short(missing_from) and length_of(method, calling) >= missing_from)
+    }
+  }
+}
+
+pub spec fn is_among(calling: [Int], found: [Found]) -> Bool {
+  any touch in found { touch.calling == calling }
+}
+
 pub type Search { stage: Stage, graph: Graph, limits: Limits }
   claim @stage == @graph.method.stage and identical(@graph.band, @limits.band)
 
@@ -62,8 +81,17 @@ const pass_growth = 3
 // touches that start alike, and miss the short ones.
 pub fn Search.run<E>(self, visit: fn(Score, [Int]) fails E) -> Outcome {
   claim if succeeds { are_wanted(@graph.method, @limits, result.tally.found) }
+  claim if succeeds {
+    misses_none(@graph.method, @limits, result.tally.found, result.coverage)
+  }
 
   var tally = Tally()
+  prove every calling: List<Int> {
+    if is_touch(@graph.method, calling) { length_of(@graph.method, calling) <= extent(@stage) }
+  } by {
+    no_longer_than_extent(@graph.method, calling)
+  }
+
   if @limits.min_length > extent(@stage) { return Outcome { tally, coverage: :complete } }
 
   var shortest: Int = @limits.min_length, longest = shortest
@@ -72,6 +100,7 @@ pub fn Search.run<E>(self, visit: fn(Score, [Int]) fails E) -> Outcome {
     invariant @limits.min_length <= shortest <= longest and stride >= 0
     invariant are_wanted(@graph.method, @limits, tally.found)
     invariant every touch in tally.found { touch.score.length < shortest }
+    invariant misses_none(@graph.method, @limits, tally.found, :cut_short(shortest))
 
     var pass = Pass { shortest, longest, work_left }
     pass.explore(self, first_stop, Score {}, edit tally, visit) catch OutOfWork { .. } {
@@ -123,6 +152,16 @@ fn Pass.explore<E>(
     goes_on_from(tally.found[at].calling, old @calling) and tally.found[at].score.length <= @longest
   }
 
+  claim if old @next_length is some(was) { @next_length is some(next) and next <= was }
+  claim if succeeds {
+    every touch: List<Int> {
+      if is_wanted(search.graph.method, search.limits, touch)
+          and goes_on_from(touch, old @calling) {
+        @accounts_for(search.graph.method, touch, tally.found)
+      }
+    }
+  }
+
   claim @shortest == old @shortest and @longest == old @longest
   claim if @next_length is some(next) { next > @longest or @next_length == old @next_length }
   claim if succeeds {
@@ -131,6 +170,14 @@ fn Pass.explore<E>(
 
   spec method = search.graph.method
   spec calling = @calling
+  prove every touch: List<Int> {
+    if is_wanted(method, search.limits, touch) and goes_on_from(touch, calling) {
+      any leg in search.graph.legs[stop] { leg.choice == touch[calling.size] }
+    }
+  } by {
+    has_leg(search, stop, calling, touch)
+  }
+
   for at, leg in search.graph.legs[stop] {
     invariant are_wanted(method, search.limits, tally.found)
     invariant (old tally.found).is_prefix_of(tally.found)
@@ -141,9 +188,30 @@ fn Pass.explore<E>(
         and tally.found[new].calling[calling.size] <= search.graph.legs[stop][at - 1].choice
     }
 
+    invariant if old @next_length is some(was) { @next_length is some(next) and next <= was }
+    invariant every touch: List<Int> {
+      if is_wanted(method, search.limits, touch)
+          and goes_on_from(touch, calling)
+          and at > 0
+          and touch[calling.size] <= search.graph.legs[stop][at - 1].choice {
+        @accounts_for(method, touch, tally.found)
+      }
+    }
+
     invariant @shortest == old @shortest and @longest == old @longest
     invariant if @next_length is some(next) { next > @longest or @next_length == old @next_length }
     invariant @calling == calling and @rung.is_set_of(rows_of(method, calling))
+
+    prove every touch: List<Int> {
+      if is_wanted(method, search.limits, touch)
+          and goes_on_from(touch, calling)
+          and touch[calling.size] == leg.choice {
+        search.is_on_the_way(leg, calling, touch) and not @rung.overlaps(leg.rows)
+      }
+    } by {
+      leg_is_on_the_way(search, stop, calling, at, touch)
+      leg_is_clear(search, stop, calling, at, @rung, touch)
+    }
 
     if @work_left == 0 { fail OutOfWork {} }
     @work_left -= 1

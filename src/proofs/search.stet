@@ -1,11 +1,15 @@
 part of search
 
+spec fn Search.is_at(self, stop: Int, calling: [Int]) -> Bool {
+  0 <= stop < @graph.stops.size
+    and @graph.stops[stop].section == calling.size % @graph.method.sections.size
+    and @graph.stops[stop].row == row_reached(@graph.method, calling)
+}
+
 // The calling has led to this stop with this score, without coming round or repeating a row.
 spec fn Search.has_reached(self, stop: Int, calling: [Int], score: Score) -> Bool {
   method = @graph.method
-  0 <= stop < @graph.stops.size
-    and @graph.stops[stop].section == calling.size % method.sections.size
-    and @graph.stops[stop].row == row_reached(method, calling)
+  @is_at(stop, calling)
     and is_calling(method, calling)
     and has_no_repeat(rows_of(method, calling))
     and (every row in rows_of(method, calling) { not is_rounds(row) })
@@ -43,25 +47,26 @@ proof fn take_leg(
       == any row in rows_of(method, longer) { not is_rounds(row) and number_of(row) == number }
   }
 
-  section = section_after(method, calling)
-  start = row_reached(method, calling)
   before = rows_of(method, calling)
-  added = choice_rows(section, leg.choice, start)
-  prove needs_leg(section, leg.choice, start)
-    and leg.is_rung_from(search.limits.band, section, start)
-  prove leg.leads_on(search.graph.stops[stop], method, search.graph.stops)
+  added = choice_rows(section_after(method, calling), leg.choice, row_reached(method, calling))
+  follow_leg(search, stop, calling, at)
   prove longer[..calling.size] == calling
   prove rows_of(method, longer) == before + added
-  prove row_reached(method, longer) == added[added.size - 1]
-  prove every a in before { rung.has(number_of(a)) }
+  no_overlap_no_repeat(rung, before, leg.rows, added)
+  prove is_calling(method, longer)
+}
+
+proof fn no_overlap_no_repeat(rung: RowSet, before: [Row], more: RowSet, added: [Row]) {
+  require rung.is_set_of(before), more.is_set_of(added), not rung.overlaps(more)
+  require has_no_repeat(before), has_no_repeat(added), every row in before { not is_rounds(row) }
+  claim has_no_repeat(before + added)
+
   prove every a in before {
     every b in added { a != b }
+  } by {
+    number_is_in_range(a)
+    prove rung.has(number_of(a))
   }
-
-  prove has_no_repeat(before + added)
-  prove is_calling(method, longer)
-  prove longer.size % method.sections.size
-    == (calling.size % method.sections.size + 1) % method.sections.size
 }
 
 spec fn goes_on_from(calling: [Int], start: [Int]) -> Bool {
@@ -70,4 +75,191 @@ spec fn goes_on_from(calling: [Int], start: [Int]) -> Bool {
 
 spec fn begins_with(calling: [Int], start: [Int]) -> Bool {
   start.size <= calling.size and every at, choice in start { calling[at] == choice }
+}
+
+// The touch has been found, or was for an earlier pass, or the next pass won't start above it.
+spec fn Pass.accounts_for(self, method: Method, touch: [Int], found: [Found]) -> Bool {
+  length = length_of(method, touch)
+  length < @shortest or is_among(touch, found) or (@next_length is some(next) and next <= length)
+}
+
+// The touch takes this leg after the calling, and the least that the graph says is left is no more
+// than the touch needs.
+spec fn Search.is_on_the_way(self, leg: Leg, calling: [Int], touch: [Int]) -> Bool {
+  method = @graph.method
+  band = @limits.band
+  rest = leg.least_after(@graph.least_left) else return false
+  longer = calling + [leg.choice]
+  (if leg.next_stop is none { touch == longer } else { goes_on_from(touch, longer) })
+    and length_of(method, calling) + leg.score.length + rest.length <= length_of(method, touch)
+    and calls_in(calling) + leg.score.calls + rest.calls <= calls_in(touch)
+    and disturbances_in(method, band, calling) + leg.score.disturbances + rest.disturbances
+      <= disturbances_in(method, band, touch)
+}
+
+proof fn start_of_calling(method: Method, calling: [Int], size: Int) {
+  require is_calling(method, calling), 0 <= size <= calling.size
+  decreases calling.size
+  claim is_calling(method, calling[..size])
+  claim rows_of(method, calling[..size]).is_prefix_of(rows_of(method, calling))
+
+  if size < calling.size {
+    start_of_calling(method, calling[..calling.size - 1], size)
+    prove calling[..calling.size - 1][..size] == calling[..size]
+  } else {
+    prove calling[..size] == calling
+  }
+}
+
+// What a touch says about the choice that it makes after one of its starts.
+proof fn next_choice(method: Method, calling: [Int], touch: [Int]) {
+  require is_touch(method, touch), goes_on_from(touch, calling)
+
+  spec longer = calling + [touch[calling.size]]
+  spec added =
+    choice_rows(section_after(method, calling), touch[calling.size], row_reached(method, calling))
+  claim needs_leg(section_after(method, calling), touch[calling.size], row_reached(method, calling))
+  claim rows_of(method, longer) == rows_of(method, calling) + added
+  claim has_no_repeat(rows_of(method, longer))
+  claim if is_rounds(row_reached(method, longer)) {
+    touch == longer
+  } else {
+    goes_on_from(touch, longer)
+  }
+
+  prove touch[..calling.size + 1] == longer and longer[..calling.size] == calling
+  start_of_calling(method, touch, calling.size + 1)
+  prove rows_of(method, longer) == rows_of(method, calling) + added
+  prove has_no_repeat(rows_of(method, longer))
+  prove every at, row in added {
+    row == rows_of(method, longer)[length_of(method, calling) + at]
+  }
+
+  prove has_no_repeat(added)
+  if longer.size < touch.size {
+    start_of_calling(method, touch, longer.size + 1)
+    prove touch[..longer.size + 1][..longer.size] == longer
+    prove not is_rounds(row_reached(method, longer))
+  } else {
+    prove touch == longer
+  }
+}
+
+proof fn has_leg(search: Search, stop: Int, calling: [Int], touch: [Int]) {
+  require search.is_at(stop, calling),
+    is_touch(search.graph.method, touch),
+    goes_on_from(touch, calling)
+  claim any leg in search.graph.legs[stop] { leg.choice == touch[calling.size] }
+
+  next_choice(search.graph.method, calling, touch)
+}
+
+// A leg adds its choice's rows and score to a calling, and leads to where the calling then is.
+proof fn follow_leg(search: Search, stop: Int, calling: [Int], at: Int) {
+  require search.is_at(stop, calling), 0 <= at < search.graph.legs[stop].size
+
+  spec method = search.graph.method
+  spec band = search.limits.band
+  spec leg = search.graph.legs[stop][at]
+  spec longer = calling + [leg.choice]
+  spec section = section_after(method, calling)
+  spec start = row_reached(method, calling)
+  claim length_of(method, longer) == length_of(method, calling) + leg.score.length
+  claim calls_in(longer) == calls_in(calling) + leg.score.calls
+  claim disturbances_in(method, band, longer)
+    == disturbances_in(method, band, calling) + leg.score.disturbances
+  claim needs_leg(section, leg.choice, start) and leg.is_rung_from(band, section, start)
+  claim (leg.next_stop is none) == is_rounds(row_reached(method, longer))
+  claim if leg.next_stop is some(next) { search.is_at(next, longer) }
+
+  added = choice_rows(section, leg.choice, start)
+  prove leg.leads_on(search.graph.stops[stop], method, search.graph.stops)
+  prove longer[..calling.size] == calling
+  prove rows_of(method, longer) == rows_of(method, calling) + added
+  prove row_reached(method, longer) == added[added.size - 1]
+  prove longer.size % method.sections.size
+    == (calling.size % method.sections.size + 1) % method.sections.size
+}
+
+proof fn leg_is_on_the_way(search: Search, stop: Int, calling: [Int], at: Int, touch: [Int]) {
+  require search.is_at(stop, calling),
+    is_touch(search.graph.method, touch),
+    goes_on_from(touch, calling)
+  require 0 <= at < search.graph.legs[stop].size
+
+  spec leg = search.graph.legs[stop][at]
+
+  require leg.choice == touch[calling.size]
+  decreases touch.size - calling.size
+
+  claim search.is_on_the_way(leg, calling, touch)
+
+  longer = calling + [leg.choice]
+  next_choice(search.graph.method, calling, touch)
+  follow_leg(search, stop, calling, at)
+  if leg.next_stop is some(next) {
+    has_leg(search, next, longer, touch)
+    found = search.graph.legs[next].find_where(onward => onward.choice == touch[longer.size])
+    prove found is not none
+    if found is some(onward) {
+      leg_is_on_the_way(search, next, longer, onward, touch)
+      prove is_least_of(
+        search.graph.least_left[next],
+        search.graph.legs[next],
+        search.graph.least_left,
+      )
+    }
+  }
+}
+
+// A touch repeats no row, and no two rows share a bit, so the sets don't overlap.
+proof fn leg_is_clear(
+  search: Search,
+  stop: Int,
+  calling: [Int],
+  at: Int,
+  rung: RowSet,
+  touch: [Int],
+) {
+  require search.is_at(stop, calling),
+    is_touch(search.graph.method, touch),
+    goes_on_from(touch, calling)
+  require 0 <= at < search.graph.legs[stop].size
+
+  spec method = search.graph.method
+  spec leg = search.graph.legs[stop][at]
+
+  require leg.choice == touch[calling.size], rung.is_set_of(rows_of(method, calling))
+
+  claim not rung.overlaps(leg.rows)
+
+  before = rows_of(method, calling)
+  added = choice_rows(section_after(method, calling), leg.choice, row_reached(method, calling))
+  rows = rows_of(method, calling + [leg.choice])
+  next_choice(method, calling, touch)
+  prove leg.rows.is_set_of(added)
+  prove every i, a in before {
+    every j, b in added { number_of(a) != number_of(b) }
+  } by {
+    prove rows[i] == a and rows[before.size + j] == b
+    numbers_differ(a, b)
+  }
+}
+
+proof fn no_longer_than_extent(method: Method, touch: [Int]) {
+  require is_touch(method, touch)
+  claim length_of(method, touch) <= extent(method.stage)
+
+  rows = rows_of(method, touch)
+  prove every row in rows { 0 <= number_of(row) < extent(method.stage) } by {
+    number_is_in_range(row)
+  }
+
+  prove every later in 0..rows.size {
+    every earlier in 0..later { number_of(rows[later]) != number_of(rows[earlier]) }
+  } by {
+    numbers_differ(rows[earlier], rows[later])
+  }
+
+  pigeonhole_in_range(rows, row => number_of(row), 0, extent(method.stage))
 }
