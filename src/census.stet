@@ -1,10 +1,13 @@
 // Counts the touches that a search finds, and numbers them from 1: by score, and then in the order
 // that they're found. There may be many millions, so only the counts are kept. To get a touch by
 // its number, the search is run again.
+part proofs/census
+
 import ./band { Band }
 import ./graph { Score }
 import ./method { Method }
-import ./search { Coverage, Limits, Outcome, Positive, Search }
+import ./search { Coverage, Limits, Outcome, Positive, Search, are_wanted, misses_none }
+import ./tally { Found, Tally, count_with_score }
 import ./touch { Touch }
 
 pub type Census {
@@ -13,38 +16,81 @@ pub type Census {
   search: Search,
   groups: List<Group>,  // They're in order of score, and none is empty.
   pub readonly coverage: Coverage,
+  limits: ProofOnly<Limits>,
+  found: ProofOnly<List<Found>>,  // The touches that were counted.
+}
+  // All that's counted is a touch within the limits, and none is counted twice.
+  claim are_wanted(@method, @limits, @found), @found.all_distinct(touch => touch.calling)
+  // None is missed, apart from the lengths that the coverage warns of.
+  claim misses_none(@method, @limits, @found, @coverage)
+  claim are_groups_of(@groups, @found)
+
+// There's one group for each score that was found, and it has the number of touches with that
+// score.
+spec fn are_groups_of(groups: [Group], found: [Found]) -> Bool {
+  groups.all_distinct(group => group.score)
+    and (every group in groups { 0 < group.count == count_with_score(found, group.score) })
+    and every touch in found {
+      any group in groups { group.score == touch.score }
+    }
 }
 
 data Group { score: Score, count: Int }
 pub data Entry { number: Int, score: Score, calling: List<Int> }
 
 pub fn Census.new(method: Method, limits: Limits) -> Census {
+  claim identical(result.method, method)
+    and identical(result.limits, limits)
+    and identical(result.band, limits.band)
+
   search = Search(method, limits)
   Outcome { tally, coverage } = search.run((_, _) => {})
 
-  groups = tally.counts.map((score, count) => Group { score, count })
   Census {
     method,
     band: limits.band,
     search,
-    groups: groups.sorted_by(group => group.score),
+    groups: groups_of(tally),
     coverage,
+    limits: proof_only(limits),
+    found: tally.found,
   }
 }
 
+fn groups_of(tally: Tally) -> List<Group> {
+  claim are_groups_of(result, tally.found)
+
+  prove every touch in tally.found { tally.counts.has(touch.score) } by {
+    prove count_with_score(tally.found, touch.score) > 0
+  }
+
+  groups = tally.counts.map((score, count) => Group { score, count })
+  prove are_groups_of(groups, tally.found)
+  groups.sorted_by(group => group.score)
+}
+
 // The scores that some touch has, best first.
-pub fn Census.scores(self) -> List<Score> { @groups.map(group => group.score) }
+pub fn Census.scores(self) -> List<Score> {
+  claim every touch in @found { result.has(touch.score) }
+
+  @groups.map(group => group.score)
+}
 
 // How many touches have a score that passes the test.
 pub fn Census.count(self, is_counted: fn(Score) -> Bool) -> Figure {
   claim result.is_exact == (@coverage is :complete)
-  claim result.number == @groups.sum(group => if is_counted(group.score) { group.count } else { 0 })
+  claim result.number == @found.count(touch => is_counted(touch.score))
 
+  proof groups_add_up(@groups, @found, is_counted)
   number = @groups.sum(group => if is_counted(group.score) { group.count } else { 0 })
   Figure { number, is_exact: @coverage is :complete }
 }
 
-pub fn Census.total(self) -> Figure { @count(_ => true) }
+pub fn Census.total(self) -> Figure {
+  claim result.is_exact == (@coverage is :complete) and result.number == @found.size
+
+  @count(_ => true)
+}
 
 // A count of touches. Its number is private, so other modules can't print it without its mark.
 pub type Figure { number: Int, is_exact: Bool }
