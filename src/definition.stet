@@ -1,9 +1,11 @@
 // What the brief means by a touch, written for claims to use. None of this is ever run, so it's
 // meant to be plain and not fast, and it shares nothing with the graph or the search.
+part proofs/definition
+
 import ./band { Band }
 import ./graph { Score }
 import ./method { Method, Section, plain }
-import ./rows { Change, Row, is_rounds, rounds }
+import ./rows { Change, Row, is_one_step, is_rounds, rounds }
 import ./search { Limits }
 
 // The calling is a touch that keeps within the limits.
@@ -121,5 +123,31 @@ pub spec fn disturbs(band: Band, section: Section, choice: Int, start: Row) -> B
 pub spec fn moves_learner(band: Band, row: Row, plain_row: Row) -> Bool {
   any place, bell in row.bells {
     band.learners.has(bell) and plain_row.bells.get(place) != bell
+  }
+}
+
+// Ringers tell touches apart by their rows, so to count callings is to count no touch twice.
+pub proof fn callings_ring_different_rows(method: Method, a: [Int], b: [Int]) {
+  require is_touch(method, a), is_touch(method, b)
+  claim if rows_of(method, a) == rows_of(method, b) { a == b }
+
+  if rows_of(method, a) == rows_of(method, b) {
+    same_rows_same_start(method, a, b, min(a.size, b.size))
+    prove a[..a.size] == a and b[..b.size] == b
+    nothing_follows(method, a, b)
+    nothing_follows(method, b, a)
+  }
+}
+
+// No bell moves more than one place between rows, even in a touch that's only counted.
+pub proof fn no_bell_jumps(method: Method, calling: [Int]) {
+  spec rows = rows_of(method, calling)
+  claim every at, row in rows {
+    is_one_step(if at == 0 { rounds(method.stage) } else { rows[at - 1] }, row)
+  }
+
+  if calling.last() is some(choice) {
+    no_bell_jumps(method, calling[..calling.size - 1])
+    choice_moves_one_step(method, calling[..calling.size - 1], choice)
   }
 }

@@ -3,8 +3,8 @@ part proofs/search
 
 import ./band { Band }
 import ./definition {
-  calls_in, choice_rows, disturbances_in, has_no_repeat, has_score, is_calling, is_touch, is_wanted,
-  length_of, row_reached, rows_of, section_after,
+  begins_with, calls_in, choice_rows, disturbances_in, goes_on_from, has_no_repeat, has_score,
+  is_calling, is_touch, is_wanted, length_of, row_reached, rows_of, section_after, start_of_calling,
 }
 import ./graph { Graph, Leg, Score, is_least_of, needs_leg, first_stop }
 import ./method { Method }

@@ -69,14 +69,6 @@ proof fn no_overlap_no_repeat(rung: RowSet, before: [Row], more: RowSet, added: 
   }
 }
 
-spec fn goes_on_from(calling: [Int], start: [Int]) -> Bool {
-  start.size < calling.size and begins_with(calling, start)
-}
-
-spec fn begins_with(calling: [Int], start: [Int]) -> Bool {
-  start.size <= calling.size and every at, choice in start { calling[at] == choice }
-}
-
 // The touch has been found, or was for an earlier pass, or the next pass won't start above it.
 spec fn Pass.accounts_for(self, method: Method, touch: [Int], found: [Found]) -> Bool {
   length = length_of(method, touch)
@@ -95,20 +87,6 @@ spec fn Search.is_on_the_way(self, leg: Leg, calling: [Int], touch: [Int]) -> Bo
     and calls_in(calling) + leg.score.calls + rest.calls <= calls_in(touch)
     and disturbances_in(method, band, calling) + leg.score.disturbances + rest.disturbances
       <= disturbances_in(method, band, touch)
-}
-
-proof fn start_of_calling(method: Method, calling: [Int], size: Int) {
-  require is_calling(method, calling), 0 <= size <= calling.size
-  decreases calling.size
-  claim is_calling(method, calling[..size])
-  claim rows_of(method, calling[..size]).is_prefix_of(rows_of(method, calling))
-
-  if size < calling.size {
-    start_of_calling(method, calling[..calling.size - 1], size)
-    prove calling[..calling.size - 1][..size] == calling[..size]
-  } else {
-    prove calling[..size] == calling
-  }
 }
 
 // What a touch says about the choice that it makes after one of its starts.

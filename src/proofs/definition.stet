@@ -1,0 +1,71 @@
+part of definition
+
+pub spec fn goes_on_from(calling: [Int], start: [Int]) -> Bool {
+  start.size < calling.size and begins_with(calling, start)
+}
+
+pub spec fn begins_with(calling: [Int], start: [Int]) -> Bool {
+  start.size <= calling.size and every at, choice in start { calling[at] == choice }
+}
+
+pub proof fn start_of_calling(method: Method, calling: [Int], size: Int) {
+  require is_calling(method, calling), 0 <= size <= calling.size
+  decreases calling.size
+  claim is_calling(method, calling[..size])
+  claim rows_of(method, calling[..size]).is_prefix_of(rows_of(method, calling))
+
+  if size < calling.size {
+    start_of_calling(method, calling[..calling.size - 1], size)
+    prove calling[..calling.size - 1][..size] == calling[..size]
+  } else {
+    prove calling[..size] == calling
+  }
+}
+
+// Two callings that have the same rows and start alike make the same choice next.
+proof fn same_rows_same_start(method: Method, a: [Int], b: [Int], size: Int) {
+  require is_calling(method, a), is_calling(method, b), rows_of(method, a) == rows_of(method, b)
+  require 0 <= size <= min(a.size, b.size)
+  claim a[..size] == b[..size]
+
+  if size > 0 {
+    same_rows_same_start(method, a, b, size - 1)
+    start_of_calling(method, a, size)
+    start_of_calling(method, b, size)
+    before = a[..size - 1]
+    prove a[..size][..size - 1] == before and b[..size][..size - 1] == before
+    section = section_after(method, before)
+    start = row_reached(method, before)
+    from_a = choice_rows(section, a[size - 1], start)
+    from_b = choice_rows(section, b[size - 1], start)
+    prove rows_of(method, a[..size]) == rows_of(method, before) + from_a
+    prove rows_of(method, b[..size]) == rows_of(method, before) + from_b
+    prove is_first_choice(section, a[size - 1], start)
+      and is_first_choice(section, b[size - 1], start)
+    prove every at, row in from_a { row == rows_of(method, a)[length_of(method, before) + at] }
+    prove every at, row in from_b { row == rows_of(method, b)[length_of(method, before) + at] }
+    prove every at in 0..min(from_a.size, from_b.size) { from_a[at] == from_b[at] }
+    prove from_a.size == from_b.size
+    prove from_a == from_b
+    prove a[size - 1] == b[size - 1]
+  }
+}
+
+// A calling can't go on from a touch, which has come round.
+proof fn nothing_follows(method: Method, touch: [Int], longer: [Int]) {
+  require is_touch(method, touch), is_calling(method, longer)
+  claim if touch.size < longer.size { longer[..touch.size] != touch }
+
+  if touch.size < longer.size {
+    start_of_calling(method, longer, touch.size + 1)
+    prove longer[..touch.size + 1][..touch.size] == longer[..touch.size]
+  }
+}
+
+proof fn choice_moves_one_step(method: Method, calling: [Int], choice: Int) {
+  spec start = row_reached(method, calling)
+  spec rows = choice_rows(section_after(method, calling), choice, start)
+  claim every at, row in rows {
+    is_one_step(if at == 0 { start } else { rows[at - 1] }, row)
+  }
+}
