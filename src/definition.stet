@@ -151,3 +151,26 @@ pub proof fn no_bell_jumps(method: Method, calling: [Int]) {
     choice_moves_one_step(method, calling[..calling.size - 1], choice)
   }
 }
+
+// The row that the method reaches after this many sections, if no call is ever made.
+pub spec fn uncalled_row(method: Method, sections: Int) -> Row {
+  claim result.bells.size == method.stage
+
+  if sections <= 0 { return rounds(method.stage) }
+  changes = method.sections[(sections - 1) % method.sections.size].choices[plain].changes
+  row_after(uncalled_row(method, sections - 1), changes, changes.size)
+}
+
+// In each row of each section, the learners are where they'd be if no call had ever been made.
+pub proof fn undisturbed_learners_ring_plain(method: Method, band: Band, touch: [Int], done: Int) {
+  require is_touch(method, touch), disturbances_in(method, band, touch) == 0, 0 <= done < touch.size
+
+  spec section = section_after(method, touch[..done])
+  spec changes = section.choices[plain].changes
+  claim every at, row in choice_rows(section, touch[done], row_reached(method, touch[..done])) {
+    not moves_learner(band, row, row_after(uncalled_row(method, done), changes, at + 1))
+  }
+
+  learners_stay_in_place(method, band, touch, done)
+  section_stays_plain(method, band, touch, done)
+}

@@ -69,3 +69,71 @@ proof fn choice_moves_one_step(method: Method, calling: [Int], choice: Int) {
     is_one_step(if at == 0 { start } else { rows[at - 1] }, row)
   }
 }
+
+proof fn start_is_undisturbed(method: Method, band: Band, calling: [Int], size: Int) {
+  require 0 <= size <= calling.size
+  decreases calling.size
+  claim 0
+    <= disturbances_in(method, band, calling[..size])
+    <= disturbances_in(method, band, calling)
+
+  if size < calling.size {
+    start_is_undisturbed(method, band, calling[..calling.size - 1], size)
+    prove calling[..calling.size - 1][..size] == calling[..size]
+  } else {
+    prove calling[..size] == calling
+    if size > 0 {
+      start_is_undisturbed(method, band, calling[..size - 1], size - 1)
+    }
+  }
+}
+
+// Learners who start in the same places and ring the same changes stay in the same places.
+proof fn same_path(band: Band, a: Row, b: Row, changes: [Change], count: Int) {
+  require a.bells.size == b.bells.size, not moves_learner(band, a, b)
+  claim not moves_learner(band, row_after(a, changes, count), row_after(b, changes, count))
+
+  if count > 0 { same_path(band, a, b, changes, count - 1) }
+}
+
+// If the learners start a section where they would with no calls, they stay so all through it.
+proof fn section_stays_plain(method: Method, band: Band, touch: [Int], done: Int) {
+  require is_touch(method, touch), disturbances_in(method, band, touch) == 0, 0 <= done < touch.size
+
+  spec section = section_after(method, touch[..done])
+  spec changes = section.choices[plain].changes
+  spec start = row_reached(method, touch[..done])
+
+  require not moves_learner(band, start, uncalled_row(method, done))
+
+  claim every at, row in choice_rows(section, touch[done], start) {
+    not moves_learner(band, row, row_after(uncalled_row(method, done), changes, at + 1))
+  } by {
+    start_of_calling(method, touch, done + 1)
+    start_is_undisturbed(method, band, touch, done + 1)
+    start_is_undisturbed(method, band, touch, done)
+    prove touch[..done + 1][..done] == touch[..done]
+    prove not disturbs(band, section, touch[done], start)
+    prove not moves_learner(band, row, row_after(start, changes, at + 1))
+    same_path(band, start, uncalled_row(method, done), changes, at + 1)
+  }
+}
+
+proof fn learners_stay_in_place(method: Method, band: Band, touch: [Int], done: Int) {
+  require is_touch(method, touch), disturbances_in(method, band, touch) == 0, 0 <= done < touch.size
+  claim not moves_learner(band, row_reached(method, touch[..done]), uncalled_row(method, done))
+
+  if done > 0 {
+    learners_stay_in_place(method, band, touch, done - 1)
+    section_stays_plain(method, band, touch, done - 1)
+    start_of_calling(method, touch, done)
+    start_of_calling(method, touch, done + 1)
+    prove touch[..done + 1][..done] == touch[..done]
+      and touch[..done][..done - 1] == touch[..done - 1]
+    section = section_after(method, touch[..done - 1])
+    rows = choice_rows(section, touch[done - 1], row_reached(method, touch[..done - 1]))
+    prove rows.size > 0 and row_reached(method, touch[..done]) == rows[rows.size - 1]
+    prove not is_rounds(row_reached(method, touch[..done]))
+    prove rows.size == section.choices[plain].changes.size
+  }
+}
