@@ -98,6 +98,7 @@ pub fn Search.run<E>(self, visit: fn(Score, [Int]) fails E) -> Outcome {
   var work_left: Int = @limits.work, last_cost = 0, stride = 0
   loop {
     invariant @limits.min_length <= shortest <= longest and stride >= 0
+    invariant 0 <= work_left <= @limits.work - tally.found.size
     invariant are_wanted(@graph.method, @limits, tally.found)
     invariant every touch in tally.found { touch.score.length < shortest }
     invariant misses_none(@graph.method, @limits, tally.found, :cut_short(shortest))
@@ -139,6 +140,7 @@ fn Pass.explore<E>(
   visit: fn(Score, [Int]) fails E,
 ) {
   proved require @shortest >= search.limits.min_length
+  proved require 0 <= @work_left <= search.limits.work - tally.found.size
   proved require search.has_reached(stop, @calling, so_far)
   proved require @rung.is_set_of(rows_of(search.graph.method, @calling))
   proved require are_wanted(search.graph.method, search.limits, tally.found)
@@ -162,6 +164,7 @@ fn Pass.explore<E>(
     }
   }
 
+  claim 0 <= @work_left <= search.limits.work - tally.found.size
   claim @shortest == old @shortest and @longest == old @longest
   claim if @next_length is some(next) { next > @longest or @next_length == old @next_length }
   claim if succeeds {
@@ -198,6 +201,7 @@ fn Pass.explore<E>(
       }
     }
 
+    invariant 0 <= @work_left <= search.limits.work - tally.found.size
     invariant @shortest == old @shortest and @longest == old @longest
     invariant if @next_length is some(next) { next > @longest or @next_length == old @next_length }
     invariant @calling == calling and @rung.is_set_of(rows_of(method, calling))

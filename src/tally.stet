@@ -13,6 +13,9 @@ pub type Tally { pub readonly counts: Map<Score, Int>, pub readonly found: Proof
 
 pub spec fn count_with_score(found: [Found], score: Score) -> Int {
   opaque
+
+  claim result <= found.size
+
   found.count(touch => touch.score == score)
 }
 
@@ -24,6 +27,7 @@ pub fn Tally.new() -> Tally {
 
 pub fn Tally.add(edit self, score: Score, calling: ProofOnly<List<Int>>) {
   proved require every touch in @found { touch.calling != calling }
+  proved require @found.size < Int.max_value()  // Otherwise `increment` might not add one.
   claim @found == old @found + [Found { score, calling }]
 
   prove every other: Score {
@@ -31,7 +35,7 @@ pub fn Tally.add(edit self, score: Score, calling: ProofOnly<List<Int>>) {
       == count_with_score(@found, other) + Int(other == score)
   }
 
-  @counts.get_or_insert(score, 0) += 1
+  @counts.increment(score)
   prove every other: Score {
     (@counts.get(other) else 0) == ((old @counts).get(other) else 0) + Int(other == score)
   }
