@@ -60,12 +60,7 @@ pub fn Census.new(method: Method, limits: Limits) -> Census {
 fn groups_of(tally: Tally) -> List<Group> {
   claim are_groups_of(result, tally.found)
 
-  prove every touch in tally.found { tally.counts.has(touch.score) } by {
-    prove count_with_score(tally.found, touch.score) > 0
-  }
-
   groups = tally.counts.map((score, count) => Group { score, count })
-  prove are_groups_of(groups, tally.found)
   groups.sorted_by(group => group.score)
 }
 

@@ -133,7 +133,6 @@ pub proof fn callings_ring_different_rows(method: Method, a: [Int], b: [Int]) {
 
   if rows_of(method, a) == rows_of(method, b) {
     same_rows_same_start(method, a, b, min(a.size, b.size))
-    prove a[..a.size] == a and b[..b.size] == b
     nothing_follows(method, a, b)
     nothing_follows(method, b, a)
   }

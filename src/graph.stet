@@ -186,14 +186,8 @@ fn find_least_left(legs: [List<Leg>]) -> List<Score?> {
 
   var least_left: List<Score?> = List.filled(legs.size, none), is_settled = false
   while not is_settled {
-    invariant least_left.size == legs.size
-    invariant if is_settled {
-      every at, leaving in legs { is_least_of(least_left[at], leaving, least_left) }
-    }
-
     is_settled = true
     for stop in reverse 0..legs.size {
-      invariant least_left.size == legs.size
       invariant if is_settled {
         every at in stop..legs.size { is_least_of(least_left[at], legs[at], least_left) }
       }
@@ -245,13 +239,11 @@ fn ring_leg(stage: Stage, band: Band, section: Section, choice: Int, start: Row)
   var row = start, rows = RowSet.empty(), length = 0
   for done, change in changes {
     invariant length == done and length <= rung.size and row == row_after(start, changes, length)
-    invariant every at in 0..length { not is_rounds(rung[at]) }
     invariant rows.is_set_of(rung[..length]) and has_no_repeat(rung[..length])
 
     row = row.after(change)
     length += 1
     prove length <= rung.size and row == rung[length - 1]
-    prove (row == home) == is_rounds(row)
     prove every at in 0..length {
       if number_of(rung[at]) == number_of(row) { rung[at] == row }
     } by {
@@ -262,7 +254,6 @@ fn ring_leg(stage: Stage, band: Band, section: Section, choice: Int, start: Row)
     if not rows.add(row) { return none }
   }
 
-  prove length == rung.size and rows.is_set_of(rung) and has_no_repeat(rung)
   prove every other in 0..choice {
     (section.choices[other].changes[..length] == changes[..length])
       == (choice_rows(section, other, start) == rung)

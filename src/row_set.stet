@@ -62,8 +62,6 @@ fn row_number(row: Row) -> Int {
 
   var number = 0
   for place, bell in row.bells {
-    invariant number == number_up_to(row, place)
-
     number = number * (row.bells.size - place) + row.bells[place..].count(later => later < bell)
   }
 

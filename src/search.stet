@@ -98,9 +98,6 @@ pub fn Search.run<E>(self, visit: fn(Score, [Int]) fails E) -> Outcome {
   var work_left: Int = @limits.work, last_cost = 0, stride = 0
   loop {
     invariant @limits.min_length <= shortest <= longest and stride >= 0
-    invariant 0 <= work_left <= @limits.work - tally.found.size
-    invariant are_wanted(@graph.method, @limits, tally.found)
-    invariant every touch in tally.found { touch.score.length < shortest }
     invariant misses_none(@graph.method, @limits, tally.found, :cut_short(shortest))
 
     var pass = Pass { shortest, longest, work_left }

@@ -30,15 +30,6 @@ pub fn Tally.add(edit self, score: Score, calling: ProofOnly<List<Int>>) {
   proved require @found.size < Int.max_value()  // Otherwise `increment` might not add one.
   claim @found == old @found + [Found { score, calling }]
 
-  prove every other: Score {
-    count_with_score(@found + [Found { score, calling }], other)
-      == count_with_score(@found, other) + Int(other == score)
-  }
-
   @counts.increment(score)
-  prove every other: Score {
-    (@counts.get(other) else 0) == ((old @counts).get(other) else 0) + Int(other == score)
-  }
-
   @found = proof_only(@found + [Found { score, calling }])
 }

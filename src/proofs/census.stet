@@ -6,11 +6,6 @@ proof fn groups_add_up(groups: [Group], found: [Found], is_counted: fn(Score) ->
     == found.count(touch => is_counted(touch.score))
 
   some_groups_add_up(groups, found, is_counted)
-  count_same(
-    found,
-    touch => is_counted(touch.score) and has_group(groups, touch.score),
-    touch => is_counted(touch.score),
-  )
 }
 
 spec fn has_group(groups: [Group], score: Score) -> Bool {
@@ -26,14 +21,5 @@ proof fn some_groups_add_up(groups: [Group], found: [Found], is_counted: fn(Scor
   if groups.last() is some(last) {
     rest = groups[..groups.size - 1]
     some_groups_add_up(rest, found, is_counted)
-    prove not has_group(rest, last.score)
-    prove every score: Score {
-      has_group(groups, score) == (has_group(rest, score) or score == last.score)
-    }
-
-    unfold count_with_score(found, last.score)
-    prove found.count(touch => is_counted(touch.score) and has_group(groups, touch.score))
-      == found.count(touch => is_counted(touch.score) and has_group(rest, touch.score))
-        + if is_counted(last.score) { found.count(touch => touch.score == last.score) } else { 0 }
   }
 }

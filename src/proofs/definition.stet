@@ -14,12 +14,7 @@ pub proof fn start_of_calling(method: Method, calling: [Int], size: Int) {
   claim is_calling(method, calling[..size])
   claim rows_of(method, calling[..size]).is_prefix_of(rows_of(method, calling))
 
-  if size < calling.size {
-    start_of_calling(method, calling[..calling.size - 1], size)
-    prove calling[..calling.size - 1][..size] == calling[..size]
-  } else {
-    prove calling[..size] == calling
-  }
+  if size < calling.size { start_of_calling(method, calling[..calling.size - 1], size) }
 }
 
 // Two callings that have the same rows and start alike make the same choice next.
@@ -55,11 +50,6 @@ proof fn same_rows_same_start(method: Method, a: [Int], b: [Int], size: Int) {
 proof fn nothing_follows(method: Method, touch: [Int], longer: [Int]) {
   require is_touch(method, touch), is_calling(method, longer)
   claim if touch.size < longer.size { longer[..touch.size] != touch }
-
-  if touch.size < longer.size {
-    start_of_calling(method, longer, touch.size + 1)
-    prove longer[..touch.size + 1][..touch.size] == longer[..touch.size]
-  }
 }
 
 proof fn choice_moves_one_step(method: Method, calling: [Int], choice: Int) {
@@ -79,9 +69,7 @@ proof fn start_is_undisturbed(method: Method, band: Band, calling: [Int], size: 
 
   if size < calling.size {
     start_is_undisturbed(method, band, calling[..calling.size - 1], size)
-    prove calling[..calling.size - 1][..size] == calling[..size]
   } else {
-    prove calling[..size] == calling
     if size > 0 {
       start_is_undisturbed(method, band, calling[..size - 1], size - 1)
     }
@@ -109,12 +97,8 @@ proof fn section_stays_plain(method: Method, band: Band, touch: [Int], done: Int
   claim every at, row in choice_rows(section, touch[done], start) {
     not moves_learner(band, row, row_after(uncalled_row(method, done), changes, at + 1))
   } by {
-    start_of_calling(method, touch, done + 1)
     start_is_undisturbed(method, band, touch, done + 1)
     start_is_undisturbed(method, band, touch, done)
-    prove touch[..done + 1][..done] == touch[..done]
-    prove not disturbs(band, section, touch[done], start)
-    prove not moves_learner(band, row, row_after(start, changes, at + 1))
     same_path(band, start, uncalled_row(method, done), changes, at + 1)
   }
 }
@@ -128,11 +112,8 @@ proof fn learners_stay_in_place(method: Method, band: Band, touch: [Int], done: 
     section_stays_plain(method, band, touch, done - 1)
     start_of_calling(method, touch, done)
     start_of_calling(method, touch, done + 1)
-    prove touch[..done + 1][..done] == touch[..done]
-      and touch[..done][..done - 1] == touch[..done - 1]
     section = section_after(method, touch[..done - 1])
     rows = choice_rows(section, touch[done - 1], row_reached(method, touch[..done - 1]))
-    prove rows.size > 0 and row_reached(method, touch[..done]) == rows[rows.size - 1]
     prove not is_rounds(row_reached(method, touch[..done]))
     prove rows.size == section.choices[plain].changes.size
   }

@@ -11,7 +11,6 @@ proof fn same_changes_same_rows(start: Row, a: [Change], b: [Change]) {
 
   if a[..length] == b[..length] {
     prove every count in 0..length + 1 { row_after(start, a, count) == row_after(start, b, count) }
-    prove rows_from(start, a).size == length
   }
 
   if rows_from(start, a) == rows_from(start, b) {

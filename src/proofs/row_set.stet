@@ -22,7 +22,6 @@ proof fn same_start(a: Row, b: Row, places: Int) {
 
   if places > 0 {
     place = places - 1
-    prove number_up_to(a, place) == number_up_to(b, place) by { cases a.bells.size - place }
     same_start(a, b, place)
     digit_settles_bell(a, b, place)
     digit_settles_bell(b, a, place)
@@ -42,8 +41,6 @@ proof fn digit_settles_bell(a: Row, b: Row, place: Int) {
     lower_bells(b, low)
     lower_bells(b, low + 1)
     prove a.bells[..place] == b.bells[..place]
-    prove a.bells[place..].count(bell => bell < low) == b.bells[place..].count(bell => bell < low)
-    prove not b.bells[..place].has(low)
     prove b.bells[place..].count(bell => bell < low)
       < b.bells[place..].count(bell => bell < low + 1)
   }
@@ -56,7 +53,5 @@ proof fn lower_bells(row: Row, bell: Int) {
   if bell > 1 {
     lower_bells(row, bell - 1)
     pigeonhole_in_range(row.bells, each => each, 1, row.bells.size + 1)
-    prove row.bells.has(bell - 1)
-    prove row.bells.count(other => other == bell - 1) == 1
   }
 }

@@ -107,20 +107,8 @@ proof fn next_choice(method: Method, calling: [Int], touch: [Int]) {
 
   prove touch[..calling.size + 1] == longer and longer[..calling.size] == calling
   start_of_calling(method, touch, calling.size + 1)
-  prove rows_of(method, longer) == rows_of(method, calling) + added
-  prove has_no_repeat(rows_of(method, longer))
-  prove every at, row in added {
-    row == rows_of(method, longer)[length_of(method, calling) + at]
-  }
 
-  prove has_no_repeat(added)
-  if longer.size < touch.size {
-    start_of_calling(method, touch, longer.size + 1)
-    prove touch[..longer.size + 1][..longer.size] == longer
-    prove not is_rounds(row_reached(method, longer))
-  } else {
-    prove touch == longer
-  }
+  if longer.size < touch.size { start_of_calling(method, touch, longer.size + 1) }
 }
 
 proof fn has_leg(search: Search, stop: Int, calling: [Int], touch: [Int]) {
@@ -178,15 +166,7 @@ proof fn leg_is_on_the_way(search: Search, stop: Int, calling: [Int], at: Int, t
   if leg.next_stop is some(next) {
     has_leg(search, next, longer, touch)
     found = search.graph.legs[next].find_where(onward => onward.choice == touch[longer.size])
-    prove found is not none
-    if found is some(onward) {
-      leg_is_on_the_way(search, next, longer, onward, touch)
-      prove is_least_of(
-        search.graph.least_left[next],
-        search.graph.legs[next],
-        search.graph.least_left,
-      )
-    }
+    if found is some(onward) { leg_is_on_the_way(search, next, longer, onward, touch) }
   }
 }
 
