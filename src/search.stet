@@ -6,7 +6,7 @@ import ./definition {
   begins_with, calls_in, choice_rows, disturbances_in, goes_on_from, has_no_repeat, has_score,
   is_calling, is_touch, is_wanted, length_of, row_reached, rows_of, section_after, start_of_calling,
 }
-import ./graph { Graph, Leg, Score, is_least_of, needs_leg, first_stop }
+import ./graph { Graph, Leg, Score, first_stop, needs_leg }
 import ./method { Method }
 import ./row_set { RowSet, number_is_in_range, number_of, numbers_differ }
 import ./rows { Row, Stage, extent, is_rounds }
@@ -86,12 +86,7 @@ pub fn Search.run<E>(self, visit: fn(Score, [Int]) fails E) -> Outcome {
   }
 
   var tally = Tally()
-  prove every calling: List<Int> {
-    if is_touch(@graph.method, calling) { length_of(@graph.method, calling) <= extent(@stage) }
-  } by {
-    no_longer_than_extent(@graph.method, calling)
-  }
-
+  proof none_is_longer_than_extent(@graph.method)
   if @limits.min_length > extent(@stage) { return Outcome { tally, coverage: :complete } }
 
   var shortest: Int = @limits.min_length, longest = shortest
@@ -101,6 +96,7 @@ pub fn Search.run<E>(self, visit: fn(Score, [Int]) fails E) -> Outcome {
     invariant misses_none(@graph.method, @limits, tally.found, :cut_short(shortest))
 
     var pass = Pass { shortest, longest, work_left }
+    proof has_every_leg(self, first_stop, [])
     pass.explore(self, first_stop, Score {}, edit tally, visit) catch OutOfWork { .. } {
       return Outcome { tally, coverage: :cut_short(shortest) }
     }
@@ -136,84 +132,28 @@ fn Pass.explore<E>(
   edit tally: Tally,
   visit: fn(Score, [Int]) fails E,
 ) {
-  proved require @shortest >= search.limits.min_length
-  proved require 0 <= @work_left <= search.limits.work - tally.found.size
   proved require search.has_reached(stop, @calling, so_far)
-  proved require @rung.is_set_of(rows_of(search.graph.method, @calling))
-  proved require are_wanted(search.graph.method, search.limits, tally.found)
-  proved require every touch in tally.found {
-    touch.score.length < @shortest or not goes_on_from(touch.calling, @calling)
-  }
+  spec legs = search.graph.legs[stop]
+  proved require @is_in_order(search, tally.found) and @has_rung(search, @calling)
+  proved require @has_none_from(@calling, tally.found)
 
-  claim are_wanted(search.graph.method, search.limits, tally.found)
-  claim (old tally.found).is_prefix_of(tally.found)
-  claim every at in (old tally.found.size)..tally.found.size {
-    goes_on_from(tally.found[at].calling, old @calling) and tally.found[at].score.length <= @longest
-  }
+  // Even if it's stopped, all that it has added are touches that go on from here.
+  claim @is_in_order(search, tally.found) and @follows(old self)
+  claim @has_only_added(old @calling, legs, old tally.found, tally.found)
 
-  claim if old @next_length is some(was) { @next_length is some(next) and next <= was }
-  claim if succeeds {
-    every touch: List<Int> {
-      if is_wanted(search.graph.method, search.limits, touch)
-          and goes_on_from(touch, old @calling) {
-        @accounts_for(search.graph.method, touch, tally.found)
-      }
-    }
-  }
+  // Otherwise it has dealt with every such touch, and is back where it began.
+  claim if succeeds { @has_covered(search, old @calling, legs, tally.found) }
+  claim if succeeds { @has_rung(search, old @calling) }
 
-  claim 0 <= @work_left <= search.limits.work - tally.found.size
-  claim @shortest == old @shortest and @longest == old @longest
-  claim if @next_length is some(next) { next > @longest or @next_length == old @next_length }
-  claim if succeeds {
-    @calling == old @calling and @rung.is_set_of(rows_of(search.graph.method, @calling))
-  }
-
-  spec method = search.graph.method
   spec calling = @calling
-  prove every touch: List<Int> {
-    if is_wanted(method, search.limits, touch) and goes_on_from(touch, calling) {
-      any leg in search.graph.legs[stop] { leg.choice == touch[calling.size] }
-    }
-  } by {
-    has_leg(search, stop, calling, touch)
-  }
-
   for at, leg in search.graph.legs[stop] {
-    invariant are_wanted(method, search.limits, tally.found)
-    invariant (old tally.found).is_prefix_of(tally.found)
-    invariant every new in (old tally.found.size)..tally.found.size {
-      goes_on_from(tally.found[new].calling, calling)
-        and tally.found[new].score.length <= @longest
-        and at > 0
-        and tally.found[new].calling[calling.size] <= search.graph.legs[stop][at - 1].choice
-    }
+    invariant @is_in_order(search, tally.found)
+      and @follows(old self)
+      and @has_rung(search, calling)
+    invariant @has_only_added(calling, legs[..at], old tally.found, tally.found)
+    invariant @has_covered(search, calling, legs[..at], tally.found)
 
-    invariant if old @next_length is some(was) { @next_length is some(next) and next <= was }
-    invariant every touch: List<Int> {
-      if is_wanted(method, search.limits, touch)
-          and goes_on_from(touch, calling)
-          and at > 0
-          and touch[calling.size] <= search.graph.legs[stop][at - 1].choice {
-        @accounts_for(method, touch, tally.found)
-      }
-    }
-
-    invariant 0 <= @work_left <= search.limits.work - tally.found.size
-    invariant @shortest == old @shortest and @longest == old @longest
-    invariant if @next_length is some(next) { next > @longest or @next_length == old @next_length }
-    invariant @calling == calling and @rung.is_set_of(rows_of(method, calling))
-
-    prove every touch: List<Int> {
-      if is_wanted(method, search.limits, touch)
-          and goes_on_from(touch, calling)
-          and touch[calling.size] == leg.choice {
-        search.is_on_the_way(leg, calling, touch) and not @rung.overlaps(leg.rows)
-      }
-    } by {
-      leg_is_on_the_way(search, stop, calling, at, touch)
-      leg_is_clear(search, stop, calling, at, @rung, touch)
-    }
-
+    proof keeps_every_touch(search, stop, calling, at, @rung)
     if @work_left == 0 { fail OutOfWork {} }
     @work_left -= 1
 
@@ -226,13 +166,11 @@ fn Pass.explore<E>(
 
     score = so_far.plus(leg.score)
     proof take_leg(search, stop, calling, so_far, @rung, at, score)
-    prove at == 0 or search.graph.legs[stop][at - 1].choice < leg.choice
     @calling.push(leg.choice)
-    prove every touch in tally.found {
-      touch.score.length < @shortest or not begins_with(touch.calling, @calling)
-    }
-
+    prove every earlier in legs[..at] { earlier.choice < leg.choice }
+    prove @has_none_from(@calling, tally.found)
     if leg.next_stop is some(next) {
+      proof has_every_leg(search, next, @calling)
       @rung.toggle(leg.rows)
       @explore(search, next, score, edit tally, visit)
       @rung.toggle(leg.rows)

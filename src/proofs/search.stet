@@ -69,6 +69,63 @@ proof fn no_overlap_no_repeat(rung: RowSet, before: [Row], more: RowSet, added: 
   }
 }
 
+// What holds of a pass and its finds at every moment. Each find has used up some of the work.
+spec fn Pass.is_in_order(self, search: Search, found: [Found]) -> Bool {
+  @shortest >= search.limits.min_length
+    and 0 <= @work_left <= search.limits.work - found.size
+    and are_wanted(search.graph.method, search.limits, found)
+    and if @next_length is some(next) { next > @longest }
+}
+
+// It's the same pass later on, when the next one can only have come to start lower.
+spec fn Pass.follows(self, before: Pass) -> Bool {
+  @shortest == before.shortest
+    and @longest == before.longest
+    and if before.next_length is some(was) { @next_length is some(next) and next <= was }
+}
+
+spec fn Pass.has_rung(self, search: Search, calling: [Int]) -> Bool {
+  @calling == calling and @rung.is_set_of(rows_of(search.graph.method, calling))
+}
+
+// This pass has yet to find a touch that begins with the calling.
+spec fn Pass.has_none_from(self, calling: [Int], found: [Found]) -> Bool {
+  every touch in found {
+    touch.score.length < @shortest or not begins_with(touch.calling, calling)
+  }
+}
+
+// The touch begins with the calling, and then takes one of these legs.
+spec fn takes_one_of(touch: [Int], calling: [Int], legs: [Leg]) -> Bool {
+  goes_on_from(touch, calling) and any leg in legs { leg.choice == touch[calling.size] }
+}
+
+spec fn Pass.has_only_added(
+  self,
+  calling: [Int],
+  legs: [Leg],
+  before: [Found],
+  found: [Found],
+) -> Bool {
+  before.is_prefix_of(found) and every at in before.size..found.size {
+    takes_one_of(found[at].calling, calling, legs) and found[at].score.length <= @longest
+  }
+}
+
+spec fn Pass.has_covered(
+  self,
+  search: Search,
+  calling: [Int],
+  legs: [Leg],
+  found: [Found],
+) -> Bool {
+  every touch: List<Int> {
+    if is_wanted(search.graph.method, search.limits, touch) and takes_one_of(touch, calling, legs) {
+      @accounts_for(search.graph.method, touch, found)
+    }
+  }
+}
+
 // The touch has been found, or was for an earlier pass, or the next pass won't start above it.
 spec fn Pass.accounts_for(self, method: Method, touch: [Int], found: [Found]) -> Bool {
   length = length_of(method, touch)
@@ -111,6 +168,17 @@ proof fn next_choice(method: Method, calling: [Int], touch: [Int]) {
   if longer.size < touch.size { start_of_calling(method, touch, longer.size + 1) }
 }
 
+proof fn has_every_leg(search: Search, stop: Int, calling: [Int]) {
+  require search.is_at(stop, calling)
+  claim every touch: List<Int> {
+    if is_touch(search.graph.method, touch) and goes_on_from(touch, calling) {
+      takes_one_of(touch, calling, search.graph.legs[stop])
+    }
+  } by {
+    has_leg(search, stop, calling, touch)
+  }
+}
+
 proof fn has_leg(search: Search, stop: Int, calling: [Int], touch: [Int]) {
   require search.is_at(stop, calling),
     is_touch(search.graph.method, touch),
@@ -145,6 +213,24 @@ proof fn follow_leg(search: Search, stop: Int, calling: [Int], at: Int) {
   prove row_reached(method, longer) == added[added.size - 1]
   prove longer.size % method.sections.size
     == (calling.size % method.sections.size + 1) % method.sections.size
+}
+
+// None of the search's reasons to leave a leg loses a touch that takes it.
+proof fn keeps_every_touch(search: Search, stop: Int, calling: [Int], at: Int, rung: RowSet) {
+  require search.is_at(stop, calling), 0 <= at < search.graph.legs[stop].size
+  require rung.is_set_of(rows_of(search.graph.method, calling))
+
+  spec leg = search.graph.legs[stop][at]
+  claim every touch: List<Int> {
+    if is_touch(search.graph.method, touch)
+        and goes_on_from(touch, calling)
+        and touch[calling.size] == leg.choice {
+      search.is_on_the_way(leg, calling, touch) and not rung.overlaps(leg.rows)
+    }
+  } by {
+    leg_is_on_the_way(search, stop, calling, at, touch)
+    leg_is_clear(search, stop, calling, at, rung, touch)
+  }
 }
 
 proof fn leg_is_on_the_way(search: Search, stop: Int, calling: [Int], at: Int, touch: [Int]) {
@@ -201,6 +287,14 @@ proof fn leg_is_clear(
   } by {
     prove rows[i] == a and rows[before.size + j] == b
     numbers_differ(a, b)
+  }
+}
+
+proof fn none_is_longer_than_extent(method: Method) {
+  claim every touch: List<Int> {
+    if is_touch(method, touch) { length_of(method, touch) <= extent(method.stage) }
+  } by {
+    no_longer_than_extent(method, touch)
   }
 }
 
