@@ -112,9 +112,5 @@ proof fn learners_stay_in_place(method: Method, band: Band, touch: [Int], done: 
     section_stays_plain(method, band, touch, done - 1)
     start_of_calling(method, touch, done)
     start_of_calling(method, touch, done + 1)
-    section = section_after(method, touch[..done - 1])
-    rows = choice_rows(section, touch[done - 1], row_reached(method, touch[..done - 1]))
-    prove not is_rounds(row_reached(method, touch[..done]))
-    prove rows.size == section.choices[plain].changes.size
   }
 }

@@ -40,7 +40,6 @@ proof fn digit_settles_bell(a: Row, b: Row, place: Int) {
     lower_bells(a, low)
     lower_bells(b, low)
     lower_bells(b, low + 1)
-    prove a.bells[..place] == b.bells[..place]
     prove b.bells[place..].count(bell => bell < low)
       < b.bells[place..].count(bell => bell < low + 1)
   }
