@@ -100,7 +100,8 @@ pub fn Figure.text(self) -> Text {
 
 // The count in words that can end a sentence.
 pub fn Figure.phrase(self) -> Text {
-  claim if not @is_exact { result.ends_with(", which is a lower bound") }
+  spec plain = @number.with_noun("touch", "touches")
+  claim result == if @is_exact { plain } else { "{plain}, which is a lower bound" }
 
   touches = @number.with_noun("touch", "touches")
   if @is_exact { touches } else { "{touches}, which is a lower bound" }
