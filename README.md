@@ -87,16 +87,36 @@ Short touches are found first, so to reach long ones, use `--min-length`, `--max
 
 ## What's proved, and what's tested
 
-**Proved.** Whenever changes are rung into a touch, it starts and ends in rounds, no other row
-repeats, no bell moves more than one place between rows, and each row follows from the one before by
-the next change. The function that words a count writes "at least" just when the search reports that
-it was cut short.
+src/definition.stet says what a touch, its length, its calls and its disturbances are. The proofs
+start from the method and the limits as they've been read, and hold for every one of them, whenever
+the program gives an answer.
 
-**Checked at run time.** The search itself isn't proved. So each touch that's listed or shown is
-first rung by the proved code, and the program stops if it isn't a touch of the expected length.
-Touches that are only counted aren't rung.
+**Proved.**
 
-**Only tested.** That the search finds every touch once, counts its calls and disturbances, and keeps
-to the limits, is tested against a slow model on real and made-up methods. Also only tested are
-reading notation, placing calls, noticing the work limit, numbering and ordering the touches, and
-laying out the output.
+- Every touch that's counted starts and ends in rounds, repeats no other row, and moves no bell more
+  than one place between rows. It rings only the method and its calls, keeps within the limits, and
+  is counted under its true length, calls and disturbances.
+- No touch is counted twice, even if two callings would ring its rows. So no count is too high.
+- A complete search misses no touch, so its counts are exact. One that's cut short misses none that's
+  shorter than the length it reports.
+- A count is worded as a lower bound just when the search was cut short, and the code that lays out
+  the output is never given a count's bare number. The answers of `count`, `list` and `show` are
+  printed in one place, which puts INCOMPLETE first just when the search was cut short.
+- In a touch with no disturbing calls, the learners ring the places that they would with no calls.
+- The code that rings a touch for `list` and `show` only gives one that starts and ends in rounds,
+  repeats no other row, moves no bell more than one place, and follows the changes that it's given.
+
+**Checked at run time.** As a method is read, each part of its lead is checked to have choices of one
+length, for the right number of bells. Each touch that's listed or shown is rung afresh from its
+calling, and the program stops if it isn't a touch of the length that the search gave.
+
+**Only tested.**
+
+- Reading the options and the notation, and placing the calls in the lead.
+- That a search ends without a crash, and is only cut short when it has used up its work limit.
+- Numbering the touches, putting first those that suit a learner, and fetching one by its number.
+- Which count goes in which cell, the rest of the warning's words, the callings' letters, and what
+  `show` writes beside the rows, including which learners a call disturbs.
+
+The tests compare the search, and all that the three commands print, with a slow model, on real and
+made-up methods and at many work limits. test/run.sh runs the largest searches on the built program.
