@@ -250,6 +250,14 @@ test "only the touches that the band can manage are listed" with scenarios {
   })
 }
 
+test "long touches are found even if none has exactly the minimum length" with scenarios {
+  with_tool(() => {
+    minor = "-b 6 -m x16x16x16,12 -c bob=14 -c single=1234 --work-limit 50000"
+    result = run_command("show 1 {minor} --min-length 400 --max-length 720")
+    expect result.exit_code == 0 and result.stdout.contains(": 408 changes, ")
+  })
+}
+
 test "limits that make no sense are refused" with scenarios {
   with_tool(() => {
     expect_refusal(
