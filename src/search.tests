@@ -137,6 +137,19 @@ test "a search that's far too large still finds all the short touches" {
     == scores(method, Limits { max_length: 96 })
 }
 
+type MinorLength = Int where 1 <= it <= 720
+
+// Each of these has extents, so there's a touch to find above any minimum.
+test "a search that's far too large finds touches, whatever their minimum" (shortest: MinorLength) {
+  method = each(
+    samples.plain_bob_minor(),
+    Method.parse(6, "x36x14x12x36x14x56,12", ["bob=14", "single=1234"]),
+    Method.parse(6, "34x34.16x12x16x12x16,16", ["bob=14", "single=1456"]),
+  )
+  (found, _) = callings(method, Limits { min_length: shortest, max_length: 720, work: 50_000 })
+  expect not found.is_empty()
+}
+
 test "a search that needs just the work that it's allowed is complete" {
   plain_course = Method.parse(5, "5.1.5.1.5,125", [])
   expect Search(plain_course, Limits { min_length: 40, max_length: 40, work: 4 })
