@@ -83,7 +83,8 @@ A search that reaches its work limit says so, and writes "at least" before every
       total         at least 7153439
 
 Short touches are found first, so to reach long ones, use `--min-length`, `--max-calls` or
-`--max-disturbing`.
+`--max-disturbing`. A count of "at least 0" doesn't mean that there are none: where calls can be made
+every few changes, as in Original, the search can use up its work on one start that never comes round.
 
 ## What's proved, and what's tested
 
@@ -114,6 +115,7 @@ calling, and the program stops if it isn't a touch of the length that the search
 
 - Reading the options and the notation, and placing the calls in the lead.
 - That a search ends without a crash, and is only cut short when it has used up its work limit.
+- That in common methods, one that's cut short still finds some touches, whatever the minimum length.
 - Numbering the touches, putting first those that suit a learner, and fetching one by its number.
 - Which count goes in which cell, the rest of the warning's words, the callings' letters, and what
   `show` writes beside the rows, including which learners a call disturbs.

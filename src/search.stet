@@ -78,7 +78,8 @@ const pass_growth = 3
 // the same order.
 //
 // It makes passes over longer and longer lengths. A single pass could spend all its work on long
-// touches that start alike, and miss the short ones.
+// touches that start alike, and miss the short ones. But a pass could also spend it all on lengths
+// that no touch has, so until a touch is found, one that uses half of it makes way for a wider one.
 pub fn Search.run<E>(self, visit: fn(Score, [Int]) fails E) -> Outcome {
   claim if succeeds { are_wanted(@graph.method, @limits, result.tally.found) }
   claim if succeeds {
@@ -95,10 +96,13 @@ pub fn Search.run<E>(self, visit: fn(Score, [Int]) fails E) -> Outcome {
     invariant @limits.min_length <= shortest <= longest and stride >= 0
     invariant misses_none(@graph.method, @limits, tally.found, :cut_short(shortest))
 
-    var pass = Pass { shortest, longest, work_left }
+    var pass = Pass { shortest, longest, work_left, halfway: work_left / 2 }
     proof has_every_leg(self, first_stop, [])
-    pass.explore(self, first_stop, Score {}, edit tally, visit) catch OutOfWork { .. } {
-      return Outcome { tally, coverage: :cut_short(shortest) }
+    pass.explore(self, first_stop, Score {}, edit tally, visit) catch Halt(halt) {
+      if halt is :out_of_work { return Outcome { tally, coverage: :cut_short(shortest) } }
+      too_long = pass.next_length else panic("a pass is only too narrow if it left something out")
+      (longest, work_left) = (too_long + (longest - shortest), pass.work_left)
+      continue
     }
 
     next_length = pass.next_length else return Outcome { tally, coverage: :complete }
@@ -114,6 +118,7 @@ type Pass {
   shortest: Int,
   longest: Int,
   work_left: Int,
+  halfway: Int,              // What `work_left` is when it has used half.
   next_length: Int? = none,  // The least length that a branch which was too long could have had.
 
   // The start of a touch, which grows and shrinks as the pass goes on.
@@ -121,7 +126,8 @@ type Pass {
   rung: RowSet = RowSet.empty(),
 }
 
-type OutOfWork {}
+// Why a pass didn't finish.
+type Halt = out_of_work | too_narrow
 
 // Each level rings at least one new row, so the recursion is never more than 720 deep.
 fn Pass.explore<E>(
@@ -141,7 +147,10 @@ fn Pass.explore<E>(
   claim @is_in_order(search, tally.found) and @follows(old self)
   claim @has_only_added(old @calling, legs, old tally.found, tally.found)
 
-  // Otherwise it has dealt with every such touch, and is back where it began.
+  // A pass is only given up while there's nothing that the next would find again.
+  claim if fails Halt.too_narrow { tally.found.is_empty() }
+
+  // If it finishes, it has dealt with every such touch, and is back where it began.
   claim if succeeds { @has_covered(search, old @calling, legs, tally.found) }
   claim if succeeds { @has_rung(search, old @calling) }
 
@@ -154,7 +163,11 @@ fn Pass.explore<E>(
     invariant @has_covered(search, calling, legs[..at], tally.found)
 
     proof keeps_every_touch(search, stop, calling, at, @rung)
-    if @work_left == 0 { fail OutOfWork {} }
+    if @work_left == 0 { fail Halt.out_of_work }
+    if @work_left == @halfway and tally.is_empty() and @next_length is not none {
+      fail Halt.too_narrow
+    }
+
     @work_left -= 1
 
     least = so_far.plus(search.graph.least_via(leg) else continue)

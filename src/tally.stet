@@ -25,6 +25,16 @@ pub fn Tally.new() -> Tally {
   Tally { counts: Map(), found: proof_only([]) }
 }
 
+pub fn Tally.is_empty(self) -> Bool {
+  claim if result { @found.is_empty() }
+
+  prove every touch in @found { count_with_score(@found, touch.score) > 0 } by {
+    unfold count_with_score(@found, touch.score)
+  }
+
+  @counts.is_empty()
+}
+
 pub fn Tally.add(edit self, score: Score, calling: ProofOnly<List<Int>>) {
   proved require every touch in @found { touch.calling != calling }
   proved require @found.size < Int.max_value()  // Otherwise `increment` might not add one.
