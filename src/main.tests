@@ -177,6 +177,14 @@ test "touches that leave the learner undisturbed are counted, and come first" wi
   })
 }
 
+test "a search that's cut short still puts an undisturbed extent first" with scenarios {
+  with_tool(() => {
+    minor = "-b 6 -m x16x16x16,12 -c bob=14 -c single=1234 --work-limit 50000"
+    output = run_command("show 1 {minor} --min-length 720 --max-length 720 --learner 2").stdout
+    expect output.starts_with("INCOMPLETE") and output.contains("Calls that disturb a learner: 0\n")
+  })
+}
+
 test "a touch is shown with the learners' paths, and the calls that disturb them" with scenarios {
   with_tool(() => {
     output = run_command("show 2 {plain_bob} -l 40 --learner 4 --learner 5").stdout
