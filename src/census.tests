@@ -56,3 +56,23 @@ test "first come just those touches in which the learner rings as if there were 
 
   expect is_undisturbed[0] and is_undisturbed.reversed().is_sorted()
 }
+
+type Bell = Int where 1 <= it <= 5
+type Length = Int where 1 <= it <= 120
+type Work = Int where 1 <= it <= 2000
+
+test "allowing disturbances never loses an undisturbed touch, at any work limit" (
+  bell: Bell,
+  min_length: Length,
+  work: Work,
+) {
+  method = each(samples.grandsire_doubles(), samples.stedman_doubles(), samples.plain_bob_minor())
+  band = Band { learners: [bell], max_disturbances: each(none, 1) }
+  limits = Limits { min_length, max_length: 720, band, work }
+  entries = Census(method, limits).entries(1, all)
+  undisturbed = Census(method, Limits { ..limits, band: Band { ..band, max_disturbances: 0 } })
+
+  callings = Set.of(entries.map(entry => entry.calling))
+  expect undisturbed.entries(1, all).all(entry => callings.has(entry.calling))
+  expect callings.size == entries.size and entries.map(entry => entry.score).is_sorted()
+}
