@@ -30,7 +30,8 @@ SPEC.md is a brief, so each of these is a decision that the owner may want to ch
   If two calls would come round before they differ from each other, the one given first is named.
 - Touches that tie are in order of their callings: plain first, and then the calls as they were given.
 - If a search is cut short, only the touches that it found are numbered, so another work limit may
-  give other numbers. A long touch that would have come first for a learner may be among the missing.
+  give other numbers. Only undisturbed touches get a second look, so one with a single disturbing call
+  may be missing while one with five is listed.
 - If calls are made partway through a lead, a calling has a letter for each part of the lead, with
   spaces between leads, and each part that's tried counts toward the work limit.
 - `list` and `show` run the search a second time to fetch their touches, so they may do twice the work.

@@ -86,6 +86,9 @@ Short touches are found first, so to reach long ones, use `--min-length`, `--max
 `--max-disturbing`. A count of "at least 0" doesn't mean that there are none: where calls can be made
 every few changes, as in Original, the search can use up its work on one start that never comes round.
 
+If there's a learner, a search that's cut short tries as many leads again, on just the undisturbed
+touches. So it has all those that `--max-disturbing 0` would find, and they still come first.
+
 ## What's proved, and what's tested
 
 src/definition.stet says what a touch, its length, its calls and its disturbances are. The proofs
@@ -117,6 +120,7 @@ calling, and the program stops if it isn't a touch of the length that the search
 - That a search ends without a crash, and is only cut short when it has used up its work limit.
 - That in common methods, one that's cut short still finds some touches, whatever the minimum length.
 - Numbering the touches, putting first those that suit a learner, and fetching one by its number.
+- That a search which is cut short has the undisturbed touches that `--max-disturbing 0` finds.
 - Which count goes in which cell, the rest of the warning's words, the callings' letters, and what
   `show` writes beside the rows, including which learners a call disturbs.
 

@@ -19,6 +19,9 @@ pub fn Band.can_manage(self, calls: Int, disturbances: Int) -> Bool {
 
 pub fn Band.has_learners(self) -> Bool { not @learners.is_empty() }
 
+// It has learners, and will ring touches that disturb them.
+pub fn Band.may_be_disturbed(self) -> Bool { @has_learners() and @max_disturbances != 0 }
+
 // Returns the learners' bells that a choice puts in another place than the plain method would, in
 // any of the first `length` rows after `start`.
 pub fn Band.disturbed_by(

@@ -4,16 +4,18 @@
 part proofs/census
 
 import ./band { Band }
+import ./definition { disturbances_in }
 import ./graph { Score }
 import ./method { Method }
 import ./search { Coverage, Limits, Outcome, Positive, Search, are_wanted, misses_none }
-import ./tally { Found, Tally, count_with_score }
+import ./tally { Found, Tally, count_with_score, have_same_scores }
 import ./touch { Touch }
 
 pub type Census {
   pub readonly method: Method,
   pub readonly band: Band,
   search: Search,
+  second_look: SecondLook?,
   groups: List<Group>,  // They're in order of score, and none is empty.
   pub readonly coverage: Coverage,
   limits: ProofOnly<Limits>,
@@ -35,6 +37,12 @@ spec fn are_groups_of(groups: [Group], found: [Found]) -> Bool {
     }
 }
 
+// A search that's cut short may have missed every touch that suits the learners. So another looks
+// for just those, and supplies them for the lengths that the first didn't finish.
+data SecondLook { search: Search, from_length: Int }
+
+fn SecondLook.supplies(self, score: Score) -> Bool { score.is_undisturbed_from(@from_length) }
+
 data Group { score: Score, count: Int }
 pub data Entry { number: Int, score: Score, calling: List<Int> }
 
@@ -44,12 +52,23 @@ pub fn Census.new(method: Method, limits: Limits) -> Census {
     and identical(result.band, limits.band)
 
   search = Search(method, limits)
-  Outcome { tally, coverage } = search.run((_, _) => {})
+  Outcome { tally: first_tally, coverage } = search.run((_, _) => {})
+
+  var tally = first_tally, second_look: SecondLook? = none
+  if coverage is :cut_short(from_length) and limits.band.may_be_disturbed() {
+    strict = Limits { ..limits, band: Band { ..limits.band, max_disturbances: 0 } }
+    look = SecondLook { search: Search(method, strict), from_length }
+    undisturbed = look.search.run((_, _) => {}).tally
+    proof can_be_merged(method, limits, strict, tally.found, undisturbed.found)
+    tally.replace_undisturbed(undisturbed, from_length)
+    second_look = look
+  }
 
   Census {
     method,
     band: limits.band,
     search,
+    second_look,
     groups: groups_of(tally),
     coverage,
     limits: proof_only(limits),
@@ -116,7 +135,7 @@ pub fn Census.entries(self, first: Positive, most: Positive) -> List<Entry> {
   wanted = min(most, total - first + 1)
 
   var next_numbers = @first_numbers(), entries = List<Entry>()
-  _ = @search.run((score, calling) => {
+  @visit_touches((score, calling) => {
     edit number = next_numbers.get(score) else panic("the first run counted every score")
     if first <= number < first + wanted { entries.push(Entry { number, score, calling }) }
     number += 1
@@ -126,6 +145,17 @@ pub fn Census.entries(self, first: Positive, most: Positive) -> List<Entry> {
   }
 
   panic("the second run finds all that the first one did")
+}
+
+// Finds the touches that were counted again. Those with the same score always come in one order.
+fn Census.visit_touches<E>(self, visit: fn(Score, [Int]) fails E) {
+  look = @second_look else {
+    _ = @search.run(visit)
+    return
+  }
+
+  _ = look.search.run((score, calling) => if look.supplies(score) { visit(score, calling) })
+  _ = @search.run((score, calling) => if not look.supplies(score) { visit(score, calling) })
 }
 
 // The number of the first touch that has each score.

@@ -19,7 +19,8 @@ data Options {
   max_calls: Count?,  // the most calls in a touch
   learners: List<Int>,  // a learner's bell. Touches that disturb it least come first
   max_disturbing: Count?,  // the most calls that may disturb a learner
-  work_limit: Positive = default_work,  // give up after trying N leads
+  // give up after trying N leads, or twice that with a learner
+  work_limit: Positive = default_work,
   command: Command,
 }
   where min_length <= max_length, "--min-length is above --max-length",

@@ -60,6 +60,11 @@ minor -c single=1234 show 1 -l 720 --min-length 720 --learner 6
 expect_line '^INCOMPLETE'
 expect_true_touch 720
 
+# No touch has 400 changes, and one that leaves a bell alone is a whole number of courses of 60.
+minor -c single=1234 show 1 -l 720 --min-length 400 --learner 3
+expect_line '^Calls that disturb a learner: 0$'
+expect_true_touch 420
+
 # Counts that couldn't be written aren't a success.
 if [ -c /dev/full ]; then
   status=0
