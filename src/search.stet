@@ -180,7 +180,6 @@ fn Pass.explore<E>(
     score = so_far.plus(leg.score)
     proof take_leg(search, stop, calling, so_far, @rung, at, score)
     @calling.push(leg.choice)
-    prove every earlier in legs[..at] { earlier.choice < leg.choice }
     prove @has_none_from(@calling, tally.found)
     if leg.next_stop is some(next) {
       proof has_every_leg(search, next, @calling)

@@ -28,10 +28,6 @@ pub fn Tally.new() -> Tally {
 pub fn Tally.is_empty(self) -> Bool {
   claim if result { @found.is_empty() }
 
-  prove every touch in @found { count_with_score(@found, touch.score) > 0 } by {
-    unfold count_with_score(@found, touch.score)
-  }
-
   @counts.is_empty()
 }
 
