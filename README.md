@@ -105,7 +105,8 @@ the program gives an answer.
   shorter than the length it reports.
 - A count is worded as a lower bound just when the search was cut short, and the code that lays out
   the output is never given a count's bare number. The answers of `count`, `list` and `show` are
-  printed in one place, which puts INCOMPLETE first just when the search was cut short.
+  printed in one place, which puts INCOMPLETE first just when the search was cut short, and then
+  names the length from which touches may be missing.
 - In a touch with no disturbing calls, the learners ring the places that they would with no calls.
 - The code that rings a touch for `list` and `show` only gives one that starts and ends in rounds,
   repeats no other row, moves no bell more than one place, and follows the changes that it's given.

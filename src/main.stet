@@ -70,6 +70,12 @@ fn print_answer(census: Census, answer: Str) {
     io.printed() is some(out) and out.starts_with("INCOMPLETE") and out.ends_with(answer)
   }
 
+  // The length that it warns of is the one below which the census misses nothing.
+  claim if succeeds and census.coverage is :cut_short(missing_from) {
+    io.printed() is some(out)
+      and out.contains("Touches of {missing_from.with_noun("change", "changes")} or more")
+  }
+
   claim if succeeds and census.coverage is :complete { io.printed() == answer.bytes }
 
   output = report.warning(census) + answer
