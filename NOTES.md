@@ -12,6 +12,10 @@ SPEC.md is a brief, so each of these is a decision that the owner may want to ch
 - **May a touch come round partway through a lead?** Yes. It ends the first time that rounds comes up.
 - **Are two callings that ring the same rows one touch?** Yes. But a calling that is started at
   another lead rings other rows, so rotations are different touches.
+- **May a learner's search go past `--work-limit`?** Yes: if it's cut short, it gets as much again for
+  the undisturbed touches. Sharing one limit would cut short some searches that now finish.
+- **May calls that end at different changes overlap?** No, so Grandsire's calls are refused as
+  `bob=3@9` and `single=3.123`. Padding the bob to `3.1` gives the same touches.
 
 ## Rules that must always hold
 
@@ -35,11 +39,13 @@ SPEC.md is a brief, so each of these is a decision that the owner may want to ch
 - If calls are made partway through a lead, a calling has a letter for each part of the lead, with
   spaces between leads, and each part that's tried counts toward the work limit.
 - `list` and `show` run the search a second time to fetch their touches, so they may do twice the work.
-- A call lies within one lead. Calls that end at different changes can't overlap. Calls that end at
-  the same change need different first letters and different changes, and can't equal the plain method.
+- A call lies within one lead. Calls that end at the same change need different first letters and
+  different changes, and can't equal the plain method.
 - A call's name is an ASCII letter, and then any letters, digits and dashes.
 - Places are written in rising order, and first and last place may be left out where they're implied.
   A change that moves no bell is refused, and so is `x` on five bells.
 - `show` writes a call's name at the first row that it replaces, and not where it would be spoken.
 - The exit code is 0 even if the search was cut short or found nothing, 1 if `show` has no touch with
-  that number, 2 for a mistake on the command line, and 3 if the output couldn't be written.
+  that number, 2 for a mistake on the command line, and 3 if the answer couldn't be written. It's 141
+  if the reader went away, as after `| head`, and 101 if the help couldn't be written.
+- If an option that takes one value is given twice, the last is used.
