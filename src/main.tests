@@ -185,6 +185,14 @@ test "a search that's cut short still puts an undisturbed extent first" with sce
   })
 }
 
+test "a learner is offered the plain course that only the first search found" with scenarios {
+  with_tool(() => {
+    stedman = "-b 5 -m 3.1.5.3.1.3,1 -c single=345@6 -c single=145 --work-limit 50"
+    output = run_command("list {stedman} --min-length 50 --max-length 120 --learner 1").stdout
+    expect output.ends_with("  pp pp pp pp pp\nTouches listed: 1 of at least 1\n")
+  })
+}
+
 test "a touch is shown with the learners' paths, and the calls that disturb them" with scenarios {
   with_tool(() => {
     output = run_command("show 2 {plain_bob} -l 40 --learner 4 --learner 5").stdout
