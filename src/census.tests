@@ -76,3 +76,25 @@ test "allowing disturbances never loses an undisturbed touch, at any work limit"
   expect undisturbed.entries(1, all).all(entry => callings.has(entry.calling))
   expect callings.size == entries.size and entries.map(entry => entry.score).is_sorted()
 }
+
+// What one search finds by itself.
+fn search_alone(method: Method, limits: Limits) -> List<(Score, List<Int>)> {
+  var found = List<(Score, List<Int>)>()
+  _ = Search(method, limits).run((score, calling) => found.push((score, calling)))
+  found
+}
+
+// The limits are close together, since it matters just where each search stops.
+test "looking again loses nothing that the first search found, and counts nothing twice" (
+  bell: Bell,
+  min_length: Length,
+) {
+  set_time_limit(120s)
+  for work in 10..=200 by 10 {
+    limits = Limits { min_length, max_length: 120, band: Band { learners: [bell] }, work }
+    entries = Census(samples.stedman_doubles(), limits).entries(1, all)
+    numbered = entries.map(entry => (entry.score, entry.calling))
+    expect search_alone(samples.stedman_doubles(), limits).all(touch => numbered.has(touch))
+    expect numbered.is_sorted() and Set.of(numbered).size == numbered.size
+  }
+}
