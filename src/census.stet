@@ -38,10 +38,10 @@ spec fn are_groups_of(groups: [Group], found: [Found]) -> Bool {
 }
 
 // A search that's cut short may have missed every touch that suits the learners. So another looks
-// for just those, and supplies them for the lengths that the first didn't finish.
-data SecondLook { search: Search, from_length: Int }
+// for just those, and supplies the touches of the scores in which it got at least as far.
+data SecondLook { search: Search, scores: Set<Score> }
 
-fn SecondLook.supplies(self, score: Score) -> Bool { score.is_undisturbed_from(@from_length) }
+fn SecondLook.supplies(self, score: Score) -> Bool { @scores.has(score) }
 
 data Group { score: Score, count: Int }
 pub data Entry { number: Int, score: Score, calling: List<Int> }
@@ -55,13 +55,12 @@ pub fn Census.new(method: Method, limits: Limits) -> Census {
   Outcome { tally: first_tally, coverage } = search.run((_, _) => {})
 
   var tally = first_tally, second_look: SecondLook? = none
-  if coverage is :cut_short(from_length) and limits.band.may_be_disturbed() {
+  if coverage is :cut_short(_) and limits.band.may_be_disturbed() {
     strict = Limits { ..limits, band: Band { ..limits.band, max_disturbances: 0 } }
-    look = SecondLook { search: Search(method, strict), from_length }
-    undisturbed = look.search.run((_, _) => {}).tally
+    look = Search(method, strict)
+    undisturbed = look.run((_, _) => {}).tally
     proof can_be_merged(method, limits, strict, tally.found, undisturbed.found)
-    tally.replace_undisturbed(undisturbed, from_length)
-    second_look = look
+    second_look = SecondLook { search: look, scores: tally.merge(undisturbed) }
   }
 
   Census {

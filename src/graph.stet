@@ -102,11 +102,6 @@ pub fn Score.plus(self, other: Score) -> Score {
   }
 }
 
-// It disturbs no learner, and is at least this long.
-pub fn Score.is_undisturbed_from(self, length: Int) -> Bool {
-  @disturbances == 0 and @length >= length
-}
-
 fn Score.least_of_each(self, other: Score) -> Score {
   Score {
     disturbances: min(@disturbances, other.disturbances),

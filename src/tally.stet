@@ -40,42 +40,24 @@ pub fn Tally.add(edit self, score: Score, calling: ProofOnly<List<Int>>) {
   @found = proof_only(@found + [Found { score, calling }])
 }
 
-// Drops its undisturbed touches of this length or more, and takes the other tally's in their place.
-pub fn Tally.replace_undisturbed(edit self, other: Tally, from_length: Int) {
+// Adds the touches that only another search found. Each finds those of one score in the order of
+// their callings, so the one with more of them has all that the other has. Returns the scores of
+// which the other search has every touch that's now counted.
+pub fn Tally.merge(edit self, other: Tally) -> Set<Score> {
   proved require have_same_scores(@found, other.found)
-  spec kept = (old @found).filter(touch => not touch.score.is_undisturbed_from(from_length))
-  spec taken = other.found.filter(touch => touch.score.is_undisturbed_from(from_length))
-  claim @found == kept + taken
 
-  prove every score: Score {
-    count_with_score(kept + taken, score) == count_with_score(
-      if score.is_undisturbed_from(from_length) { other.found } else { @found },
-      score,
-    )
-  } by {
-    unfold count_with_score(kept + taken, score)
-    unfold count_with_score(other.found, score)
-    unfold count_with_score(@found, score)
-  }
-
-  @counts.retain((score, _) => not score.is_undisturbed_from(from_length))
+  var scores = Set<Score>()
   for score, count in other.counts {
-    invariant every _, each_count in @counts { each_count > 0 }
-    invariant every key: Score {
-      @counts.get(key)
-        == if not key.is_undisturbed_from(from_length) {
-          (old @counts).get(key)
-        } else if _rest.has(key) {
-          none
-        } else {
-          other.counts.get(key)
-        }
+    if count >= (@counts.get(score) else 0) {
+      @counts[score] = count
+      scores.add(score)
     }
-
-    if score.is_undisturbed_from(from_length) { @counts[score] = count }
   }
 
+  spec kept = @found.filter(touch => not scores.has(touch.score))
+  spec taken = other.found.filter(touch => scores.has(touch.score))
   @found = proof_only(kept + taken)
+  scores
 }
 
 // A touch that's in both lists has one score.
