@@ -1,3 +1,4 @@
+import random
 import ./rows { Change, Stage, rounds }
 import ./samples
 
@@ -97,4 +98,81 @@ test "looking again loses nothing that the first search found, and counts nothin
     expect search_alone(samples.stedman_doubles(), limits).all(touch => numbered.has(touch))
     expect numbered.is_sorted() and Set.of(numbered).size == numbered.size
   }
+}
+
+// The least work with which a search finishes, or none if its limit isn't enough.
+fn work_to_finish(method: Method, limits: Limits) -> Int? {
+  works = List.filled_by(limits.work, at => at + 1)
+  works.get(works.partition_point(work => {
+    Search(method, Limits { ..limits, work }).run((_, _) => {}).coverage is not :complete
+  }))
+}
+
+fn allowing(limits: Limits, most: Int, work: Int) -> Limits {
+  Limits { ..limits, band: Band { ..limits.band, max_disturbances: most }, work }
+}
+
+// A slow model of looking again, which keeps every touch that each search finds.
+fn found_by_all_searches(method: Method, limits: Limits) -> List<(Score, List<Int>)> {
+  var found = Set.of(search_alone(method, limits))
+  if work_to_finish(method, limits) is none and not limits.band.learners.is_empty() {
+    var work: Int = limits.work
+    for most in 0..(limits.band.max_disturbances else Int.max_value()) {
+      look = allowing(limits, most, work)
+      touches = search_alone(method, look)
+      found.extend(touches)
+      work -= work_to_finish(method, look) else work
+      if not touches.is_empty() or work == 0 { break }
+    }
+  }
+
+  found.keys().sorted()
+}
+
+fn expect_same_as_model(method: Method, limits: Limits) {
+  census = Census(method, limits)
+  expected = found_by_all_searches(method, limits)
+  expect census.entries(1, all).map(entry => (entry.score, entry.calling)) == expected
+  expect census.total().number == expected.size
+  expect census.coverage == Search(method, limits).run((_, _) => {}).coverage
+}
+
+// Several learners and a narrow range of lengths make it likely that no touch is undisturbed.
+fn any_limits(edit rng: random.Rng) -> Limits {
+  band = Band {
+    learners: List.filled_by(rng.below(4), _ => 2 + rng.below(4)),
+    max_calls: if rng.below(4) == 0 { rng.below(12) } else { none },
+    max_disturbances: if rng.below(3) == 0 { rng.below(8) } else { none },
+  }
+
+  min_length = 1 + rng.below(240)
+  Limits { min_length, max_length: min_length + rng.below(36), band, work: 1 + rng.below(4000) }
+}
+
+test "a census has just what the first search and the looks find, in order" (seed: u64) {
+  set_time_limit(120s)
+  var rng = random.new(seed)
+  method = each(samples.grandsire_doubles(), samples.stedman_doubles(), samples.plain_bob_minor())
+  for _ in 0..4 { expect_same_as_model(method, any_limits(edit rng)) }
+}
+
+type Leads = Int where 9 <= it <= 14
+
+test "touch 1 is the very best, given just enough work for the looks to reach it" (
+  bell: Bell,
+  other_bell: Bell,
+  leads: Leads,
+) {
+  set_time_limit(120s)
+  method = samples.plain_bob_minor()
+  band = Band { learners: [bell, other_bell] }
+  limits = Limits { min_length: 12 * leads, max_length: 12 * leads, band, work: all }
+  best = Census(method, limits).entries(1, 1)
+
+  var work = 0
+  for most in 0..=(best.first()?.score.disturbances else 0) {
+    work += work_to_finish(method, allowing(limits, most, 1_000_000)) else panic("they're short")
+  }
+
+  expect Census(method, Limits { ..limits, work }).entries(1, 1) == best
 }
