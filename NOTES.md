@@ -1,22 +1,5 @@
 # Notes
 
-## Open questions about the spec
-
-SPEC.md is a brief, so each of these is a decision that the owner may want to change.
-
-- **What can "a particular band manage"?** Here a band is the calls that it knows, its learners'
-  bells, and optional limits on a touch's length, its calls, and the calls that disturb a learner.
-  Those limits apply to counting too, so that counts and numbers are always about the same touches.
-- **When is a learner's path "undisturbed"?** When no call puts that bell, in any row, in another
-  place than the plain method would have. Touches with the fewest disturbing calls come first.
-- **May a touch come round partway through a lead?** Yes. It ends the first time that rounds comes up.
-- **Are two callings that ring the same rows one touch?** Yes. But a calling that is started at
-  another lead rings other rows, so rotations are different touches.
-- **May a learner's search go past `--work-limit`?** Yes: if it's cut short, it gets as much again for
-  the undisturbed touches. Sharing one limit would cut short some searches that now finish.
-- **May calls that end at different changes overlap?** No, so Grandsire's calls are refused as
-  `bob=3@9` and `single=3.123`. Padding the bob to `3.1` gives the same touches.
-
 ## Rules that must always hold
 
 1. A touch starts and ends in rounds, and no other row comes twice.
@@ -26,16 +9,30 @@ SPEC.md is a brief, so each of these is a decision that the owner may want to ch
 5. Every touch that's counted has one number, and I can print it by that number.
 6. Touches that leave my learners alone come first, and in those the learners ring just their plain
    course.
+7. When a search is cut short, and the looks up to some allowance all finish, no touch within that
+   allowance is missing. So touch 1 is then the very best, if any of them found one.
+8. Looking again never loses a touch that the first search found, and never counts one twice.
+9. Counting tries at most `--work-limit` leads, or twice that with a learner.
 
 ## Other rules
 
+- A band is the calls that it knows, its learners' bells, and optional limits on a touch's length, its
+  calls, and the calls that disturb a learner. Those limits apply to counting too, so that counts and
+  numbers are always about the same touches.
+- A call disturbs a learner if it puts that bell, in any row, in another place than the plain method
+  would have.
+- A touch ends the first time that rounds comes up, even partway through a lead.
+- Two callings that ring the same rows are one touch. A calling that is started at another lead rings
+  other rows, so rotations are different touches.
+- Calls that end at different changes may not overlap, so Grandsire's calls are refused as `bob=3@9`
+  and `single=3.123`. Padding the bob to `3.1` gives the same touches.
 - A touch's length is its number of changes, so the closing rounds counts and the opening one doesn't.
 - A call that would come round before it differs from the plain method isn't made, and isn't counted.
   If two calls would come round before they differ from each other, the one given first is named.
 - Touches that tie are in order of their callings: plain first, and then the calls as they were given.
 - If a search is cut short, only the touches that it found are numbered, so another work limit may
-  give other numbers. Only undisturbed touches get a second look, so one with a single disturbing call
-  may be missing while one with five is listed.
+  give other numbers.
+- The looks stop at the first that finds a touch, even one that the first search had found.
 - If calls are made partway through a lead, a calling has a letter for each part of the lead, with
   spaces between leads, and each part that's tried counts toward the work limit.
 - `list` and `show` run the search a second time to fetch their touches, so they may do twice the work.

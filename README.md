@@ -86,8 +86,19 @@ Short touches are found first, so to reach long ones, use `--min-length`, `--max
 `--max-disturbing`. A count of "at least 0" doesn't mean that there are none: where calls can be made
 every few changes, as in Original, the search can use up its work on one start that never comes round.
 
-If there's a learner, a search that's cut short tries as many leads again, on just the undisturbed
-touches. So it has all those that `--max-disturbing 0` would find, and they still come first.
+If there's a learner, a search that's cut short looks again with no disturbing calls allowed, then with
+one, and so on, staying below any `--max-disturbing`. It stops at the first look that finds a touch or
+runs out of work. The looks share one further `--work-limit`, so counting may try twice as many leads.
+Whatever the first search or a look found is counted once, and numbered in the usual order.
+
+    $ out/touches list -b 6 -m x16x16x16,12 -c bob=14 -c single=1234 --min-length 720 -l 720 \
+        --learner 2 --learner 3 -n 1
+    INCOMPLETE: the search reached its work limit, so its counts are lower bounds.
+    ...
+         1      720     18           2  ppBppppBppppSppppBppppBppppSSpppSppSpSppSpSppppSppSpSppSpSSp
+
+If a look finishes and finds a touch, touch 1 is the very best. But if the looks run out of work, a
+kinder touch may still be missing. The warning is the first search's in either case.
 
 ## What's proved, and what's tested
 

@@ -19,8 +19,14 @@ pub fn Band.can_manage(self, calls: Int, disturbances: Int) -> Bool {
 
 pub fn Band.has_learners(self) -> Bool { not @learners.is_empty() }
 
-// It has learners, and will ring touches that disturb them.
-pub fn Band.may_be_disturbed(self) -> Bool { @has_learners() and @max_disturbances != 0 }
+// It has learners, and will ring touches that disturb them more often than this.
+pub fn Band.allows_more_than(self, disturbances: Int) -> Bool {
+  @has_learners() and (@max_disturbances else Int.max_value()) > disturbances
+}
+
+pub fn Band.allowing(self, disturbances: Count) -> Band {
+  Band { ..self, max_disturbances: disturbances }
+}
 
 // Returns the learners' bells that a choice puts in another place than the plain method would, in
 // any of the first `length` rows after `start`.

@@ -15,7 +15,7 @@ pub type Census {
   pub readonly method: Method,
   pub readonly band: Band,
   search: Search,
-  second_look: SecondLook?,
+  look: Look?,
   groups: List<Group>,  // They're in order of score, and none is empty.
   pub readonly coverage: Coverage,
   limits: ProofOnly<Limits>,
@@ -37,11 +37,10 @@ spec fn are_groups_of(groups: [Group], found: [Found]) -> Bool {
     }
 }
 
-// A search that's cut short may have missed every touch that suits the learners. So another looks
-// for just those, and supplies the touches of the scores in which it got at least as far.
-data SecondLook { search: Search, scores: Set<Score> }
+// The look that found a touch, and the scores of which it has every touch that's counted.
+data Look { search: Search, scores: Set<Score> }
 
-fn SecondLook.supplies(self, score: Score) -> Bool { @scores.has(score) }
+fn Look.supplies(self, score: Score) -> Bool { @scores.has(score) }
 
 data Group { score: Score, count: Int }
 pub data Entry { number: Int, score: Score, calling: List<Int> }
@@ -52,27 +51,41 @@ pub fn Census.new(method: Method, limits: Limits) -> Census {
     and identical(result.band, limits.band)
 
   search = Search(method, limits)
-  Outcome { tally: first_tally, coverage } = search.run((_, _) => {})
+  Outcome { tally: first_tally, coverage, .. } = search.run((_, _) => {})
 
-  var tally = first_tally, second_look: SecondLook? = none
-  if coverage is :cut_short(_) and limits.band.may_be_disturbed() {
-    strict = Limits { ..limits, band: Band { ..limits.band, max_disturbances: 0 } }
-    look = Search(method, strict)
-    undisturbed = look.run((_, _) => {}).tally
-    proof can_be_merged(method, limits, strict, tally.found, undisturbed.found)
-    second_look = SecondLook { search: look, scores: tally.merge(undisturbed) }
-  }
+  var tally = first_tally
+  look = if coverage is :complete { none } else { look_again(method, limits, edit tally) }
 
   Census {
     method,
     band: limits.band,
     search,
-    second_look,
+    look,
     groups: groups_of(tally),
     coverage,
     limits: proof_only(limits),
     found: tally.found,
   }
+}
+
+// A search that's cut short may have missed the touches that suit the learners best. So this looks
+// for those with no disturbing call, then with one, and so on, and adds the first that it finds to
+// the tally. The looks share one work limit, so one that's cut short is the last.
+fn look_again(method: Method, limits: Limits, edit tally: Tally) -> Look? {
+  var allowance = 0, work: Int = limits.work
+  while work > 0 and limits.band.allows_more_than(allowance) {
+    strict = Limits { ..limits, band: limits.band.allowing(allowance), work }
+    search = Search(method, strict)
+    outcome = search.run((_, _) => {})
+    if not outcome.tally.is_empty() {
+      proof can_be_merged(method, limits, strict, tally.found, outcome.tally.found)
+      return Look { search, scores: tally.merge(outcome.tally) }
+    }
+
+    (allowance, work) = (allowance + 1, outcome.work_left)
+  }
+
+  none
 }
 
 fn groups_of(tally: Tally) -> List<Group> {
@@ -148,7 +161,7 @@ pub fn Census.entries(self, first: Positive, most: Positive) -> List<Entry> {
 
 // Finds the touches that were counted again. Those with the same score always come in one order.
 fn Census.visit_touches<E>(self, visit: fn(Score, [Int]) fails E) {
-  look = @second_look else {
+  look = @look else {
     _ = @search.run(visit)
     return
   }

@@ -35,7 +35,7 @@ pub type Coverage =
   // It reached its work limit, but missed no touch shorter than this.
   | cut_short(missing_from: Int)
 
-pub data Outcome { tally: Tally, coverage: Coverage }
+pub data Outcome { tally: Tally, coverage: Coverage, work_left: Int }
 
 // Each is a touch within the limits, and has been given its true score.
 pub spec fn are_wanted(method: Method, limits: Limits, found: [Found]) -> Bool {
@@ -88,7 +88,9 @@ pub fn Search.run<E>(self, visit: fn(Score, [Int]) fails E) -> Outcome {
 
   var tally = Tally()
   proof none_is_longer_than_extent(@graph.method)
-  if @limits.min_length > extent(@stage) { return Outcome { tally, coverage: :complete } }
+  if @limits.min_length > extent(@stage) {
+    return Outcome { tally, coverage: :complete, work_left: @limits.work }
+  }
 
   var shortest: Int = @limits.min_length, longest = shortest
   var work_left: Int = @limits.work, last_cost = 0, stride = 0
@@ -99,13 +101,17 @@ pub fn Search.run<E>(self, visit: fn(Score, [Int]) fails E) -> Outcome {
     var pass = Pass { shortest, longest, work_left, halfway: work_left / 2 }
     proof has_every_leg(self, first_stop, [])
     pass.explore(self, first_stop, Score {}, edit tally, visit) catch Halt(halt) {
-      if halt is :out_of_work { return Outcome { tally, coverage: :cut_short(shortest) } }
+      if halt is :out_of_work {
+        return Outcome { tally, coverage: :cut_short(shortest), work_left: 0 }
+      }
+
       too_long = pass.next_length else panic("a pass is only too narrow if it left something out")
       (longest, work_left) = (too_long + (longest - shortest), pass.work_left)
       continue
     }
 
-    next_length = pass.next_length else return Outcome { tally, coverage: :complete }
+    next_length = pass.next_length
+      else return Outcome { tally, coverage: :complete, work_left: pass.work_left }
     cost = work_left - pass.work_left
     stride = if cost / pass_growth < last_cost { 2 * stride + 1 } else { stride / 2 }
     (shortest, longest) = (next_length, next_length + stride)
