@@ -409,6 +409,52 @@ test "a touch that a later look finds is shown by its number" with scenarios {
   })
 }
 
+test "the looks share one work limit, so they may run out before the kindest touch" with scenarios {
+  with_tool(() => {
+    expect_output(
+      "list {short_for_two} --work-limit 500 -n 3",
+      """
+        INCOMPLETE: the search reached its work limit, so its counts are lower bounds.
+        Touches of 108 changes or more may be missing. Raise --work-limit, or narrow the search.
+
+        number  changes  calls  disturbing  calling
+             1      108      5           4  ppBppSSSS
+             2      108      5           4  ppBSpBpBS
+             3      108      5           4  ppBSpBpSB
+        Touches listed: 3 of at least 26
+        """,
+    )
+
+    learners = "--learner 2 --learner 3 --learner 4"
+    expect_output(
+      "list {minor_with_singles} --min-length 720 -l 720 {learners} --work-limit 1000000 -n 1",
+      """
+        INCOMPLETE: the search reached its work limit, so its counts are lower bounds.
+        Touches of 720 changes or more may be missing. Raise --work-limit, or narrow the search.
+
+        number  changes  calls  disturbing  calling
+             1      720     16          10  ppppBppppBppppSppppBppppBpppBpppSppppSSpppSppppSBpSppppSppSS
+        Touches listed: 1 of at least 1181
+        """,
+    )
+  })
+}
+
+test "looking again gets no more work than the limit, however small that is" with scenarios {
+  with_tool(() => {
+    expect_output(
+      "count {plain_bob} -l 120 --learner 5 --work-limit 1",
+      """
+        INCOMPLETE: the search reached its work limit, so its counts are lower bounds.
+        Touches of 1 change or more may be missing. Raise --work-limit, or narrow the search.
+
+        changes  calls     touches  undisturbed
+          total         at least 0   at least 0
+        """,
+    )
+  })
+}
+
 test "a touch is shown with the learners' paths, and the calls that disturb them" with scenarios {
   with_tool(() => {
     output = run_command("show 2 {plain_bob} -l 40 --learner 4 --learner 5").stdout
