@@ -4,11 +4,15 @@
 part proofs/census
 
 import ./band { Band }
-import ./definition { disturbances_in }
+import ./definition {
+  comes_before, disturbances_in, is_at_most, is_wanted, length_of, one_comes_first,
+}
 import ./graph { Score }
 import ./method { Method }
-import ./search { Coverage, Limits, Outcome, Positive, Search, are_wanted, misses_none }
-import ./tally { Found, Tally, count_with_score, have_same_scores }
+import ./search {
+  Coverage, Limits, Outcome, Positive, Search, are_wanted, is_among, misses_none, skips_none,
+}
+import ./tally { Found, Tally, are_nested, count_with_score, have_same_scores }
 import ./touch { Touch }
 
 pub type Census {
@@ -72,6 +76,10 @@ pub fn Census.new(method: Method, limits: Limits) -> Census {
 // for those with no disturbing call, then with one, and so on, and adds the first that it finds to
 // the tally. The looks share one work limit, so one that's cut short is the last.
 fn look_again(method: Method, limits: Limits, edit tally: Tally) -> Look? {
+  proved require are_wanted(method, limits, tally.found), skips_none(method, limits, tally.found)
+  claim are_wanted(method, limits, tally.found)
+  claim every touch in old tally.found { tally.found.has(touch) }
+
   var allowance = 0, work: Int = limits.work
   while work > 0 and limits.band.allows_more_than(allowance) {
     strict = Limits { ..limits, band: limits.band.allowing(allowance), work }

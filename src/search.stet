@@ -3,8 +3,9 @@ part proofs/search
 
 import ./band { Band }
 import ./definition {
-  begins_with, calls_in, choice_rows, disturbances_in, goes_on_from, has_no_repeat, has_score,
-  is_calling, is_touch, is_wanted, length_of, row_reached, rows_of, section_after, start_of_calling,
+  begins_with, calls_in, choice_rows, comes_before, disturbances_in, goes_on_from, has_no_repeat,
+  has_score, is_calling, is_touch, is_wanted, length_of, row_reached, rows_of, section_after,
+  start_of_calling,
 }
 import ./graph { Graph, Leg, Score, first_stop, needs_leg }
 import ./method { Method }
@@ -60,6 +61,19 @@ pub spec fn misses_none(
   }
 }
 
+// Of the touches that have one length, those that were found are the first by their callings.
+pub spec fn skips_none(method: Method, limits: Limits, found: [Found]) -> Bool {
+  every touch in found {
+    every calling: List<Int> {
+      if is_wanted(method, limits, calling)
+          and length_of(method, calling) == touch.score.length
+          and comes_before(calling, touch.calling) {
+        is_among(calling, found)
+      }
+    }
+  }
+}
+
 pub spec fn is_among(calling: [Int], found: [Found]) -> Bool {
   any touch in found { touch.calling == calling }
 }
@@ -85,6 +99,8 @@ pub fn Search.run<E>(self, visit: fn(Score, [Int]) fails E) -> Outcome {
   claim if succeeds {
     misses_none(@graph.method, @limits, result.tally.found, result.coverage)
   }
+
+  claim if succeeds { skips_none(@graph.method, @limits, result.tally.found) }
 
   var tally = Tally()
   proof none_is_longer_than_extent(@graph.method)
@@ -148,6 +164,7 @@ fn Pass.explore<E>(
   spec legs = search.graph.legs[stop]
   proved require @is_in_order(search, tally.found) and @has_rung(search, @calling)
   proved require @has_none_from(@calling, tally.found)
+  proved require @has_passed(search, @calling, tally.found)
 
   // Even if it's stopped, all that it has added are touches that go on from here.
   claim @is_in_order(search, tally.found) and @follows(old self)
@@ -167,6 +184,7 @@ fn Pass.explore<E>(
       and @has_rung(search, calling)
     invariant @has_only_added(calling, legs[..at], old tally.found, tally.found)
     invariant @has_covered(search, calling, legs[..at], tally.found)
+    invariant @has_passed(search, calling, tally.found)
 
     proof keeps_every_touch(search, stop, calling, at, @rung)
     if @work_left == 0 { fail Halt.out_of_work }
@@ -185,6 +203,7 @@ fn Pass.explore<E>(
 
     score = so_far.plus(leg.score)
     proof take_leg(search, stop, calling, so_far, @rung, at, score)
+    proof passes_earlier_legs(self, search, stop, at, tally.found)
     @calling.push(leg.choice)
     prove @has_none_from(@calling, tally.found)
     if leg.next_stop is some(next) {
@@ -193,7 +212,7 @@ fn Pass.explore<E>(
       @explore(search, next, score, edit tally, visit)
       @rung.toggle(leg.rows)
     } else if score.length >= @shortest {
-      tally.add(score, proof_only(@calling))
+      tally.add(score, @calling)
       search.hand_over(score, @calling, visit)
     }
 

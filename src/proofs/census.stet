@@ -24,24 +24,60 @@ proof fn some_groups_add_up(groups: [Group], found: [Found], is_counted: fn(Scor
   }
 }
 
-// What's wanted under a stricter limit on disturbances is wanted anyway, and has the same score.
+// The limits are the same, but for their work and a smaller allowance of disturbing calls.
+spec fn is_narrowed(strict: Limits, limits: Limits) -> Bool {
+  allowance = strict.band.max_disturbances else return false
+  strict.min_length == limits.min_length
+    and strict.max_length == limits.max_length
+    and strict.band.learners == limits.band.learners
+    and strict.band.max_calls == limits.band.max_calls
+    and is_at_most(allowance, limits.band.max_disturbances)
+}
+
+// What a look finds is wanted anyway, and has the same score. Of two touches with one score, the
+// search that found the later one found the earlier too.
 proof fn can_be_merged(
   method: Method,
   limits: Limits,
   strict: Limits,
   found: [Found],
-  undisturbed: [Found],
+  kinder: [Found],
 ) {
-  require identical(strict, Limits { ..limits, band: Band { ..limits.band, max_disturbances: 0 } })
-  require are_wanted(method, limits, found), are_wanted(method, strict, undisturbed)
-  claim are_wanted(method, limits, undisturbed) and have_same_scores(found, undisturbed)
+  require is_narrowed(strict, limits)
+  require are_wanted(method, limits, found), are_wanted(method, strict, kinder)
+  require skips_none(method, limits, found), skips_none(method, strict, kinder)
+  claim are_wanted(method, limits, kinder) and have_same_scores(found, kinder)
+  claim are_nested(found, kinder)
 
-  prove every touch in undisturbed {
-    disturbances_in(method, limits.band, touch.calling)
-      == disturbances_in(method, strict.band, touch.calling)
+  prove every calling: List<Int> {
+    disturbances_in(method, limits.band, calling) == disturbances_in(method, strict.band, calling)
   } by {
-    only_learners_matter(method, limits.band, strict.band, touch.calling)
+    only_learners_matter(method, limits.band, strict.band, calling)
   }
+
+  prove are_wanted(method, limits, kinder) and have_same_scores(found, kinder)
+  prove every a in found {
+    every b in kinder {
+      if a.score == b.score { is_among(a.calling, kinder) or is_among(b.calling, found) }
+    }
+  } by {
+    one_comes_first(method, a.calling, b.calling)
+    prove is_wanted(method, strict, a.calling)
+    if comes_before(a.calling, b.calling) { found_earlier(method, strict, kinder, a.calling, b) }
+    if comes_before(b.calling, a.calling) { found_earlier(method, limits, found, b.calling, a) }
+  }
+}
+
+proof fn found_earlier(
+  method: Method,
+  limits: Limits,
+  found: [Found],
+  earlier: [Int],
+  later: Found,
+) {
+  require skips_none(method, limits, found), found.has(later), comes_before(earlier, later.calling)
+  require is_wanted(method, limits, earlier), length_of(method, earlier) == later.score.length
+  claim is_among(earlier, found)
 }
 
 proof fn only_learners_matter(method: Method, a: Band, b: Band, calling: [Int]) {

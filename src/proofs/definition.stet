@@ -8,6 +8,35 @@ pub spec fn begins_with(calling: [Int], start: [Int]) -> Bool {
   start.size <= calling.size and every at, choice in start { calling[at] == choice }
 }
 
+// Where they first differ, the first calling makes the earlier choice.
+pub spec fn comes_before(first: [Int], second: [Int]) -> Bool {
+  any at in 0..min(first.size, second.size) {
+    begins_with(first, second[..at]) and first[at] < second[at]
+  }
+}
+
+pub proof fn one_comes_first(method: Method, a: [Int], b: [Int]) {
+  require is_touch(method, a), is_touch(method, b)
+  claim a == b or comes_before(a, b) or comes_before(b, a)
+
+  start_alike_or_differ(a, b, min(a.size, b.size))
+  nothing_follows(method, a, b)
+  nothing_follows(method, b, a)
+}
+
+proof fn start_alike_or_differ(a: [Int], b: [Int], size: Int) {
+  require 0 <= size <= min(a.size, b.size)
+  claim a[..size] == b[..size] or comes_before(a, b) or comes_before(b, a)
+
+  if size > 0 {
+    start_alike_or_differ(a, b, size - 1)
+    if a[..size - 1] == b[..size - 1] {
+      prove begins_with(a, b[..size - 1]) and begins_with(b, a[..size - 1])
+      prove if a[size - 1] == b[size - 1] { a[..size] == b[..size] }
+    }
+  }
+}
+
 pub proof fn start_of_calling(method: Method, calling: [Int], size: Int) {
   require is_calling(method, calling), 0 <= size <= calling.size
   decreases calling.size

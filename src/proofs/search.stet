@@ -74,6 +74,7 @@ spec fn Pass.is_in_order(self, search: Search, found: [Found]) -> Bool {
   @shortest >= search.limits.min_length
     and 0 <= @work_left <= search.limits.work - found.size
     and are_wanted(search.graph.method, search.limits, found)
+    and skips_none(search.graph.method, search.limits, found)
     and if @next_length is some(next) { next > @longest }
 }
 
@@ -124,6 +125,43 @@ spec fn Pass.has_covered(
       @accounts_for(search.graph.method, touch, found)
     }
   }
+}
+
+// The pass has dealt with every touch that comes before the calling.
+spec fn Pass.has_passed(self, search: Search, calling: [Int], found: [Found]) -> Bool {
+  every touch: List<Int> {
+    if is_wanted(search.graph.method, search.limits, touch) and comes_before(touch, calling) {
+      @accounts_for(search.graph.method, touch, found)
+    }
+  }
+}
+
+// A touch that comes before a leg comes before the calling so far, or takes an earlier leg.
+proof fn passes_earlier_legs(pass: Pass, search: Search, stop: Int, at: Int, found: [Found]) {
+  require search.is_at(stop, pass.calling), 0 <= at < search.graph.legs[stop].size
+
+  spec legs = search.graph.legs[stop]
+  spec longer = pass.calling + [legs[at].choice]
+
+  require pass.has_passed(search, pass.calling, found)
+  require pass.has_covered(search, pass.calling, legs[..at], found)
+
+  claim pass.has_passed(search, longer, found)
+
+  prove every touch: List<Int> {
+    if is_touch(search.graph.method, touch) and comes_before(touch, longer) {
+      comes_before(touch, pass.calling) or takes_one_of(touch, pass.calling, legs[..at])
+    }
+  } by {
+    before_longer(touch, pass.calling, legs[at].choice)
+    if goes_on_from(touch, pass.calling) { has_leg(search, stop, pass.calling, touch) }
+  }
+}
+
+proof fn before_longer(touch: [Int], calling: [Int], choice: Int) {
+  require comes_before(touch, calling + [choice])
+  claim comes_before(touch, calling)
+    or (goes_on_from(touch, calling) and touch[calling.size] < choice)
 }
 
 // The touch has been found, or was for an earlier pass, or the next pass won't start above it.

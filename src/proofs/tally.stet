@@ -1,0 +1,57 @@
+part of tally
+
+// The second list's touches with these scores, and the first's with any other.
+spec fn merged(first: [Found], second: [Found], scores: Set<Score>) -> [Found] {
+  first.filter(touch => not scores.has(touch.score))
+    + second.filter(touch => scores.has(touch.score))
+}
+
+proof fn merge_is_union(first: [Found], second: [Found], scores: Set<Score>) {
+  require first.all_distinct(touch => touch.calling), second.all_distinct(touch => touch.calling)
+  require have_same_scores(first, second), are_nested(first, second)
+  require every score: Score {
+    if scores.has(score) {
+      count_with_score(first, score) <= count_with_score(second, score)
+    } else {
+      count_with_score(second, score) <= count_with_score(first, score)
+    }
+  }
+
+  spec both = merged(first, second, scores)
+  claim both.all_distinct(touch => touch.calling)
+  claim every touch in both { first.has(touch) or second.has(touch) }
+  claim every touch in first { both.has(touch) } by {
+    if scores.has(touch.score) { more_has_all(first, second, touch) }
+  }
+
+  claim every touch in second { both.has(touch) } by {
+    if not scores.has(touch.score) { more_has_all(second, first, touch) }
+  }
+
+  claim every score: Score {
+    count_with_score(both, score)
+      == count_with_score(if scores.has(score) { second } else { first }, score)
+  } by {
+    unfold count_with_score(both, score)
+    unfold count_with_score(second, score)
+    unfold count_with_score(first, score)
+  }
+}
+
+// If the touch weren't in `more`, then `fewer` would have all of that list's, and one besides.
+proof fn more_has_all(fewer: [Found], more: [Found], touch: Found) {
+  require more.all_distinct(each => each.calling), are_nested(fewer, more), fewer.has(touch)
+  require count_with_score(fewer, touch.score) <= count_with_score(more, touch.score)
+  claim more.has(touch)
+
+  if not more.has(touch) {
+    of_fewer = fewer.filter(each => each.score == touch.score)
+    of_more = more.filter(each => each.score == touch.score)
+    prove of_fewer.size <= of_more.size by {
+      unfold count_with_score(fewer, touch.score)
+      unfold count_with_score(more, touch.score)
+    }
+
+    pigeonhole(of_more + [touch], each => each, of_fewer)
+  }
+}
