@@ -7,7 +7,7 @@ import ./band { Band }
 import ./definition {
   comes_before, disturbances_in, is_at_most, is_wanted, length_of, one_comes_first,
 }
-import ./graph { Score }
+import ./graph { Graph, Score }
 import ./method { Method }
 import ./search {
   Coverage, Limits, Outcome, Positive, Search, are_wanted, is_among, misses_none, skips_none,
@@ -54,6 +54,10 @@ pub fn Census.new(method: Method, limits: Limits) -> Census {
     and identical(result.limits, limits)
     and identical(result.band, limits.band)
 
+  // The leads that it tries, in all its searches, are within the limit, or twice it with a learner.
+  claim Graph.least_via.calls.size
+    <= if limits.band.learners.is_empty() { limits.work } else { 2 * limits.work }
+
   search = Search(method, limits)
   Outcome { tally: first_tally, coverage, .. } = search.run((_, _) => {})
 
@@ -79,9 +83,13 @@ fn look_again(method: Method, limits: Limits, edit tally: Tally) -> Look? {
   proved require are_wanted(method, limits, tally.found), skips_none(method, limits, tally.found)
   claim are_wanted(method, limits, tally.found)
   claim every touch in old tally.found { tally.found.has(touch) }
+  claim Graph.least_via.calls.size <= if limits.band.learners.is_empty() { 0 } else { limits.work }
 
   var allowance = 0, work: Int = limits.work
   while work > 0 and limits.band.allows_more_than(allowance) {
+    invariant 0 <= work and Graph.least_via.calls.size == limits.work - work
+    invariant if limits.band.learners.is_empty() { work == limits.work }
+
     strict = Limits { ..limits, band: limits.band.allowing(allowance), work }
     search = Search(method, strict)
     outcome = search.run((_, _) => {})

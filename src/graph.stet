@@ -154,7 +154,8 @@ pub fn Graph.of(method: Method, band: Band = Band {}) -> Graph {
 }
 
 // The least that this leg and the rest of a touch could add to each part of its score. Returns none
-// if no touch can use the leg.
+// if no touch can use the leg. A search asks this of each leg that it tries, so the claims about
+// its work count these calls.
 pub fn Graph.least_via(self, leg: Leg) -> Score? { leg.least_with(@least_left) }
 
 fn Leg.least_with(self, least_left: [Score?]) -> Score? {

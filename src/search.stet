@@ -102,6 +102,14 @@ pub fn Search.run<E>(self, visit: fn(Score, [Int]) fails E) -> Outcome {
 
   claim if succeeds { skips_none(@graph.method, @limits, result.tally.found) }
 
+  // It tries no more legs than its limit, and is only cut short once it has tried that many.
+  claim Graph.least_via.calls.size <= @limits.work except [visit]
+  claim if succeeds {
+    Graph.least_via.calls.size == @limits.work - result.work_left
+  } except [visit]
+
+  claim if succeeds and result.coverage is not :complete { result.work_left == 0 }
+
   var tally = Tally()
   proof none_is_longer_than_extent(@graph.method)
   if @limits.min_length > extent(@stage) {
@@ -113,6 +121,7 @@ pub fn Search.run<E>(self, visit: fn(Score, [Int]) fails E) -> Outcome {
   loop {
     invariant @limits.min_length <= shortest <= longest and stride >= 0
     invariant misses_none(@graph.method, @limits, tally.found, :cut_short(shortest))
+    invariant Graph.least_via.calls.size == @limits.work - work_left
 
     var pass = Pass { shortest, longest, work_left, halfway: work_left / 2 }
     proof has_every_leg(self, first_stop, [])
@@ -173,6 +182,11 @@ fn Pass.explore<E>(
   // A pass is only given up while there's nothing that the next would find again.
   claim if fails Halt.too_narrow { tally.found.is_empty() }
 
+  // Each leg that it tries uses one unit of work.
+  claim Graph.least_via.calls.size <= old @work_left except [visit]
+  claim Graph.least_via.calls.size == old @work_left - @work_left except [visit]
+  claim if fails Halt.out_of_work { @work_left == 0 }
+
   // If it finishes, it has dealt with every such touch, and is back where it began.
   claim if succeeds { @has_covered(search, old @calling, legs, tally.found) }
   claim if succeeds { @has_rung(search, old @calling) }
@@ -185,6 +199,7 @@ fn Pass.explore<E>(
     invariant @has_only_added(calling, legs[..at], old tally.found, tally.found)
     invariant @has_covered(search, calling, legs[..at], tally.found)
     invariant @has_passed(search, calling, tally.found)
+    invariant Graph.least_via.calls.size == old @work_left - @work_left
 
     proof keeps_every_touch(search, stop, calling, at, @rung)
     if @work_left == 0 { fail Halt.out_of_work }
