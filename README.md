@@ -54,7 +54,7 @@ the numbers depend on them.
 | `--max-disturbing N` | The most calls that may disturb a learner. |
 | `--max-calls N` | The most calls. |
 | `--min-length N` | The fewest changes. |
-| `--work-limit N` | How many leads the search may try. The default, 200 million, takes a few seconds. |
+| `--work-limit N` | How many leads the search may try, or twice that with a learner. The default, 200 million, takes a few seconds. |
 | `--from N`, `--limit N` | For `list`, the first number, and how many touches (20 by default). |
 
 ## Methods and calls
@@ -114,6 +114,12 @@ the program gives an answer.
 - No touch is counted twice, even if two callings would ring its rows. So no count is too high.
 - A complete search misses no touch, so its counts are exact. One that's cut short misses none that's
   shorter than the length it reports.
+- Counting tries at most `--work-limit` leads, or twice that with a learner, and a search is only cut
+  short once it has used all of its limit.
+- Every touch that the first search or a look finds is counted. If a look finishes, no touch within
+  its allowance is missing.
+- With a learner, unless both work limits are used up, any touch that's missing has more disturbing
+  calls than one that's counted, or has just the number that `--max-disturbing` gives.
 - A count is worded as a lower bound just when the search was cut short, and the code that lays out
   the output is never given a count's bare number. The answers of `count`, `list` and `show` are
   printed in one place, which puts INCOMPLETE first just when the search was cut short, and then
@@ -129,12 +135,14 @@ calling, and the program stops if it isn't a touch of the length that the search
 **Only tested.**
 
 - Reading the options and the notation, and placing the calls in the lead.
-- That a search ends without a crash, and is only cut short when it has used up its work limit.
+- That a search ends without a crash.
 - That in common methods, one that's cut short still finds some touches, whatever the minimum length.
 - Numbering the touches, putting first those that suit a learner, and fetching one by its number.
-- That a search which is cut short has the undisturbed touches that `--max-disturbing 0` finds.
+- That the looks stop at the first that finds a touch, and stay below `--max-disturbing`. The proofs
+  would let them go on within their work limit.
 - Which count goes in which cell, the rest of the warning's words, the callings' letters, and what
   `show` writes beside the rows, including which learners a call disturbs.
 
 The tests compare the search, and all that the three commands print, with a slow model, on real and
-made-up methods and at many work limits. test/run.sh runs the largest searches on the built program.
+made-up methods and at many work limits. A second model checks the looks.
+test/run.sh runs the largest searches on the built program.

@@ -41,6 +41,43 @@ spec fn are_groups_of(groups: [Group], found: [Found]) -> Bool {
     }
 }
 
+// It has every touch that the first search or a look has found.
+spec fn has_every_find(found: [Found]) -> Bool {
+  every Search.run(_) returned outcome {
+    every touch in outcome.tally.found { found.has(touch) }
+  }
+}
+
+// For each look that has finished, no touch within that look's allowance is missing.
+spec fn has_all_for_finished_looks(method: Method, limits: Limits, found: [Found]) -> Bool {
+  every Search.run(look) returned outcome {
+    if outcome.coverage is :complete {
+      has_all_within(method, limits, found, look.limits.band.max_disturbances)
+    }
+  }
+}
+
+// No touch within the limits is missing, unless it has more disturbing calls than the allowance.
+spec fn has_all_within(method: Method, limits: Limits, found: [Found], allowance: Int?) -> Bool {
+  every calling: List<Int> {
+    if is_wanted(method, limits, calling)
+        and is_at_most(disturbances_in(method, limits.band, calling), allowance) {
+      is_among(calling, found)
+    }
+  }
+}
+
+// If a touch is missing, a kinder one was found, or it has the most disturbing calls allowed.
+spec fn has_kindest(method: Method, limits: Limits, found: [Found]) -> Bool {
+  every calling: List<Int> {
+    disturbances = disturbances_in(method, limits.band, calling)
+    if is_wanted(method, limits, calling) and not is_among(calling, found) {
+      limits.band.max_disturbances == disturbances
+        or any touch in found { touch.score.disturbances < disturbances }
+    }
+  }
+}
+
 // The look that found a touch, and the scores of which it has every touch that's counted.
 data Look { search: Search, scores: Set<Score> }
 
@@ -57,6 +94,13 @@ pub fn Census.new(method: Method, limits: Limits) -> Census {
   // The leads that it tries, in all its searches, are within the limit, or twice it with a learner.
   claim Graph.least_via.calls.size
     <= if limits.band.learners.is_empty() { limits.work } else { 2 * limits.work }
+
+  claim has_every_find(result.found), has_all_for_finished_looks(method, limits, result.found)
+
+  // Learners aren't denied the kindest touches while there's work left to look for them.
+  claim if not limits.band.learners.is_empty() and Graph.least_via.calls.size < 2 * limits.work {
+    has_kindest(method, limits, result.found)
+  }
 
   search = Search(method, limits)
   Outcome { tally: first_tally, coverage, .. } = search.run((_, _) => {})
@@ -84,18 +128,28 @@ fn look_again(method: Method, limits: Limits, edit tally: Tally) -> Look? {
   claim are_wanted(method, limits, tally.found)
   claim every touch in old tally.found { tally.found.has(touch) }
   claim Graph.least_via.calls.size <= if limits.band.learners.is_empty() { 0 } else { limits.work }
+  claim has_every_find(tally.found), has_all_for_finished_looks(method, limits, tally.found)
+  claim if not limits.band.learners.is_empty() and Graph.least_via.calls.size < limits.work {
+    has_kindest(method, limits, tally.found)
+  }
 
   var allowance = 0, work: Int = limits.work
   while work > 0 and limits.band.allows_more_than(allowance) {
     invariant 0 <= work and Graph.least_via.calls.size == limits.work - work
     invariant if limits.band.learners.is_empty() { work == limits.work }
+    invariant identical(tally, old tally) and allowance >= 0
+    invariant has_every_find([]) and has_all_for_finished_looks(method, limits, [])
+    invariant work == 0 or has_all_within(method, limits, [], allowance - 1)
 
     strict = Limits { ..limits, band: limits.band.allowing(allowance), work }
     search = Search(method, strict)
     outcome = search.run((_, _) => {})
+    proof finished_look_has_all(method, limits, strict, outcome.tally.found)
     if not outcome.tally.is_empty() {
       proof can_be_merged(method, limits, strict, tally.found, outcome.tally.found)
-      return Look { search, scores: tally.merge(outcome.tally) }
+      scores = tally.merge(outcome.tally)
+      proof kinder_than_the_missing(method, limits, allowance, tally.found, outcome.tally.found[0])
+      return Look { search, scores }
     }
 
     (allowance, work) = (allowance + 1, outcome.work_left)

@@ -65,6 +65,8 @@ pub spec fn length_of(method: Method, calling: [Int]) -> Int { rows_of(method, c
 pub spec fn calls_in(calling: [Int]) -> Int { calling.count(choice => choice != plain) }
 
 pub spec fn disturbances_in(method: Method, band: Band, calling: [Int]) -> Int {
+  claim 0 <= result <= calling.size
+
   choice = calling.last() else return 0
   before = calling[..calling.size - 1]
   disturbances_in(method, band, before)

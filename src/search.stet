@@ -78,7 +78,7 @@ pub spec fn is_among(calling: [Int], found: [Found]) -> Bool {
   any touch in found { touch.calling == calling }
 }
 
-pub type Search { stage: Stage, graph: Graph, limits: Limits }
+pub type Search { stage: Stage, graph: Graph, pub readonly limits: Limits }
   claim @stage == @graph.method.stage and identical(@graph.band, @limits.band)
 
 pub fn Search.new(method: Method, limits: Limits) -> Search {

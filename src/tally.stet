@@ -28,7 +28,7 @@ pub fn Tally.new() -> Tally {
 }
 
 pub fn Tally.is_empty(self) -> Bool {
-  claim if result { @found.is_empty() }
+  claim result == @found.is_empty()
 
   @counts.is_empty()
 }

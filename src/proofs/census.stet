@@ -68,6 +68,30 @@ proof fn can_be_merged(
   }
 }
 
+proof fn finished_look_has_all(method: Method, limits: Limits, strict: Limits, found: [Found]) {
+  require is_narrowed(strict, limits)
+  claim if misses_none(method, strict, found, :complete) {
+    has_all_within(method, limits, found, strict.band.max_disturbances)
+  }
+
+  prove every calling: List<Int> {
+    disturbances_in(method, limits.band, calling) == disturbances_in(method, strict.band, calling)
+  } by {
+    only_learners_matter(method, limits.band, strict.band, calling)
+  }
+}
+
+proof fn kinder_than_the_missing(
+  method: Method,
+  limits: Limits,
+  allowance: Int,
+  found: [Found],
+  kind: Found,
+) {
+  require found.has(kind), kind.score.disturbances <= allowance
+  claim if has_all_within(method, limits, found, allowance) { has_kindest(method, limits, found) }
+}
+
 proof fn found_earlier(
   method: Method,
   limits: Limits,
