@@ -65,6 +65,18 @@ minor -c single=1234 show 1 -l 720 --min-length 400 --learner 3
 expect_line '^Calls that disturb a learner: 0$'
 expect_true_touch 420
 
+# No extent leaves two learners alone, and the kindest disturbs them twice.
+minor -c single=1234 show 1 -l 720 --min-length 720 --learner 2 --learner 3
+expect_line '^INCOMPLETE'
+expect_line '^Calls that disturb a learner: 2$'
+expect_true_touch 720
+
+# So does the kindest 360 of Little Bob.
+"$PROGRAM" show 1 -b 6 -m x16x14,12 -c bob=14 -c single=1234 -l 360 --min-length 360 \
+  --learner 3 --learner 4 > out
+expect_line '^Calls that disturb a learner: 2$'
+expect_true_touch 360
+
 # Counts that couldn't be written aren't a success.
 if [ -c /dev/full ]; then
   status=0
