@@ -55,16 +55,12 @@ proof fn can_be_merged(
     only_learners_matter(method, limits.band, strict.band, calling)
   }
 
-  prove are_wanted(method, limits, kinder) and have_same_scores(found, kinder)
   prove every a in found {
     every b in kinder {
       if a.score == b.score { is_among(a.calling, kinder) or is_among(b.calling, found) }
     }
   } by {
     one_comes_first(method, a.calling, b.calling)
-    prove is_wanted(method, strict, a.calling)
-    if comes_before(a.calling, b.calling) { found_earlier(method, strict, kinder, a.calling, b) }
-    if comes_before(b.calling, a.calling) { found_earlier(method, limits, found, b.calling, a) }
   }
 }
 
@@ -72,12 +68,6 @@ proof fn finished_look_has_all(method: Method, limits: Limits, strict: Limits, f
   require is_narrowed(strict, limits)
   claim if misses_none(method, strict, found, :complete) {
     has_all_within(method, limits, found, strict.band.max_disturbances)
-  }
-
-  prove every calling: List<Int> {
-    disturbances_in(method, limits.band, calling) == disturbances_in(method, strict.band, calling)
-  } by {
-    only_learners_matter(method, limits.band, strict.band, calling)
   }
 }
 
@@ -90,18 +80,6 @@ proof fn kinder_than_the_missing(
 ) {
   require found.has(kind), kind.score.disturbances <= allowance
   claim if has_all_within(method, limits, found, allowance) { has_kindest(method, limits, found) }
-}
-
-proof fn found_earlier(
-  method: Method,
-  limits: Limits,
-  found: [Found],
-  earlier: [Int],
-  later: Found,
-) {
-  require skips_none(method, limits, found), found.has(later), comes_before(earlier, later.calling)
-  require is_wanted(method, limits, earlier), length_of(method, earlier) == later.score.length
-  claim is_among(earlier, found)
 }
 
 proof fn only_learners_matter(method: Method, a: Band, b: Band, calling: [Int]) {

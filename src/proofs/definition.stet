@@ -28,13 +28,7 @@ proof fn start_alike_or_differ(a: [Int], b: [Int], size: Int) {
   require 0 <= size <= min(a.size, b.size)
   claim a[..size] == b[..size] or comes_before(a, b) or comes_before(b, a)
 
-  if size > 0 {
-    start_alike_or_differ(a, b, size - 1)
-    if a[..size - 1] == b[..size - 1] {
-      prove begins_with(a, b[..size - 1]) and begins_with(b, a[..size - 1])
-      prove if a[size - 1] == b[size - 1] { a[..size] == b[..size] }
-    }
-  }
+  if size > 0 { start_alike_or_differ(a, b, size - 1) }
 }
 
 pub proof fn start_of_calling(method: Method, calling: [Int], size: Int) {
@@ -127,7 +121,6 @@ proof fn section_stays_plain(method: Method, band: Band, touch: [Int], done: Int
     not moves_learner(band, row, row_after(uncalled_row(method, done), changes, at + 1))
   } by {
     start_is_undisturbed(method, band, touch, done + 1)
-    start_is_undisturbed(method, band, touch, done)
     same_path(band, start, uncalled_row(method, done), changes, at + 1)
   }
 }

@@ -153,15 +153,8 @@ proof fn passes_earlier_legs(pass: Pass, search: Search, stop: Int, at: Int, fou
       comes_before(touch, pass.calling) or takes_one_of(touch, pass.calling, legs[..at])
     }
   } by {
-    before_longer(touch, pass.calling, legs[at].choice)
     if goes_on_from(touch, pass.calling) { has_leg(search, stop, pass.calling, touch) }
   }
-}
-
-proof fn before_longer(touch: [Int], calling: [Int], choice: Int) {
-  require comes_before(touch, calling + [choice])
-  claim comes_before(touch, calling)
-    or (goes_on_from(touch, calling) and touch[calling.size] < choice)
 }
 
 // The touch has been found, or was for an earlier pass, or the next pass won't start above it.

@@ -31,10 +31,6 @@ proof fn merge_is_union(first: [Found], second: [Found], scores: Set<Score>) {
   claim every score: Score {
     count_with_score(both, score)
       == count_with_score(if scores.has(score) { second } else { first }, score)
-  } by {
-    unfold count_with_score(both, score)
-    unfold count_with_score(second, score)
-    unfold count_with_score(first, score)
   }
 }
 
@@ -47,10 +43,6 @@ proof fn more_has_all(fewer: [Found], more: [Found], touch: Found) {
   if not more.has(touch) {
     of_fewer = fewer.filter(each => each.score == touch.score)
     of_more = more.filter(each => each.score == touch.score)
-    prove of_fewer.size <= of_more.size by {
-      unfold count_with_score(fewer, touch.score)
-      unfold count_with_score(more, touch.score)
-    }
 
     pigeonhole(of_more + [touch], each => each, of_fewer)
   }
