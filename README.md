@@ -85,6 +85,7 @@ A search that reaches its work limit says so, and writes "at least" before every
 Short touches are found first, so to reach long ones, use `--min-length`, `--max-calls` or
 `--max-disturbing`. A count of "at least 0" doesn't mean that there are none: where calls can be made
 every few changes, as in Original, the search can use up its work on one start that never comes round.
+So a long touch of Original may not be found.
 
 If there's a learner, a search that's cut short looks again with no disturbing calls allowed, then with
 one, and so on, staying below any `--max-disturbing`. It stops at the first look that finds a touch or

@@ -4,9 +4,7 @@
 part proofs/census
 
 import ./band { Band }
-import ./definition {
-  comes_before, disturbances_in, is_at_most, is_wanted, length_of, one_comes_first,
-}
+import ./definition { disturbances_in, is_at_most, is_wanted, one_comes_first }
 import ./graph { Graph, Score }
 import ./method { Method }
 import ./search {
