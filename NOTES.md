@@ -1,5 +1,10 @@
 # Notes
 
+## Open questions
+
+- With `--parts 2` or more, should the positions of a touch with no calls end in ` xN`? They're just
+  `plain` for now, since `plain x2` could be read as two plain courses. Its calling does have the ` xN`.
+
 ## Rules that must always hold
 
 1. A touch starts and ends in rounds, and no other row comes twice.
@@ -13,6 +18,11 @@
    allowance is missing. So touch 1 is then the very best, if any of them found one.
 8. Looking again never loses a touch that the first search found, and never counts one twice.
 9. Counting tries at most `--work-limit` leads, or twice that with a learner.
+10. If I make each written call at its position, passing one chance for each `'`, and then ring plain
+    until rounds, I ring exactly that touch.
+11. A complete search with `--parts` or `--call-at` gives exactly those touches that fit them, in the
+    order that they have without them. One that's cut short says so, gives no others, and keeps to the
+    work limit.
 
 ## Other rules
 
@@ -35,6 +45,16 @@
 - The looks stop at the first that finds a touch, even one that the first search had found.
 - If calls are made partway through a lead, a calling has a letter for each part of the lead, with
   spaces between leads, and each part that's tried counts toward the work limit.
+- `--parts` and `--call-at` narrow the search itself, and the looks too. For Plain Bob Minor with bobs
+  and singles, these are complete at the default work limit: the 720s with bell 6 called at 5 and 6, the
+  720s in five parts, and the 360s in two.
+- With `--parts`, the leads that are tried in the later parts count toward the work limit too.
+- If two calls would come round before they differ, `--call-at` goes by the position of the one that's
+  named, even if the other's would have fitted.
+- Calls with one letter share their chances, even if they end at different changes of the lead.
+- Chances are counted from the previous call, even if that was in the part before.
+- An `--observe` or `--call-at` that isn't from 1 to `--bells`, `--parts` below 1, and `--call-at` without
+  `--observe` are mistakes on the command line.
 - `list` and `show` run the search a second time to fetch their touches, so they may do twice the work.
 - A call lies within one lead. Calls that end at the same change need different first letters and
   different changes, and can't equal the plain method.
