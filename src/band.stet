@@ -1,4 +1,5 @@
 // The ringers that a touch is wanted for.
+import ./conductor { Conductor }
 import ./definition { moves_learner, row_after }
 import ./method { Section, plain }
 import ./rows { Row }
@@ -7,6 +8,7 @@ pub data Band {
   learners: List<Int> = [],  // The bells that learners ring.
   max_calls: Count? = none,
   max_disturbances: Count? = none,  // The most calls that may disturb a learner.
+  conductor: Conductor = Conductor {},
 }
 
 pub type Count = Int where it >= 0, "can't be negative"

@@ -45,14 +45,22 @@ fn Answer.figures(self, touches: [Touch]) -> Text {
 
 fn Answer.list(self) -> Text {
   var text = @warning() + "number changes calls"
-  text.add(if @has_learners() { " disturbing calling\n" } else { " calling\n" })
+  if @has_learners() { text.add(" disturbing") }
+  text.add(if @pattern.observed is none { " calling\n" } else { " positions\n" })
   for at, touch in @touches { text.add("{at + 1} {@summary(touch)}\n") }
   text + "Touches listed: {@touches.size} of {@figure(@touches.size)}\n"
 }
 
 fn Answer.summary(self, touch: Touch) -> Text {
   disturbing = if @has_learners() { " {touch.disturbances()}" } else { "" }
-  "{touch.length()} {touch.calls()}{disturbing} {@calling(touch)}"
+  calls = if @pattern.observed is none { @calling(touch) } else { @positions(touch) }
+  "{touch.length()} {touch.calls()}{disturbing} {calls}"
+}
+
+fn Answer.positions(self, touch: Touch) -> Text {
+  positions = @pattern.positions(touch)
+  expect @pattern.conducted(positions) == touch.rows
+  if positions.is_empty() { "plain" } else { positions.join(" ") }
 }
 
 fn Answer.calling(self, touch: Touch) -> Text {
@@ -71,6 +79,7 @@ fn Answer.show(self, number: Int) -> Text {
   var text = @warning() + "Touch {number} of {@figure(@touches.size)}: "
   text.add("{touch.length().with_noun("change", "changes")}, ")
   text.add("{touch.calls().with_noun("call", "calls")}\nCalling: {@calling(touch)}\n")
+  if @pattern.observed is some(bell) { text.add("Positions of bell {bell}: {@positions(touch)}\n") }
   if @has_learners() {
     text.add("Calls that disturb a learner: {touch.disturbances()}\n")
   }
@@ -103,7 +112,9 @@ fn Answer.show(self, number: Int) -> Text {
 fn options(pattern: Pattern, max_length: Int) -> Text {
   calls = pattern.calls.map(call => " -c {call.text()}").join("")
   learners = pattern.learners.map(bell => " --learner {bell}").join("")
-  "-b {pattern.stage} -m {model.written(pattern.lead)} -l {max_length}{calls}{learners}"
+  var text = "-b {pattern.stage} -m {model.written(pattern.lead)} -l {max_length}{calls}{learners}"
+  if pattern.observed is some(bell) { text.add(" --observe {bell}") }
+  text
 }
 
 // How columns line up is left to main.tests, so this puts one space between words.
@@ -167,6 +178,30 @@ test "a made-up method is printed as the model says, at any work limit" (seed: u
   set_time_limit(120s)
   var rng = random.new(seed)
   pattern = model.any_pattern(edit rng)
+  max_length = (if pattern.part_ends().size > 2 { 3 } else { 4 }) * pattern.lead.size + rng.below(3)
+  answer = Answer.complete(pattern, max_length)
+  limited = "{options(pattern, max_length)} --work-limit {1 + rng.below(100)}"
+  scenarios.run(main.main, autostart: false, () => {
+    expect_printed(options(pattern, max_length), answer, 4)
+    expect_printed(limited, answer.as_far_as_listed(limited), 2)
+  })
+}
+
+// Stedman's two singles share a letter here, as they do for ringers.
+test "every touch of Stedman Doubles can be conducted from its positions" with scenarios {
+  named = stedman([])
+  calls = named.calls.map(call => model.Call { ..call, name: "single" })
+  pattern = Pattern { ..named, calls, observed: each(1, 5) }
+  answer = Answer.complete(pattern, 120)
+  expect answer.list().contains("'")
+  scenarios.run(main.main, autostart: false, () => expect_printed(options(pattern, 120), answer, 3))
+}
+
+test "a made-up method is printed for its conductor as the model says" (seed: u64) with scenarios {
+  set_time_limit(120s)
+  var rng = random.new(seed)
+  var pattern = model.any_pattern(edit rng)
+  pattern.observed = 1 + rng.below(pattern.stage)
   max_length = (if pattern.part_ends().size > 2 { 3 } else { 4 }) * pattern.lead.size + rng.below(3)
   answer = Answer.complete(pattern, max_length)
   limited = "{options(pattern, max_length)} --work-limit {1 + rng.below(100)}"

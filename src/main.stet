@@ -4,6 +4,7 @@ import io
 import system
 import ./band { Band, Count }
 import ./census { Census }
+import ./conductor { Conductor }
 import ./method { Method }
 import ./report
 import ./rows { Stage }
@@ -19,13 +20,15 @@ data Options {
   max_calls: Count?,  // the most calls in a touch
   learners: List<Int>,  // a learner's bell. Touches that disturb it least come first
   max_disturbing: Count?,  // the most calls that may disturb a learner
+  observe: Int?,  // the bell that the conductor watches. Calls are written by its position
   // give up after trying N leads, or twice that with a learner
   work_limit: Positive = default_work,
   command: Command,
 }
   where min_length <= max_length, "--min-length is above --max-length",
     learners.all(bell => 1 <= bell <= bells), "--learner has to be one of the bells",
-    max_disturbing is none or not learners.is_empty(), "--max-disturbing needs a --learner"
+    max_disturbing is none or not learners.is_empty(), "--max-disturbing needs a --learner",
+    1 <= (observe else 1) <= bells, "--observe has to be one of the bells"
 
 type Command =
   | count                   // count the touches by length and number of calls
@@ -48,12 +51,20 @@ Options is cli.Cli {
   max_calls as "--max-calls N",
   learners as "--learner BELL",
   max_disturbing as "--max-disturbing N",
+  observe as "--observe BELL",
   work_limit as "--work-limit N",
   command as "COMMAND"
 }
 
 fn Options.limits(self) -> Limits {
-  band = Band { learners: @learners, max_calls: @max_calls, max_disturbances: @max_disturbing }
+  conductor = Conductor { observed: @observe }
+  band = Band {
+    learners: @learners,
+    max_calls: @max_calls,
+    max_disturbances: @max_disturbing,
+    conductor,
+  }
+
   Limits { min_length: @min_length, max_length: @max_length, band, work: @work_limit }
 }
 

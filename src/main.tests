@@ -607,3 +607,20 @@ test "a reader that goes away ends the tool with 141" with scenarios {
     expect process.wait_for_exit(1m) == 141
   })
 }
+
+test "watching a bell changes no count, even if the search is cut short" with scenarios {
+  with_tool(() => {
+    arguments = "count {minor_with_singles} -l 120 --learner 2 --work-limit {each(500, 1_000_000)}"
+    expect run_command("{arguments} --observe 6") == run_command(arguments)
+  })
+}
+
+test "the bell that's watched has to be one of the bells" with scenarios {
+  with_tool(() => {
+    expect_refusal(
+      "count {plain_bob} -l 9 --observe {each(-1, 0, 6)}",
+      2,
+      "--observe has to be one of the bells (see --help)",
+    )
+  })
+}

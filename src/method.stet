@@ -2,7 +2,7 @@
 // the lead is cut into sections, each of which ends where a call may end. So a touch is settled by
 // making one choice for each section in turn.
 import ./notation
-import ./rows { Change, Stage }
+import ./rows { Change, Row, Stage }
 
 pub type Method { pub readonly stage: Stage, pub readonly sections: List<Section> }
   where not sections.is_empty(), every section in sections { section.fits(stage) }
@@ -16,6 +16,13 @@ pub fn Section.fits(self, stage: Int) -> Bool {
     1 <= choice.changes.size == @choices[plain].changes.size
       and choice.changes.all(change => change.sources.size == stage)
   })
+}
+
+// The row that all of a choice's changes lead to, even if rounds comes up on the way.
+pub fn Section.last_row(self, choice: Int, take start: Row) -> Row {
+  var row = start
+  for change in @choices[choice].changes { row = row.after(change) }
+  row
 }
 
 // The index of the choice that makes no call. The calls follow it in the order they were given.
@@ -103,7 +110,7 @@ pub fn Method.calling_text(self, calling: [Int]) -> Text {
 }
 
 // How the choice is written in a calling: p for plain, or the call's first letter as a capital.
-fn Choice.letter(self) -> Text {
+pub fn Choice.letter(self) -> Text {
   if @call is some(call) { call.name.first_bytes(1).upper_ascii() } else { "p" }
 }
 

@@ -4,7 +4,15 @@ import random
 
 // A change is the places that it keeps, in full, such as "125". It's "" if every pair swaps.
 pub data Call { name: Text, changes: List<Text>, ends_at: Int }
-pub data Pattern { stage: Int, lead: List<Text>, calls: List<Call>, learners: List<Int> = [] }
+
+pub data Pattern {
+  stage: Int,
+  lead: List<Text>,
+  calls: List<Call>,
+  learners: List<Int> = [],
+  observed: Int? = none,
+}
+
 pub data Touch { rows: List<Text>, made: List<Made> = [] }
 
 // One call in a touch. `after` is how many changes were rung before its first.
@@ -46,6 +54,61 @@ pub fn Pattern.calling(self, touch: Touch) -> List<Int> {
   }
 
   calling
+}
+
+// Where the observed bell would be after the whole of a call that's rung from this row.
+fn Pattern.position(self, call: Call, start: Str) -> Int {
+  var row: Text = start
+  for change in call.changes { row = changed(row, change) }
+  1 + (place(@observed else panic("there's a bell to watch"), row) else panic("it's rung"))
+}
+
+// The calls that could start after these rows, and how each would be written, as in "B5".
+fn Pattern.chances(self, rows: [Text]) -> List<(Call, Text)> {
+  @calls.filter(call => call.start() == (rows.size - 1) % @lead.size).map(call => {
+    (call, "{call.name.first_bytes(1).upper_ascii()}{@position(call, rows[rows.size - 1])}")
+  })
+}
+
+// Each of the touch's calls by its position, with a mark for each chance that was passed.
+pub fn Pattern.positions(self, touch: Touch) -> List<Text> {
+  var positions = List<Text>(), previous_end = 0
+  for made in touch.made {
+    (_, name) = @chances(touch.rows[..made.after + 1]).first_where(((call, _)) => call == made.call)
+      else panic("it was made there")
+    var marks = ""
+    for at in previous_end..made.after {
+      if @chances(touch.rows[..at + 1]).any(((_, other)) => other == name) { marks.add("'") }
+    }
+
+    positions.push("{name}{marks}")
+    previous_end = made.after + made.call.changes.size
+  }
+
+  positions
+}
+
+// The rows that a conductor rings who knows only these positions, until a row comes again.
+pub fn Pattern.conducted(self, positions: [Text]) -> List<Text> {
+  var rows: List<Text> = ["123456".first_bytes(@stage)], made = 0, marks = ""
+  loop {
+    var changes: List<Text> = [@lead[(rows.size - 1) % @lead.size]]
+    next = positions.get(made) else ""
+    if @chances(rows).first_where(((_, name)) => name == next.first_bytes(2))
+        is some((call, name)) {
+      if next == "{name}{marks}" {
+        (changes, made, marks) = (call.changes, made + 1, "")
+      } else {
+        marks.add("'")
+      }
+    }
+
+    for change in changes {
+      row = changed(rows[rows.size - 1], change)
+      if rows.has(row) { return rows + [row] }
+      rows.push(row)
+    }
+  }
 }
 
 // Rings either the next plain change, or the whole of a call that starts at that change.

@@ -2,6 +2,7 @@
 import unicode
 import ./band { Band }
 import ./census { Census, Entry }
+import ./conductor { cues }
 import ./graph { Score }
 import ./rows { Row }
 import ./touch { Touch }
@@ -35,7 +36,10 @@ pub fn list(census: Census, entries: [Entry]) -> Text {
   var headings: List<Text> = ["number", "changes", "calls"]
   if census.band.has_learners() { headings.push("disturbing") }
 
-  var lines: List<List<Text>> = [headings + ["calling"]]
+  observed = census.band.conductor.observed
+  var lines: List<List<Text>> = [
+    headings + [if observed is none { "calling" } else { "positions" }],
+  ]
   for entry in entries {
     var cells: List<Text> = [
       "{entry.number}",
@@ -43,7 +47,14 @@ pub fn list(census: Census, entries: [Entry]) -> Text {
       "{entry.score.calls}",
     ]
     if census.band.has_learners() { cells.push("{entry.score.disturbances}") }
-    lines.push(cells + [census.method.calling_text(entry.calling)])
+    cells.push(
+      if observed is some(bell) {
+        positions(census, bell, entry)
+      } else {
+        census.method.calling_text(entry.calling)
+      }
+    )
+    lines.push(cells)
   }
 
   table = unicode.format_table(lines, List.filled(headings.size, unicode.Align.right))
@@ -58,6 +69,10 @@ pub fn show(census: Census, entry: Entry) -> Text {
   calls = entry.score.calls.with_noun("call", "calls")
   var text = "Touch {entry.number} of {census.total().text()}: {changes}, {calls}\n"
   text.add("Calling: {census.method.calling_text(entry.calling)}\n")
+  if census.band.conductor.observed is some(bell) {
+    text.add("Positions of bell {bell}: {positions(census, bell, entry)}\n")
+  }
+
   if census.band.has_learners() {
     text.add("Calls that disturb a learner: {entry.score.disturbances}\n")
   }
@@ -75,6 +90,11 @@ pub fn show(census: Census, entry: Entry) -> Text {
   }
 
   text
+}
+
+fn positions(census: Census, bell: Int, entry: Entry) -> Text {
+  calls = cues(census.method, bell, entry.calling).map(cue => cue.text())
+  if calls.is_empty() { "plain" } else { calls.join(" ") }
 }
 
 // The row with a dot for every other bell, so that the learners' paths stand out down the page.
