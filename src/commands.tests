@@ -114,6 +114,7 @@ fn options(pattern: Pattern, max_length: Int) -> Text {
   learners = pattern.learners.map(bell => " --learner {bell}").join("")
   var text = "-b {pattern.stage} -m {model.written(pattern.lead)} -l {max_length}{calls}{learners}"
   if pattern.observed is some(bell) { text.add(" --observe {bell}") }
+  for place in pattern.call_at { text.add(" --call-at {place}") }
   text
 }
 
@@ -202,6 +203,7 @@ test "a made-up method is printed for its conductor as the model says" (seed: u6
   var rng = random.new(seed)
   var pattern = model.any_pattern(edit rng)
   pattern.observed = 1 + rng.below(pattern.stage)
+  pattern.call_at = List.filled_by(rng.below(6), _ => 1 + rng.below(pattern.stage))
   max_length = (if pattern.part_ends().size > 2 { 3 } else { 4 }) * pattern.lead.size + rng.below(3)
   answer = Answer.complete(pattern, max_length)
   limited = "{options(pattern, max_length)} --work-limit {1 + rng.below(100)}"

@@ -4,7 +4,13 @@ import ./method { Method, Section, plain }
 import ./rows { Row, rounds }
 
 pub data Conductor {
-  observed: Int? = none,  // The bell that the conductor watches.
+  observed: Int? = none,    // The bell that the conductor watches.
+  call_at: List<Int> = [],  // The positions at which calls may be made. If it's empty, any will do.
+}
+
+pub fn Conductor.will_choose(self, section: Section, choice: Int, start: Row) -> Bool {
+  bell = @observed else return true
+  choice == plain or @call_at.is_empty() or @call_at.has(position(bell, section, choice, start))
 }
 
 // The place, from 1, in which a choice's last change leaves the bell, even if rounds comes up

@@ -235,6 +235,8 @@ fn ring_leg(stage: Stage, band: Band, section: Section, choice: Int, start: Row)
       and rung.last() == last_row
   }
 
+  if not band.conductor.will_choose(section, choice, start) { return none }
+
   home = rounds(stage)
   changes = section.choices[choice].changes
   var row = start, rows = RowSet.empty(), length = 0

@@ -21,6 +21,7 @@ data Options {
   learners: List<Int>,  // a learner's bell. Touches that disturb it least come first
   max_disturbing: Count?,  // the most calls that may disturb a learner
   observe: Int?,  // the bell that the conductor watches. Calls are written by its position
+  call_at: List<Int>,  // a position at which calls may be made
   // give up after trying N leads, or twice that with a learner
   work_limit: Positive = default_work,
   command: Command,
@@ -28,7 +29,9 @@ data Options {
   where min_length <= max_length, "--min-length is above --max-length",
     learners.all(bell => 1 <= bell <= bells), "--learner has to be one of the bells",
     max_disturbing is none or not learners.is_empty(), "--max-disturbing needs a --learner",
-    1 <= (observe else 1) <= bells, "--observe has to be one of the bells"
+    1 <= (observe else 1) <= bells, "--observe has to be one of the bells",
+    call_at.all(place => 1 <= place <= bells), "--call-at has to be one of the places",
+    call_at.is_empty() or observe is not none, "--call-at needs --observe"
 
 type Command =
   | count                   // count the touches by length and number of calls
@@ -52,12 +55,13 @@ Options is cli.Cli {
   learners as "--learner BELL",
   max_disturbing as "--max-disturbing N",
   observe as "--observe BELL",
+  call_at as "--call-at PLACE",
   work_limit as "--work-limit N",
   command as "COMMAND"
 }
 
 fn Options.limits(self) -> Limits {
-  conductor = Conductor { observed: @observe }
+  conductor = Conductor { observed: @observe, call_at: @call_at }
   band = Band {
     learners: @learners,
     max_calls: @max_calls,

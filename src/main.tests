@@ -624,3 +624,60 @@ test "the bell that's watched has to be one of the bells" with scenarios {
     )
   })
 }
+
+test "only touches that are called at the given positions are listed" with scenarios {
+  with_tool(() => {
+    expect_output(
+      "list -b 5 -m 3,1.5.1.5.1 -l 80 -c bob=3.1 -c single=3.123 --observe 3 "
+        + "--call-at 2 --call-at 5",
+      """
+        number  changes  calls  positions
+             1       30      0  plain
+             2       39      1  B2
+             3       40      2  S5 S5
+             4       49      2  B5 B2
+             5       49      2  S5 S2
+             6       60      3  B5 B5 B5
+             7       80      4  B5 S5 B5 S5
+             8       80      4  S5 B5 S5 B5
+        Touches listed: 8 of 8
+        """,
+    )
+  })
+}
+
+test "the extents with the tenor called Wrong and Home are all counted" with scenarios {
+  set_time_limit(120s)
+  with_tool(() => {
+    expect_output(
+      "count {minor_with_singles} -l 720 --min-length 720 --observe 6 --call-at 5 " + "--call-at 6",
+      """
+        changes  calls  touches
+            720     14       36
+            720     15       80
+            720     16     1428
+            720     17     1560
+            720     18     6144
+            720     19     2448
+            720     20     6048
+            720     21     1728
+          total           19472
+        """,
+    )
+  })
+}
+
+test "a calling position has to be a place, and needs a bell to watch" with scenarios {
+  with_tool(() => {
+    expect_refusal(
+      "count {minor_with_singles} -l 120 --call-at 5",
+      2,
+      "--call-at needs --observe (see --help)",
+    )
+    expect_refusal(
+      "count {plain_bob} -l 9 --observe 5 --call-at 5 --call-at {each(-1, 0, 6)}",
+      2,
+      "--call-at has to be one of the places (see --help)",
+    )
+  })
+}

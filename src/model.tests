@@ -11,6 +11,7 @@ pub data Pattern {
   calls: List<Call>,
   learners: List<Int> = [],
   observed: Int? = none,
+  call_at: List<Int> = [],
 }
 
 pub data Touch { rows: List<Text>, made: List<Made> = [] }
@@ -35,7 +36,12 @@ pub fn touches(pattern: Pattern, max_length: Int) -> List<Touch> {
     _ = fewest.get_or_insert(touch.rows, touch)
   }
 
-  fewest.values()
+  fewest.values().filter(touch => pattern.is_called_in_place(touch))
+}
+
+fn Pattern.is_called_in_place(self, touch: Touch) -> Bool {
+  @call_at.is_empty()
+    or touch.made.all(made => @call_at.has(@position(made.call, touch.rows[made.after])))
 }
 
 // The changes of the lead at which a part of it ends.

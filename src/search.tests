@@ -1,4 +1,5 @@
 import random
+import ./conductor { Conductor }
 import ./model
 import ./samples
 import ./touch
@@ -33,7 +34,8 @@ fn expect_same_as_model(
 ) {
   method =
     Method.parse(pattern.stage, model.written(pattern.lead), pattern.calls.map(call => call.text()))
-  band = Band { learners: pattern.learners, max_calls, max_disturbances }
+  conductor = Conductor { observed: pattern.observed, call_at: pattern.call_at }
+  band = Band { learners: pattern.learners, max_calls, max_disturbances, conductor }
   var found = List<(List<Text>, Int, Int)>()
   outcome = Search(method, Limits { min_length, max_length, band }).run((score, calling) => {
     rung = touch.ring(method.stage, method.changes(calling)) else panic("it isn't a touch")
@@ -101,6 +103,20 @@ test "agrees with the model on every two calls that replace a whole lead of two 
       expect_same_as_model(model.Pattern { stage: 5, lead: ["5", "345"], calls: [bob, single] }, 9)
     }
   }
+}
+
+test "if two calls would come round before they differ, the first one's position decides" {
+  bob = model.Call { name: "bob", changes: ["3", "1"], ends_at: 2 }
+  single = model.Call { name: "single", changes: ["3", "123"], ends_at: 2 }
+  pattern = model.Pattern {
+    stage: 5,
+    lead: ["5", "1"],
+    calls: each([bob, single], [single, bob]),
+    observed: 3,
+    call_at: each([1, 2, 4, 5], [1, 3, 4, 5]),
+  }
+
+  expect_same_as_model(pattern, 16)
 }
 
 fn callings(method: Method, limits: Limits) -> (List<(Score, List<Int>)>, Coverage) {
