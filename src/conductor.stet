@@ -1,9 +1,11 @@
-// What a conductor needs to call a touch from memory: a bell to watch, and where it is at each
-// call.
+// What a conductor needs to call a touch from memory: a short part to repeat, a bell to watch, and
+// where that bell is at each call.
 import ./method { Method, Section, plain }
 import ./rows { Row, rounds }
+import ./search { Positive }
 
 pub data Conductor {
+  parts: Positive? = none,  // How many times a touch has to ring one part.
   observed: Int? = none,    // The bell that the conductor watches.
   call_at: List<Int> = [],  // The positions at which calls may be made. If it's empty, any will do.
 }

@@ -17,9 +17,9 @@ pub type Graph {
   // allowed to repeat. It's none if nothing comes round from there.
   pub readonly least_left: List<Score?>,
 
+  pub readonly stops: List<Stop>,
   pub readonly method: ProofOnly<Method>,
   pub readonly band: ProofOnly<Band>,
-  pub readonly stops: ProofOnly<List<Stop>>,
 }
   claim @stops.size == @legs.size, @stops.size > first_stop
   claim @stops[first_stop].section == 0 and @stops[first_stop].row == rounds(@method.stage)
@@ -130,6 +130,10 @@ pub fn Graph.of(method: Method, band: Band = Band {}) -> Graph {
       invariant every leg in leaving { leg.leads_on(stop, method, stops) }
 
       (unlinked, last_row) = ring_leg(method.stage, band, section, choice, stop.row) else continue
+      is_lead_end = stop.section + 1 == method.sections.size
+        and unlinked.score.length == section.choices[choice].changes.size
+      if last_row == home and not is_lead_end and band.conductor.parts is not none { continue }
+
       var leg = unlinked
       if last_row != home {
         next = Stop { section: (stop.section + 1) % method.sections.size, row: last_row }
@@ -147,9 +151,9 @@ pub fn Graph.of(method: Method, band: Band = Band {}) -> Graph {
   Graph {
     least_left: find_least_left(legs),
     legs,
+    stops,
     method: proof_only(method),
     band: proof_only(band),
-    stops: proof_only(stops),
   }
 }
 

@@ -20,6 +20,7 @@ data Options {
   max_calls: Count?,  // the most calls in a touch
   learners: List<Int>,  // a learner's bell. Touches that disturb it least come first
   max_disturbing: Count?,  // the most calls that may disturb a learner
+  parts: Positive?,  // keep to touches that ring one part N times
   observe: Int?,  // the bell that the conductor watches. Calls are written by its position
   call_at: List<Int>,  // a position at which calls may be made
   // give up after trying N leads, or twice that with a learner
@@ -54,6 +55,7 @@ Options is cli.Cli {
   max_calls as "--max-calls N",
   learners as "--learner BELL",
   max_disturbing as "--max-disturbing N",
+  parts as "--parts N",
   observe as "--observe BELL",
   call_at as "--call-at PLACE",
   work_limit as "--work-limit N",
@@ -61,7 +63,7 @@ Options is cli.Cli {
 }
 
 fn Options.limits(self) -> Limits {
-  conductor = Conductor { observed: @observe, call_at: @call_at }
+  conductor = Conductor { parts: @parts, observed: @observe, call_at: @call_at }
   band = Band {
     learners: @learners,
     max_calls: @max_calls,

@@ -681,3 +681,32 @@ test "a calling position has to be a place, and needs a bell to watch" with scen
     )
   })
 }
+
+test "one part drops the touches that end partway through a lead" with scenarios {
+  with_tool(() => {
+    expect_output(
+      "list -b 5 -m 3,1.5.1.5.1 -l 40 -c bob=3.1 -c single=3.123 --parts 1",
+      """
+        number  changes  calls  calling
+             1       20      2  BB
+             2       30      0  ppp
+             3       40      2  pSpS
+             4       40      2  SpSp
+             5       40      4  BSBS
+             6       40      4  SBSB
+             7       40      4  SSSS
+        Touches listed: 7 of 7
+        """,
+    )
+  })
+}
+
+test "there has to be at least one part" with scenarios {
+  with_tool(() => {
+    expect_refusal(
+      "count {plain_bob} -l 9 --parts {each(-1, 0)}",
+      2,
+      "--parts: has to be at least 1 (see --help)",
+    )
+  })
+}

@@ -10,6 +10,7 @@ pub data Pattern {
   lead: List<Text>,
   calls: List<Call>,
   learners: List<Int> = [],
+  parts: Int? = none,
   observed: Int? = none,
   call_at: List<Int> = [],
 }
@@ -36,7 +37,14 @@ pub fn touches(pattern: Pattern, max_length: Int) -> List<Touch> {
     _ = fewest.get_or_insert(touch.rows, touch)
   }
 
-  fewest.values().filter(touch => pattern.is_called_in_place(touch))
+  fewest.values().filter(touch => pattern.is_called_in_place(touch) and pattern.is_in_parts(touch))
+}
+
+fn Pattern.is_in_parts(self, touch: Touch) -> Bool {
+  parts = @parts else return true
+  if touch.length() % (parts * @lead.size) != 0 { return false }
+  calling = @calling(touch)
+  Set.of(calling.chunks(calling.size / parts).map(part => copy part)).size == 1
 }
 
 fn Pattern.is_called_in_place(self, touch: Touch) -> Bool {

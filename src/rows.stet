@@ -53,6 +53,17 @@ pub fn Row.after(self, change: Change) -> Row {
   Row { bells: change.sources.map(source => @bells[source]) }
 }
 
+// How many times the changes that lead from rounds to this row are rung before they come round.
+pub fn Row.order(self) -> Int {
+  var row = self, times = 1
+  while not row.bells.is_sorted() {
+    row = Row { bells: @bells.map(bell => row.bells[bell - 1]) }
+    times += 1
+  }
+
+  times
+}
+
 pub fn Row.text(self) -> Text { @bells.map(bell => "{bell}").join("") }
 
 // Returns the change that keeps the bells in the places marked true, and swaps the others in pairs.

@@ -9,6 +9,7 @@ import ./definition {
 }
 import ./graph { Graph, Leg, Score, first_stop, needs_leg }
 import ./method { Method }
+import ./parts { Parts }
 import ./row_set { RowSet, number_is_in_range, number_of, numbers_differ }
 import ./rows { Row, Stage, extent, is_rounds }
 import ./tally { Found, Tally }
@@ -78,11 +79,13 @@ pub spec fn is_among(calling: [Int], found: [Found]) -> Bool {
   any touch in found { touch.calling == calling }
 }
 
-pub type Search { stage: Stage, graph: Graph, pub readonly limits: Limits }
+pub type Search { stage: Stage, graph: Graph, parts: Parts?, pub readonly limits: Limits }
   claim @stage == @graph.method.stage and identical(@graph.band, @limits.band)
 
 pub fn Search.new(method: Method, limits: Limits) -> Search {
-  Search { stage: method.stage, graph: Graph.of(method, limits.band), limits }
+  graph = Graph.of(method, limits.band)
+  parts = limits.band.conductor.parts.map(count => Parts(count, method, graph))
+  Search { stage: method.stage, graph, parts, limits }
 }
 
 // A pass should cost this many times the one before, so that little work goes on repeating it.
@@ -125,7 +128,8 @@ pub fn Search.run<E>(self, visit: fn(Score, [Int]) fails E) -> Outcome {
 
     var pass = Pass { shortest, longest, work_left, halfway: work_left / 2 }
     proof has_every_leg(self, first_stop, [])
-    pass.explore(self, first_stop, Score {}, edit tally, visit) catch Halt(halt) {
+    part_leads = @parts?.leads_to_reach(shortest) else 0
+    pass.explore(self, first_stop, Score {}, part_leads, edit tally, visit) catch Halt(halt) {
       if halt is :out_of_work {
         return Outcome { tally, coverage: :cut_short(shortest), work_left: 0 }
       }
@@ -166,6 +170,7 @@ fn Pass.explore<E>(
   search: Search,
   stop: Int,
   so_far: Score,
+  part_leads: Int,  // If it's to be in parts, the fewest leads that a part could have.
   edit tally: Tally,
   visit: fn(Score, [Int]) fails E,
 ) {
@@ -209,8 +214,14 @@ fn Pass.explore<E>(
 
     @work_left -= 1
 
-    least = so_far.plus(search.graph.least_via(leg) else continue)
+    var least = so_far.plus(search.graph.least_via(leg) else continue), leads = part_leads
     if search.limits.rule_out(least) or @rung.overlaps(leg.rows) { continue }
+    if search.parts is some(parts) {
+      leads = parts.fewest_leads(part_leads, @calling, leg) else continue
+      least = parts.raise(least, leads, @calling.size + 1, so_far.calls + leg.score.calls)
+      if search.limits.rule_out(least) { continue }
+    }
+
     if least.length > @longest {
       @next_length = min(@next_length else least.length, least.length)
       continue
@@ -224,7 +235,7 @@ fn Pass.explore<E>(
     if leg.next_stop is some(next) {
       proof has_every_leg(search, next, @calling)
       @rung.toggle(leg.rows)
-      @explore(search, next, score, edit tally, visit)
+      @explore(search, next, score, leads, edit tally, visit)
       @rung.toggle(leg.rows)
     } else if score.length >= @shortest {
       tally.add(score, @calling)

@@ -34,7 +34,12 @@ fn expect_same_as_model(
 ) {
   method =
     Method.parse(pattern.stage, model.written(pattern.lead), pattern.calls.map(call => call.text()))
-  conductor = Conductor { observed: pattern.observed, call_at: pattern.call_at }
+  conductor = Conductor {
+    parts: pattern.parts.map(parts => Positive(parts)),
+    observed: pattern.observed,
+    call_at: pattern.call_at,
+  }
+
   band = Band { learners: pattern.learners, max_calls, max_disturbances, conductor }
   var found = List<(List<Text>, Int, Int)>()
   outcome = Search(method, Limits { min_length, max_length, band }).run((score, calling) => {
@@ -65,6 +70,20 @@ test "finds just the touches that the model does, each of them once" (seed: u64)
   expect_same_as_model(pattern, max_length)
   expect_same_as_model(pattern, max_length, min_length: 1 + rng.below(max_length))
   expect_same_as_model(pattern, max_length, max_calls: rng.below(6), max_disturbances: rng.below(4))
+}
+
+test "finds just the touches in parts that the model does" (seed: u64) {
+  set_time_limit(120s)
+  var rng = random.new(seed)
+  var pattern = model.any_pattern(edit rng)
+  max_length = (if pattern.part_ends().size > 2 { 4 } else { 6 }) * pattern.lead.size
+  for parts in 1..=6 {
+    pattern.parts = parts
+    expect_same_as_model(pattern, max_length)
+  }
+
+  pattern.parts = 1 + rng.below(2)
+  expect_same_as_model(pattern, max_length, 1 + rng.below(max_length), rng.below(9), rng.below(6))
 }
 
 test "agrees with the model on every touch of Grandsire Doubles" {
@@ -182,4 +201,71 @@ test "no search is needed to know that no touch is longer than the extent" {
   expect scores(samples.grandsire_doubles(), Limits { ..limits, min_length: 121 }) == []
   expect scores(samples.grandsire_doubles(), Limits { min_length: 120, max_length: 1260 }).size
     == 10
+}
+
+fn in_parts(limits: Limits, parts: Positive) -> Limits {
+  Limits { ..limits, band: Band { ..limits.band, conductor: Conductor { parts } } }
+}
+
+fn sift(method: Method, found: [(Score, List<Int>)], parts: Int) -> List<(Score, List<Int>)> {
+  found.filter(((score, calling)) => {
+    part = calling[..calling.size / parts]
+    score.length % (parts * method.lead_size()) == 0
+      and calling == List.filled(parts, 0).flat_map(_ => copy part)
+  })
+}
+
+// These are longer than the model can reach, so that parts of several lengths are in play at once.
+test "a search in parts finds what sifting a full search would, with no more calls than allowed" {
+  set_time_limit(120s)
+  (method, max_length) = each(
+    (samples.plain_bob_minor(), 180),
+    (samples.grandsire_doubles(), 120),
+    (samples.stedman_doubles(), 120),
+    (Method.parse(6, "x16", ["bob=14"]), 36),
+  )
+  band = Band { learners: [2], max_calls: each(none, 6), max_disturbances: each(none, 3) }
+  limits = Limits { min_length: each(1, 25), max_length, band }
+  (all, _) = callings(method, limits)
+  for parts in 1..=7 {
+    (found, coverage) = callings(method, in_parts(limits, parts))
+    expect coverage == :complete and found.sorted() == sift(method, all, parts).sorted()
+  }
+}
+
+test "at every work limit, a search in parts warns of the length of the whole touch" {
+  method = samples.grandsire_doubles()
+  limits = in_parts(Limits { max_length: 120 }, each(1, 2, 3))
+  (all, _) = callings(method, limits)
+  for work in 1..=1000 by 7 {
+    (found, coverage) = callings(method, Limits { ..limits, work })
+    expect found.all(touch => all.has(touch))
+    missing = all.filter(touch => not found.has(touch))
+    match coverage {
+      :complete => expect missing.is_empty()
+      :cut_short(missing_from) => expect missing.all(((score, _)) => score.length >= missing_from)
+    }
+  }
+}
+
+fn work_done(method: Method, limits: Limits) -> Int {
+  limits.work - Search(method, limits).run((_, _) => {}).work_left
+}
+
+test "parts narrow the search itself, even if there's only one" {
+  method = samples.plain_bob_minor()
+  limits = Limits { min_length: 144, max_length: 144 }
+  expect work_done(method, in_parts(limits, 1)) < work_done(method, limits)
+  expect work_done(method, in_parts(limits, 2)) < work_done(method, limits) / 10
+}
+
+test "a maximum length beyond the extent doesn't lengthen the parts that are tried" {
+  method = samples.plain_bob_minor()
+  expect work_done(method, in_parts(Limits { max_length: 5040 }, 6))
+    == work_done(method, in_parts(Limits { max_length: 720 }, 6))
+}
+
+test "no touch has more parts than there are rows" {
+  limits = in_parts(Limits { max_length: Int.max_value() }, each(721, Int.max_value()))
+  expect scores(samples.plain_bob_minor(), limits) == []
 }
