@@ -60,7 +60,15 @@ fn Answer.summary(self, touch: Touch) -> Text {
 fn Answer.positions(self, touch: Touch) -> Text {
   positions = @pattern.positions(touch)
   expect @pattern.conducted(positions) == touch.rows
-  if positions.is_empty() { "plain" } else { positions.join(" ") }
+  if positions.is_empty() { return "plain" }
+  if @pattern.parts is some(parts) and parts >= 2 {
+    for size in 1..=positions.size {
+      part = positions[..size].join(" ")
+      if "{part} ".repeat(parts) == "{positions.join(" ")} " { return "{part} x{parts}" }
+    }
+  }
+
+  positions.join(" ")
 }
 
 fn Answer.calling(self, touch: Touch) -> Text {
@@ -70,8 +78,14 @@ fn Answer.calling(self, touch: Touch) -> Text {
     @pattern.calls[call - 1].name.first_bytes(1).upper_ascii()
   })
 
-  parts = @pattern.part_ends().size
-  letters.chunks(parts).map(lead => lead.join("")).join(if parts == 1 { "" } else { " " })
+  per_lead = @pattern.part_ends().size
+  leads = letters.chunks(per_lead).map(lead => lead.join(""))
+  gap = if per_lead == 1 { "" } else { " " }
+  if @pattern.parts is some(parts) and parts >= 2 {
+    return "{leads.last_items(leads.size / parts).join(gap)} x{parts}"
+  }
+
+  leads.join(gap)
 }
 
 fn Answer.show(self, number: Int) -> Text {
@@ -102,7 +116,8 @@ fn Answer.show(self, number: Int) -> Text {
 
     text.add("\n")
     if at % @pattern.lead.size == 0 and row != touch.rows[0] {
-      text.add("     {"-".repeat(row.size)}\n")
+      ends_part = at * (@pattern.parts else 1) % touch.length() == 0
+      text.add("     {(if ends_part { "=" } else { "-" }).repeat(row.size)}\n")
     }
   }
 
@@ -113,6 +128,7 @@ fn options(pattern: Pattern, max_length: Int) -> Text {
   calls = pattern.calls.map(call => " -c {call.text()}").join("")
   learners = pattern.learners.map(bell => " --learner {bell}").join("")
   var text = "-b {pattern.stage} -m {model.written(pattern.lead)} -l {max_length}{calls}{learners}"
+  if pattern.parts is some(parts) { text.add(" --parts {parts}") }
   if pattern.observed is some(bell) { text.add(" --observe {bell}") }
   for place in pattern.call_at { text.add(" --call-at {place}") }
   text
@@ -203,6 +219,7 @@ test "a made-up method is printed for its conductor as the model says" (seed: u6
   var rng = random.new(seed)
   var pattern = model.any_pattern(edit rng)
   pattern.observed = 1 + rng.below(pattern.stage)
+  if rng.below(2) == 0 { pattern.parts = 1 + rng.below(3) }
   pattern.call_at = List.filled_by(rng.below(6), _ => 1 + rng.below(pattern.stage))
   max_length = (if pattern.part_ends().size > 2 { 3 } else { 4 }) * pattern.lead.size + rng.below(3)
   answer = Answer.complete(pattern, max_length)
@@ -211,4 +228,11 @@ test "a made-up method is printed for its conductor as the model says" (seed: u6
     expect_printed(options(pattern, max_length), answer, 4)
     expect_printed(limited, answer.as_far_as_listed(limited), 2)
   })
+}
+
+test "every touch of Stedman Doubles in parts is printed as the model says" with scenarios {
+  pattern = Pattern { ..stedman([2]), parts: each(1, 2, 5), observed: each(none, 3) }
+  answer = Answer.complete(pattern, 120)
+  expect not answer.touches.is_empty()
+  scenarios.run(main.main, autostart: false, () => expect_printed(options(pattern, 120), answer, 4))
 }

@@ -10,6 +10,9 @@ pub data Conductor {
   call_at: List<Int> = [],  // The positions at which calls may be made. If it's empty, any will do.
 }
 
+// How many parts a touch is written in.
+pub fn Conductor.part_count(self) -> Positive { @parts else 1 }
+
 pub fn Conductor.will_choose(self, section: Section, choice: Int, start: Row) -> Bool {
   bell = @observed else return true
   choice == plain or @call_at.is_empty() or @call_at.has(position(bell, section, choice, start))

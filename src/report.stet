@@ -48,11 +48,7 @@ pub fn list(census: Census, entries: [Entry]) -> Text {
     ]
     if census.band.has_learners() { cells.push("{entry.score.disturbances}") }
     cells.push(
-      if observed is some(bell) {
-        positions(census, bell, entry)
-      } else {
-        census.method.calling_text(entry.calling)
-      }
+      if observed is some(bell) { positions(census, bell, entry) } else { calling(census, entry) }
     )
     lines.push(cells)
   }
@@ -68,7 +64,7 @@ pub fn show(census: Census, entry: Entry) -> Text {
   changes = touch.length().with_noun("change", "changes")
   calls = entry.score.calls.with_noun("call", "calls")
   var text = "Touch {entry.number} of {census.total().text()}: {changes}, {calls}\n"
-  text.add("Calling: {census.method.calling_text(entry.calling)}\n")
+  text.add("Calling: {calling(census, entry)}\n")
   if census.band.conductor.observed is some(bell) {
     text.add("Positions of bell {bell}: {positions(census, bell, entry)}\n")
   }
@@ -79,6 +75,7 @@ pub fn show(census: Census, entry: Entry) -> Text {
 
   text.add("\n")
   notes = call_notes(census, entry, touch)
+  part_length = touch.length() / census.band.conductor.part_count()
   for at, row in touch.rows {
     text.add("{"{at}".pad_start(3)}  {row.text()}")
     if census.band.has_learners() { text.add("  {learners_only(census.band, row)}") }
@@ -86,15 +83,32 @@ pub fn show(census: Census, entry: Entry) -> Text {
     text.add("\n")
 
     is_between_leads = 0 < at < touch.length() and at % census.method.lead_size() == 0
-    if is_between_leads { text.add("     {"-".repeat(row.bells.size)}\n") }
+    mark = if at % part_length == 0 { "=" } else { "-" }
+    if is_between_leads { text.add("     {mark.repeat(row.bells.size)}\n") }
   }
 
   text
 }
 
+fn calling(census: Census, entry: Entry) -> Text {
+  parts = census.band.conductor.part_count()
+  repeated(census.method.calling_text(entry.calling[..entry.calling.size / parts]), parts)
+}
+
 fn positions(census: Census, bell: Int, entry: Entry) -> Text {
   calls = cues(census.method, bell, entry.calling).map(cue => cue.text())
-  if calls.is_empty() { "plain" } else { calls.join(" ") }
+  if calls.is_empty() { return "plain" }
+
+  // The bell may start each part somewhere else, and then the parts' positions can differ.
+  parts = census.band.conductor.part_count()
+  part = calls[..calls.size / parts]
+  is_repeated =
+    calls.size % parts == 0 and calls.chunks(part.size).all(each_part => each_part == part)
+  if is_repeated { repeated(part.join(" "), parts) } else { calls.join(" ") }
+}
+
+fn repeated(part: Str, times: Int) -> Text {
+  if times == 1 { part } else { "{part} x{times}" }
 }
 
 // The row with a dot for every other bell, so that the learners' paths stand out down the page.
