@@ -1,5 +1,6 @@
 // What a conductor needs to call a touch from memory: a short part to repeat, a bell to watch, and
 // where that bell is at each call.
+import ./definition { is_in_place, position_of }
 import ./method { Method, Section, plain }
 import ./rows { Row, rounds }
 import ./search { Positive }
@@ -14,6 +15,8 @@ pub data Conductor {
 pub fn Conductor.part_count(self) -> Positive { @parts else 1 }
 
 pub fn Conductor.will_choose(self, section: Section, choice: Int, start: Row) -> Bool {
+  claim result == is_in_place(self, section, choice, start)
+
   bell = @observed else return true
   choice == plain or @call_at.is_empty() or @call_at.has(position(bell, section, choice, start))
 }
@@ -21,6 +24,8 @@ pub fn Conductor.will_choose(self, section: Section, choice: Int, start: Row) ->
 // The place, from 1, in which a choice's last change leaves the bell, even if rounds comes up
 // first.
 fn position(bell: Int, section: Section, choice: Int, start: Row) -> Int {
+  claim result == position_of(bell, section, choice, start)
+
   1 + (section.last_row(choice, start).bells.find(bell) else panic("it's one of the bells"))
 }
 

@@ -1,11 +1,12 @@
 // What the brief means by a touch, written for claims to use. None of this is ever run, so it's
 // meant to be plain and not fast, and it shares nothing with the graph or the search.
-part proofs/definition
+part proofs/definition, proofs/repeating
 
 import ./band { Band }
+import ./conductor { Conductor }
 import ./graph { Score }
 import ./method { Method, Section, plain }
-import ./rows { Change, Row, is_one_step, is_rounds, rounds }
+import ./rows { Change, Row, is_one_step, is_rounds, rounds, source_after }
 import ./search { Limits }
 
 // The calling is a touch that keeps within the limits.
@@ -14,6 +15,8 @@ pub spec fn is_wanted(method: Method, limits: Limits, calling: [Int]) -> Bool {
     and limits.min_length <= length_of(method, calling) <= limits.max_length
     and is_at_most(calls_in(calling), limits.band.max_calls)
     and is_at_most(disturbances_in(method, limits.band, calling), limits.band.max_disturbances)
+    and is_called_in_place(method, limits.band.conductor, calling)
+    and if limits.band.conductor.parts is some(parts) { is_in_parts(method, calling, parts) }
 }
 
 pub spec fn is_at_most(count: Int, limit: Int?) -> Bool { count <= (limit else count) }
@@ -126,6 +129,58 @@ pub spec fn moves_learner(band: Band, row: Row, plain_row: Row) -> Bool {
   any place, bell in row.bells {
     band.learners.has(bell) and plain_row.bells.get(place) != bell
   }
+}
+
+// Every call is at one of the conductor's positions.
+pub spec fn is_called_in_place(method: Method, conductor: Conductor, calling: [Int]) -> Bool {
+  opaque
+
+  every done, choice in calling {
+    before = calling[..done]
+    is_in_place(conductor, section_after(method, before), choice, row_reached(method, before))
+  }
+}
+
+pub spec fn is_in_place(conductor: Conductor, section: Section, choice: Int, start: Row) -> Bool {
+  if conductor.observed is some(bell) and not conductor.call_at.is_empty() and choice != plain {
+    any place in conductor.call_at { position_of(bell, section, choice, start) == place }
+  }
+}
+
+// The place, from 1, in which the choice's last change leaves the bell. It's 0 if there's no such
+// choice or bell.
+pub spec fn position_of(bell: Int, section: Section, choice: Int, start: Row) -> Int {
+  opaque
+
+  chosen = section.choices.get(choice) else return 0
+  1 + (row_after(start, chosen.changes, chosen.changes.size).bells.find(bell) else -1)
+}
+
+// The calling is a whole number of leads, rung this many times, and every change of them is rung.
+pub spec fn is_in_parts(method: Method, calling: [Int], parts: Int) -> Bool {
+  opaque
+
+  leads = leads_in_part(method, calling, parts)
+  leads >= 1
+    and calling.size == parts * (leads * method.sections.size)
+    and length_of(method, calling) == parts * leads * changes_in_lead(method)
+    and repeats_after(calling, leads * method.sections.size)
+}
+
+pub spec fn leads_in_part(method: Method, calling: [Int], parts: Int) -> Int {
+  opaque
+
+  if parts < 1 { 0 } else { calling.size / (parts * method.sections.size) }
+}
+
+pub spec fn repeats_after(calling: [Int], size: Int) -> Bool {
+  size >= 0 and every at in size..calling.size { calling[at] == calling[at - size] }
+}
+
+pub spec fn changes_in_lead(method: Method) -> Int {
+  claim result >= 1
+
+  method.sections.sum(section => section.choices[plain].changes.size)
 }
 
 // Ringers tell touches apart by their rows, so to count callings is to count no touch twice.

@@ -4,7 +4,10 @@
 part proofs/graph
 
 import ./band { Band }
-import ./definition { choice_rows, disturbs, has_no_repeat, is_first_choice, row_after, rows_from }
+import ./conductor { Conductor }
+import ./definition {
+  choice_rows, disturbs, has_no_repeat, is_first_choice, is_in_place, row_after, rows_from,
+}
 import ./method { Method, Section, plain }
 import ./row_set { RowSet, number_of, numbers_differ }
 import ./rows { Change, Row, Stage, is_rounds, rounds }
@@ -38,27 +41,34 @@ pub spec fn are_legs_of(
   stops: [Stop],
 ) -> Bool {
   section = method.sections.get(stop.section) else return false
-  are_legs_up_to(section.choices.size, legs, section, stop.row, band)
-    and every leg in legs { leg.leads_on(stop, method, stops) }
+  are_legs_up_to(
+    section.choices.size,
+    legs,
+    section,
+    method.ends_lead(stop.section),
+    stop.row,
+    band,
+  ) and every leg in legs { leg.leads_on(stop, method, stops) }
 }
 
 pub spec fn are_legs_up_to(
   end: Int,
   legs: [Leg],
   section: Section,
+  ends_lead: Bool,
   start: Row,
   band: Band,
 ) -> Bool {
   (every leg in legs {
     leg.choice < end
-      and needs_leg(section, leg.choice, start)
+      and needs_leg(band.conductor, section, ends_lead, leg.choice, start)
       and leg.is_rung_from(band, section, start)
   })
     and (every later in 0..legs.size {
       every earlier in 0..later { legs[earlier].choice < legs[later].choice }
     })
     and every choice in 0..end {
-      if needs_leg(section, choice, start) {
+      if needs_leg(band.conductor, section, ends_lead, choice, start) {
         any leg in legs { leg.choice == choice }
       }
     }
@@ -123,17 +133,15 @@ pub fn Graph.of(method: Method, band: Band = Band {}) -> Graph {
     spec known = stops
     stop = stops[legs.size]
     section = method.section(stop.section)
+    ends_lead = method.ends_lead(stop.section)
     var leaving = List<Leg>()
     for choice in 0..section.choices.size {
       invariant known.is_prefix_of(stops) and are_stops(stops, indexes, method)
-      invariant are_legs_up_to(choice, leaving, section, stop.row, band)
+      invariant are_legs_up_to(choice, leaving, section, ends_lead, stop.row, band)
       invariant every leg in leaving { leg.leads_on(stop, method, stops) }
 
-      (unlinked, last_row) = ring_leg(method.stage, band, section, choice, stop.row) else continue
-      is_lead_end = stop.section + 1 == method.sections.size
-        and unlinked.score.length == section.choices[choice].changes.size
-      if last_row == home and not is_lead_end and band.conductor.parts is not none { continue }
-
+      (unlinked, last_row) =
+        ring_leg(method.stage, band, section, ends_lead, choice, stop.row) else continue
       var leg = unlinked
       if last_row != home {
         next = Stop { section: (stop.section + 1) % method.sections.size, row: last_row }
@@ -213,9 +221,21 @@ fn find_least_left(legs: [List<Leg>]) -> List<Score?> {
   least_left
 }
 
-// Some touch might make this choice from this row.
-pub spec fn needs_leg(section: Section, choice: Int, start: Row) -> Bool {
-  is_first_choice(section, choice, start) and has_no_repeat(choice_rows(section, choice, start))
+// Some touch that suits the conductor might make this choice from this row.
+pub spec fn needs_leg(
+  conductor: Conductor,
+  section: Section,
+  ends_lead: Bool,
+  choice: Int,
+  start: Row,
+) -> Bool {
+  rows = choice_rows(section, choice, start)
+  is_first_choice(section, choice, start)
+    and has_no_repeat(rows)
+    and is_in_place(conductor, section, choice, start)
+    and if conductor.parts is not none and is_rounds(rows.last() else start) {
+      ends_lead and rows.size == section.choices[plain].changes.size
+    }
 }
 
 // The leg has the rows and the score of its choice, rung from `start`.
@@ -228,10 +248,17 @@ pub spec fn Leg.is_rung_from(self, band: Band, section: Section, start: Row) -> 
 }
 
 // Returns the leg, with no next stop yet, and its last row. Returns none if no touch needs it.
-fn ring_leg(stage: Stage, band: Band, section: Section, choice: Int, start: Row) -> (Leg, Row)? {
+fn ring_leg(
+  stage: Stage,
+  band: Band,
+  section: Section,
+  ends_lead: Bool,
+  choice: Int,
+  start: Row,
+) -> (Leg, Row)? {
   proved require section.fits(stage), start.bells.size == stage, 0 <= choice < section.choices.size
   spec rung = choice_rows(section, choice, start)
-  claim (result is not none) == needs_leg(section, choice, start)
+  claim (result is not none) == needs_leg(band.conductor, section, ends_lead, choice, start)
   claim if result is some((leg, last_row)) {
     leg.choice == choice
       and leg.next_stop is none
@@ -260,6 +287,10 @@ fn ring_leg(stage: Stage, band: Band, section: Section, choice: Int, start: Row)
     if row == home { break }
     if not rows.add(row) { return none }
   }
+
+  // A touch in parts only comes round at the very end of a lead.
+  is_lead_end = ends_lead and length == changes.size
+  if row == home and not is_lead_end and band.conductor.parts is not none { return none }
 
   prove every other in 0..choice {
     (section.choices[other].changes[..length] == changes[..length])

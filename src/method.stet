@@ -1,6 +1,7 @@
 // A method is a lead of changes that's rung over and over, and the calls that may alter it. Here
 // the lead is cut into sections, each of which ends where a call may end. So a touch is settled by
 // making one choice for each section in turn.
+import ./definition { changes_in_lead, row_after }
 import ./notation
 import ./rows { Change, Row, Stage }
 
@@ -20,8 +21,18 @@ pub fn Section.fits(self, stage: Int) -> Bool {
 
 // The row that all of a choice's changes lead to, even if rounds comes up on the way.
 pub fn Section.last_row(self, choice: Int, take start: Row) -> Row {
+  require 0 <= choice < @choices.size
+  spec changes = @choices[choice].changes
+  claim result == row_after(start, changes, changes.size)
+
+  spec first = start
   var row = start
-  for change in @choices[choice].changes { row = row.after(change) }
+  for done, change in @choices[choice].changes {
+    invariant row == row_after(first, changes, done)
+
+    row = row.after(change)
+  }
+
   row
 }
 
@@ -87,6 +98,8 @@ pub fn Method.parse(stage: Stage, lead_text: Str, call_texts: [Text]) -> Method 
 // Returns the section that's rung after `done` others, which may be in a later lead.
 pub fn Method.section(self, done: Size) -> read Section { @sections[done % @sections.size] }
 
+pub fn Method.ends_lead(self, section: Int) -> Bool { section == @sections.size - 1 }
+
 // A calling has the index of a choice for each section in turn.
 pub fn Method.changes(self, calling: [Int]) -> List<Change> {
   var changes = List<Change>()
@@ -95,6 +108,8 @@ pub fn Method.changes(self, calling: [Int]) -> List<Change> {
 }
 
 pub fn Method.lead_size(self) -> Int {
+  claim result == changes_in_lead(self)
+
   @sections.sum(section => section.choices[plain].changes.size)
 }
 

@@ -53,14 +53,41 @@ pub fn Row.after(self, change: Change) -> Row {
   Row { bells: change.sources.map(source => @bells[source]) }
 }
 
+// Where the bell in a place has come from, once the changes that lead from rounds to the row have
+// been rung this many times.
+pub spec fn source_after(row: Row, times: Int, place: Int) -> Int {
+  claim if 0 <= place < row.bells.size { 0 <= result < row.bells.size }
+
+  if times <= 0 { return place }
+  (row.bells.get(source_after(row, times - 1, place)) else 0) - 1
+}
+
+pub spec fn Row.comes_round_after(self, times: Int) -> Bool {
+  every place in 0..@bells.size { source_after(self, times, place) == place }
+}
+
+pub spec fn Row.has_order(self, order: Int) -> Bool {
+  opaque
+
+  order >= 1 and every times in 1..order + 1 { @comes_round_after(times) == (times == order) }
+}
+
 // How many times the changes that lead from rounds to this row are rung before they come round.
 pub fn Row.order(self) -> Int {
-  var row = self, times = 1
-  while not row.bells.is_sorted() {
-    row = Row { bells: @bells.map(bell => row.bells[bell - 1]) }
+  claim every order: Int { @has_order(order) == (order == result) }
+
+  home = List.filled_by(@bells.size, place => place + 1)
+  var bells = @bells, times = 1
+  while bells != home {
+    invariant times >= 1 and bells.size == @bells.size
+    invariant every place, bell in bells { bell == source_after(self, times, place) + 1 }
+    invariant every fewer in 1..times { not @comes_round_after(fewer) }
+
+    bells = bells.map(bell => @bells[bell - 1])
     times += 1
   }
 
+  prove @comes_round_after(times)
   times
 }
 

@@ -2,10 +2,11 @@
 part proofs/search
 
 import ./band { Band }
+import ./conductor { Conductor }
 import ./definition {
-  begins_with, calls_in, choice_rows, comes_before, disturbances_in, goes_on_from, has_no_repeat,
-  has_score, is_calling, is_touch, is_wanted, length_of, row_reached, rows_of, section_after,
-  start_of_calling,
+  is_called_in_place, is_in_place, parts_ring_in_full, begins_with, calls_in, choice_rows,
+  comes_before, disturbances_in, goes_on_from, has_no_repeat, has_score, is_calling, is_touch,
+  is_wanted, length_of, row_reached, rows_of, section_after, start_of_calling,
 }
 import ./graph { Graph, Leg, Score, first_stop, needs_leg }
 import ./method { Method }
@@ -81,6 +82,10 @@ pub spec fn is_among(calling: [Int], found: [Found]) -> Bool {
 
 pub type Search { stage: Stage, graph: Graph, parts: Parts?, pub readonly limits: Limits }
   claim @stage == @graph.method.stage and identical(@graph.band, @limits.band)
+  claim @parts?.count == @limits.band.conductor.parts
+  claim if @parts is some(parts) {
+    identical(parts.method, @graph.method) and identical(parts.stops, @graph.stops)
+  }
 
 pub fn Search.new(method: Method, limits: Limits) -> Search {
   graph = Graph.of(method, limits.band)
@@ -179,6 +184,7 @@ fn Pass.explore<E>(
   proved require @is_in_order(search, tally.found) and @has_rung(search, @calling)
   proved require @has_none_from(@calling, tally.found)
   proved require @has_passed(search, @calling, tally.found)
+  proved require search.has_leads_from(part_leads, @calling, @shortest)
 
   // Even if it's stopped, all that it has added are touches that go on from here.
   claim @is_in_order(search, tally.found) and @follows(old self)
@@ -216,9 +222,11 @@ fn Pass.explore<E>(
 
     var least = so_far.plus(search.graph.least_via(leg) else continue), leads = part_leads
     if search.limits.rule_out(least) or @rung.overlaps(leg.rows) { continue }
+
+    score = so_far.plus(leg.score)
+    proof take_leg(search, stop, calling, so_far, @rung, at, score)
     if search.parts is some(parts) {
-      leads = parts.fewest_leads(part_leads, @calling, leg) else continue
-      least = parts.raise(least, leads, @calling.size + 1, so_far.calls + leg.score.calls)
+      (least, leads) = parts.narrow(least, leads, @calling, leg, score.calls) else continue
       if search.limits.rule_out(least) { continue }
     }
 
@@ -227,8 +235,6 @@ fn Pass.explore<E>(
       continue
     }
 
-    score = so_far.plus(leg.score)
-    proof take_leg(search, stop, calling, so_far, @rung, at, score)
     proof passes_earlier_legs(self, search, stop, at, tally.found)
     @calling.push(leg.choice)
     prove @has_none_from(@calling, tally.found)

@@ -31,6 +31,7 @@ spec fn is_narrowed(strict: Limits, limits: Limits) -> Bool {
     and strict.max_length == limits.max_length
     and strict.band.learners == limits.band.learners
     and strict.band.max_calls == limits.band.max_calls
+    and strict.band.conductor == limits.band.conductor
     and is_at_most(allowance, limits.band.max_disturbances)
 }
 

@@ -70,7 +70,7 @@ proof fn same_rows_same_start(method: Method, a: [Int], b: [Int], size: Int) {
 }
 
 // A calling can't go on from a touch, which has come round.
-proof fn nothing_follows(method: Method, touch: [Int], longer: [Int]) {
+pub proof fn nothing_follows(method: Method, touch: [Int], longer: [Int]) {
   require is_touch(method, touch), is_calling(method, longer)
   claim if touch.size < longer.size { longer[..touch.size] != touch }
 }

@@ -14,6 +14,7 @@ spec fn Search.has_reached(self, stop: Int, calling: [Int], score: Score) -> Boo
     and has_no_repeat(rows_of(method, calling))
     and (every row in rows_of(method, calling) { not is_rounds(row) })
     and has_score(method, @limits.band, calling, score)
+    and is_called_in_place(method, @limits.band.conductor, calling)
 }
 
 // A leg that has none of the rows so far either reaches its next stop, or finishes a touch.
@@ -39,8 +40,10 @@ proof fn take_leg(
   claim if leg.next_stop is some(next) {
     search.has_reached(next, longer, score)
   } else {
-    is_touch(method, longer)
+    is_touch(method, longer) and is_called_in_place(method, search.limits.band.conductor, longer)
   }
+
+  claim if search.parts is some(parts) { parts.is_last_leg(leg, longer) }
 
   claim every number: Int {
     (rung.has(number) != leg.rows.has(number))
@@ -54,6 +57,20 @@ proof fn take_leg(
   prove rows_of(method, longer) == before + added
   no_overlap_no_repeat(rung, before, leg.rows, added)
   prove is_calling(method, longer)
+  stays_in_place(method, search.limits.band.conductor, calling, leg.choice)
+}
+
+proof fn stays_in_place(method: Method, conductor: Conductor, calling: [Int], choice: Int) {
+  require is_called_in_place(method, conductor, calling)
+  require is_in_place(
+    conductor,
+    section_after(method, calling),
+    choice,
+    row_reached(method, calling),
+  )
+  claim is_called_in_place(method, conductor, calling + [choice])
+
+  prove every done in 0..calling.size + 1 { (calling + [choice])[..done] == calling[..done] }
 }
 
 proof fn no_overlap_no_repeat(rung: RowSet, before: [Row], more: RowSet, added: [Row]) {
@@ -87,6 +104,20 @@ spec fn Pass.follows(self, before: Pass) -> Bool {
 
 spec fn Pass.has_rung(self, search: Search, calling: [Int]) -> Bool {
   @calling == calling and @rung.is_set_of(rows_of(search.graph.method, calling))
+}
+
+// If the search is in parts, then each touch for this pass that goes on from the calling has at
+// least this many leads in its part.
+spec fn Search.has_leads_from(self, leads: Int, calling: [Int], shortest: Int) -> Bool {
+  if @parts is some(parts) {
+    leads >= 1 and every touch: List<Int> {
+      if is_wanted(@graph.method, @limits, touch)
+          and goes_on_from(touch, calling)
+          and length_of(@graph.method, touch) >= shortest {
+        parts.fit(touch, leads)
+      }
+    }
+  }
 }
 
 // This pass has yet to find a touch that begins with the calling.
@@ -149,7 +180,7 @@ proof fn passes_earlier_legs(pass: Pass, search: Search, stop: Int, at: Int, fou
   claim pass.has_passed(search, longer, found)
 
   prove every touch: List<Int> {
-    if is_touch(search.graph.method, touch) and comes_before(touch, longer) {
+    if is_wanted(search.graph.method, search.limits, touch) and comes_before(touch, longer) {
       comes_before(touch, pass.calling) or takes_one_of(touch, pass.calling, legs[..at])
     }
   } by {
@@ -177,14 +208,24 @@ spec fn Search.is_on_the_way(self, leg: Leg, calling: [Int], touch: [Int]) -> Bo
       <= disturbances_in(method, band, touch)
 }
 
+spec fn needs_leg_after(method: Method, limits: Limits, calling: [Int], choice: Int) -> Bool {
+  needs_leg(
+    limits.band.conductor,
+    section_after(method, calling),
+    method.ends_lead(calling.size % method.sections.size),
+    choice,
+    row_reached(method, calling),
+  )
+}
+
 // What a touch says about the choice that it makes after one of its starts.
-proof fn next_choice(method: Method, calling: [Int], touch: [Int]) {
-  require is_touch(method, touch), goes_on_from(touch, calling)
+proof fn next_choice(method: Method, limits: Limits, calling: [Int], touch: [Int]) {
+  require is_wanted(method, limits, touch), goes_on_from(touch, calling)
 
   spec longer = calling + [touch[calling.size]]
   spec added =
     choice_rows(section_after(method, calling), touch[calling.size], row_reached(method, calling))
-  claim needs_leg(section_after(method, calling), touch[calling.size], row_reached(method, calling))
+  claim needs_leg_after(method, limits, calling, touch[calling.size])
   claim rows_of(method, longer) == rows_of(method, calling) + added
   claim has_no_repeat(rows_of(method, longer))
   claim if is_rounds(row_reached(method, longer)) {
@@ -197,12 +238,22 @@ proof fn next_choice(method: Method, calling: [Int], touch: [Int]) {
   start_of_calling(method, touch, calling.size + 1)
 
   if longer.size < touch.size { start_of_calling(method, touch, longer.size + 1) }
+  prove touch[..calling.size] == calling
+  prove is_in_place(
+    limits.band.conductor,
+    section_after(method, calling),
+    touch[calling.size],
+    row_reached(method, calling),
+  )
+  if limits.band.conductor.parts is some(parts) {
+    parts_ring_in_full(method, touch, parts, calling.size)
+  }
 }
 
 proof fn has_every_leg(search: Search, stop: Int, calling: [Int]) {
   require search.is_at(stop, calling)
   claim every touch: List<Int> {
-    if is_touch(search.graph.method, touch) and goes_on_from(touch, calling) {
+    if is_wanted(search.graph.method, search.limits, touch) and goes_on_from(touch, calling) {
       takes_one_of(touch, calling, search.graph.legs[stop])
     }
   } by {
@@ -212,11 +263,11 @@ proof fn has_every_leg(search: Search, stop: Int, calling: [Int]) {
 
 proof fn has_leg(search: Search, stop: Int, calling: [Int], touch: [Int]) {
   require search.is_at(stop, calling),
-    is_touch(search.graph.method, touch),
+    is_wanted(search.graph.method, search.limits, touch),
     goes_on_from(touch, calling)
   claim any leg in search.graph.legs[stop] { leg.choice == touch[calling.size] }
 
-  next_choice(search.graph.method, calling, touch)
+  next_choice(search.graph.method, search.limits, calling, touch)
 }
 
 // A leg adds its choice's rows and score to a calling, and leads to where the calling then is.
@@ -233,7 +284,8 @@ proof fn follow_leg(search: Search, stop: Int, calling: [Int], at: Int) {
   claim calls_in(longer) == calls_in(calling) + leg.score.calls
   claim disturbances_in(method, band, longer)
     == disturbances_in(method, band, calling) + leg.score.disturbances
-  claim needs_leg(section, leg.choice, start) and leg.is_rung_from(band, section, start)
+  claim needs_leg_after(method, search.limits, calling, leg.choice)
+    and leg.is_rung_from(band, section, start)
   claim (leg.next_stop is none) == is_rounds(row_reached(method, longer))
   claim if leg.next_stop is some(next) { search.is_at(next, longer) }
 
@@ -253,7 +305,7 @@ proof fn keeps_every_touch(search: Search, stop: Int, calling: [Int], at: Int, r
 
   spec leg = search.graph.legs[stop][at]
   claim every touch: List<Int> {
-    if is_touch(search.graph.method, touch)
+    if is_wanted(search.graph.method, search.limits, touch)
         and goes_on_from(touch, calling)
         and touch[calling.size] == leg.choice {
       search.is_on_the_way(leg, calling, touch) and not rung.overlaps(leg.rows)
@@ -266,7 +318,7 @@ proof fn keeps_every_touch(search: Search, stop: Int, calling: [Int], at: Int, r
 
 proof fn leg_is_on_the_way(search: Search, stop: Int, calling: [Int], at: Int, touch: [Int]) {
   require search.is_at(stop, calling),
-    is_touch(search.graph.method, touch),
+    is_wanted(search.graph.method, search.limits, touch),
     goes_on_from(touch, calling)
   require 0 <= at < search.graph.legs[stop].size
 
@@ -278,7 +330,7 @@ proof fn leg_is_on_the_way(search: Search, stop: Int, calling: [Int], at: Int, t
   claim search.is_on_the_way(leg, calling, touch)
 
   longer = calling + [leg.choice]
-  next_choice(search.graph.method, calling, touch)
+  next_choice(search.graph.method, search.limits, calling, touch)
   follow_leg(search, stop, calling, at)
   if leg.next_stop is some(next) {
     has_leg(search, next, longer, touch)
@@ -297,7 +349,7 @@ proof fn leg_is_clear(
   touch: [Int],
 ) {
   require search.is_at(stop, calling),
-    is_touch(search.graph.method, touch),
+    is_wanted(search.graph.method, search.limits, touch),
     goes_on_from(touch, calling)
   require 0 <= at < search.graph.legs[stop].size
 
@@ -311,7 +363,7 @@ proof fn leg_is_clear(
   before = rows_of(method, calling)
   added = choice_rows(section_after(method, calling), leg.choice, row_reached(method, calling))
   rows = rows_of(method, calling + [leg.choice])
-  next_choice(method, calling, touch)
+  next_choice(method, search.limits, calling, touch)
   prove leg.rows.is_set_of(added)
   prove every i, a in before {
     every j, b in added { number_of(a) != number_of(b) }
@@ -329,7 +381,7 @@ proof fn none_is_longer_than_extent(method: Method) {
   }
 }
 
-proof fn no_longer_than_extent(method: Method, touch: [Int]) {
+pub proof fn no_longer_than_extent(method: Method, touch: [Int]) {
   require is_touch(method, touch)
   claim length_of(method, touch) <= extent(method.stage)
 
