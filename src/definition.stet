@@ -3,7 +3,7 @@
 part proofs/definition, proofs/repeating
 
 import ./band { Band }
-import ./conductor { Conductor }
+import ./conductor { Chance, Conductor, Cue }
 import ./graph { Score }
 import ./method { Method, Section, plain }
 import ./rows { Change, Row, is_one_step, is_rounds, rounds, source_after }
@@ -154,6 +154,37 @@ pub spec fn position_of(bell: Int, section: Section, choice: Int, start: Row) ->
 
   chosen = section.choices.get(choice) else return 0
   1 + (row_after(start, chosen.changes, chosen.changes.size).bells.find(bell) else -1)
+}
+
+// What a conductor who has only the cues does after `before`: the next call, if this is a chance to
+// make it and enough have passed, and otherwise nothing.
+pub spec fn choice_on_cue(method: Method, bell: Int, cues: [Cue], before: [Int]) -> Int {
+  cue = cues.get(calls_in(before)) else return plain
+  call = call_after(method, bell, cue.chance, before) else return plain
+  if chances_passed(method, bell, cue.chance, before) == cue.passed { call } else { plain }
+}
+
+// How often such a call could have been made, since the calling's last call or its start.
+pub spec fn chances_passed(method: Method, bell: Int, chance: Chance, calling: [Int]) -> Int {
+  if calling.last() != plain { return 0 }
+  before = calling[..calling.size - 1]
+  chances_passed(method, bell, chance, before)
+    + Int(call_after(method, bell, chance, before) is not none)
+}
+
+// The call that could be made from `start` with this letter and position, if there is one.
+pub spec fn call_for(chance: Chance, bell: Int, section: Section, start: Row) -> Int? {
+  opaque
+
+  range_list(0, section.choices.size).find_where(choice => {
+    choice != plain
+      and section.choices.get(choice)?.letter() == chance.letter
+      and position_of(bell, section, choice, start) == chance.position
+  })
+}
+
+pub spec fn call_after(method: Method, bell: Int, chance: Chance, before: [Int]) -> Int? {
+  call_for(chance, bell, section_after(method, before), row_reached(method, before))
 }
 
 // The calling is a whole number of leads, rung this many times, and every change of them is rung.

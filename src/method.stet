@@ -6,7 +6,9 @@ import ./notation
 import ./rows { Change, Row, Stage }
 
 pub type Method { pub readonly stage: Stage, pub readonly sections: List<Section> }
-  where not sections.is_empty(), every section in sections { section.fits(stage) }
+  where not sections.is_empty(),
+    every section in sections { section.fits(stage) },
+    every section in sections { section.has_distinct_letters() }
 
 // The choices have the same number of changes, and no two have the same changes.
 pub type Section { pub readonly choices: List<Choice> }
@@ -17,6 +19,14 @@ pub fn Section.fits(self, stage: Int) -> Bool {
     1 <= choice.changes.size == @choices[plain].changes.size
       and choice.changes.all(change => change.sources.size == stage)
   })
+}
+
+pub fn Section.has_distinct_letters(self) -> Bool {
+  for later, choice in @choices {
+    if @choices[..later].any(other => other.letter() == choice.letter()) { return false }
+  }
+
+  true
 }
 
 // The row that all of a choice's changes lead to, even if rounds comes up on the way.

@@ -136,3 +136,22 @@ proof fn learners_stay_in_place(method: Method, band: Band, touch: [Int], done: 
     start_of_calling(method, touch, done + 1)
   }
 }
+
+// Each choice but the last is rung to its last change.
+pub proof fn row_goes_on(method: Method, calling: [Int], done: Int) {
+  require 0 <= done < calling.size
+
+  spec section = section_after(method, calling[..done])
+  claim if is_calling(method, calling) and done + 1 < calling.size {
+    section.choices.get(calling[done]) is some(chosen)
+      and row_reached(method, calling[..done + 1])
+        == row_after(row_reached(method, calling[..done]), chosen.changes, chosen.changes.size)
+  }
+
+  if is_calling(method, calling) and done + 1 < calling.size {
+    start_of_calling(method, calling, done + 1)
+    start_of_calling(method, calling, done + 2)
+    prove calling[..done + 1][..done] == calling[..done]
+    prove calling[..done + 2][..done + 1] == calling[..done + 1]
+  }
+}
