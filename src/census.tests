@@ -1,4 +1,5 @@
 import random
+import ./conductor { Conductor }
 import ./rows { Change, Stage, rounds }
 import ./samples
 
@@ -175,4 +176,28 @@ test "touch 1 is the very best, given just enough work for the looks to reach it
   }
 
   expect Census(method, Limits { ..limits, work }).entries(1, 1) == best
+}
+
+test "the looks keep to the conductor's parts and positions" {
+  set_time_limit(120s)
+  method = samples.plain_bob_minor()
+  conductor = each(
+    Conductor { parts: 2 },
+    Conductor { observed: 6, call_at: [4, 5, 6] },
+    Conductor { parts: 2, observed: 6, call_at: [2, 4, 5, 6] },
+  )
+  band = Band { learners: [2, 3], conductor }
+  limits = Limits { min_length: 240, max_length: 240, band, work: all }
+  suitable = Set.of(search_alone(method, limits))
+
+  var has_looked = false
+  for work in [30, 100, 300, 1000, 3000] {
+    limited = Limits { ..limits, work }
+    entries = Census(method, limited).entries(1, all)
+    expect entries.all(entry => suitable.has((entry.score, entry.calling)))
+    expect_same_as_model(method, limited)
+    if entries.size > search_alone(method, limited).size { has_looked = true }
+  }
+
+  expect has_looked
 }
