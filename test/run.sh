@@ -77,6 +77,20 @@ expect_true_touch 720
 expect_line '^Calls that disturb a learner: 2$'
 expect_true_touch 360
 
+# A conductor's options narrow the search enough for these to be complete.
+minor -c single=1234 count -l 720 --min-length 720 --observe 6 --call-at 5 --call-at 6
+expect_line '^ +total +19472$'
+minor -c single=1234 count -l 720 --min-length 720 --parts 5
+expect_line '^ +total +96$'
+minor -c single=1234 count -l 360 --min-length 360 --parts 2
+expect_line '^ +total +24140$'
+
+# There are too many extents in two parts to count, but one can still be printed.
+minor -c single=1234 show 1 -l 720 --min-length 720 --parts 2 --observe 6
+expect_line '^INCOMPLETE'
+expect_line '^Calling: [pBS]{30} x2$'
+expect_true_touch 720
+
 # Counts that couldn't be written aren't a success.
 if [ -c /dev/full ]; then
   status=0
