@@ -87,7 +87,6 @@ pub fn cues(method: Method, bell: Int, calling: [Int]) -> List<Cue> {
     }
 
     proof row_goes_on(method, calling, done)
-    prove calling[..done + 1][..done] == calling[..done]
     section = method.section(done)
     offered = chances(bell, section, row)
     if choice == plain {

@@ -35,14 +35,8 @@ pub fn Section.last_row(self, choice: Int, take start: Row) -> Row {
   spec changes = @choices[choice].changes
   claim result == row_after(start, changes, changes.size)
 
-  spec first = start
   var row = start
-  for done, change in @choices[choice].changes {
-    invariant row == row_after(first, changes, done)
-
-    row = row.after(change)
-  }
-
+  for change in @choices[choice].changes { row = row.after(change) }
   row
 }
 

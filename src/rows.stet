@@ -87,7 +87,6 @@ pub fn Row.order(self) -> Int {
     times += 1
   }
 
-  prove @comes_round_after(times)
   times
 }
 

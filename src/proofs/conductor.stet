@@ -23,10 +23,7 @@ proof fn waits_for_cue(written: [Cue], method: Method, bell: Int, calling: [Int]
     chances_passed(method, bell, cue.chance, calling[..done]) <= cue.passed
   }
 
-  if done < calling.size {
-    waits_for_cue(written, method, bell, calling, done + 1)
-    prove calling[..done + 1][..done] == calling[..done]
-  }
+  if done < calling.size { waits_for_cue(written, method, bell, calling, done + 1) }
 }
 
 proof fn follows_cues(written: [Cue], method: Method, bell: Int, calling: [Int]) {
@@ -35,6 +32,5 @@ proof fn follows_cues(written: [Cue], method: Method, bell: Int, calling: [Int])
     choice == choice_on_cue(method, bell, written, calling[..done])
   } by {
     waits_for_cue(written, method, bell, calling, done + 1)
-    prove calling[..done + 1][..done] == calling[..done]
   }
 }

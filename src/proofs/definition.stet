@@ -147,11 +147,4 @@ pub proof fn row_goes_on(method: Method, calling: [Int], done: Int) {
       and row_reached(method, calling[..done + 1])
         == row_after(row_reached(method, calling[..done]), chosen.changes, chosen.changes.size)
   }
-
-  if is_calling(method, calling) and done + 1 < calling.size {
-    start_of_calling(method, calling, done + 1)
-    start_of_calling(method, calling, done + 2)
-    prove calling[..done + 1][..done] == calling[..done]
-    prove calling[..done + 2][..done + 1] == calling[..done + 1]
-  }
 }

@@ -18,9 +18,6 @@ proof fn has_enough_leads(parts: Parts, touch: [Int], length: Int) {
   require length_of(parts.method, touch) >= length
   claim leads_in_part(parts.method, touch, parts.count)
     >= length.ceil_div(parts.count).ceil_div(parts.lead_size)
-
-  leads = leads_in_part(parts.method, touch, parts.count)
-  prove length.ceil_div(parts.count) <= leads * parts.lead_size
 }
 
 // A touch's own number of leads is among those that are tried, and is allowed all the way.
@@ -53,10 +50,7 @@ proof fn allows_touch(parts: Parts, calling: [Int], leg: Leg, touch: [Int]) {
   claim leads <= parts.most_leads and parts.allows(leads, calling, leg)
 
   no_longer_than_extent(method, touch)
-  quotient_bound(extent(method.stage), parts.count, leads * parts.lead_size)
   quotient_bound(extent(method.stage) / parts.count, parts.lead_size, leads)
-  prove touch[..longer.size] == longer
-  prove repeats_after(longer, leads * parts.sections)
   part_comes_round(method, touch, parts.count, leads * parts.sections)
   index_splits(leads, 0, parts.sections)
   if leg.next_stop is none { nothing_follows(method, longer, touch) }
@@ -85,13 +79,7 @@ proof fn needs_as_much(parts: Parts, calling: [Int], leads: Int) {
   } by {
     own_leads = leads_in_part(parts.method, touch, parts.count)
     size = own_leads * parts.sections
-    mul_monotonic(leads, own_leads, parts.count)
-    mul_monotonic(leads * parts.count, own_leads * parts.count, parts.lead_size)
-    mul_monotonic(leads, own_leads, parts.sections)
     calls_in_parts(touch, size, parts.count)
-    if calling.size <= size {
-      prove touch[..size][..calling.size] == calling
-      mul_monotonic(calls_in(calling), calls_in(touch[..size]), parts.count)
-    }
+    if calling.size <= size { prove touch[..size][..calling.size] == calling }
   }
 }

@@ -16,7 +16,6 @@ proof fn changes_in_leads(method: Method, leads: Int, more: Int) {
 
   if more > 0 {
     changes_in_leads(method, leads, more - 1)
-    index_splits(leads, more - 1, method.sections.size)
   } else if leads > 0 {
     changes_in_leads(method, leads - 1, method.sections.size)
   }
@@ -41,7 +40,6 @@ proof fn length_of_calling(method: Method, calling: [Int]) {
 
   before = calling[..calling.size - 1]
   if before.size > 0 { length_of_calling(method, before) }
-  prove length_of(method, before) == changes_before(method, before.size)
 }
 
 // A touch that repeats a part, and rings its last choice in full, is in parts.
@@ -53,8 +51,6 @@ pub proof fn repeats_in_parts(method: Method, touch: [Int], parts: Int, leads: I
 
   length_of_calling(method, touch)
   changes_in_leads(method, parts * leads, 0)
-  division_is_unique(touch.size, parts * method.sections.size, leads, 0)
-  prove leads_in_part(method, touch, parts) == leads
 }
 
 // A touch in parts rings every choice in full, and ends with a lead.
@@ -65,16 +61,10 @@ pub proof fn parts_ring_in_full(method: Method, touch: [Int], parts: Int, done: 
   claim (touch.size - 1) % method.sections.size == method.sections.size - 1
 
   leads = parts * leads_in_part(method, touch, parts)
-  prove touch.size == leads * method.sections.size
-  index_splits(leads - 1, method.sections.size - 1, method.sections.size)
-  start_of_calling(method, touch, done + 1)
   length_of_calling(method, touch[..done + 1])
-  prove touch[..done + 1][..done] == touch[..done]
   if done + 1 < touch.size {
     start_of_calling(method, touch, done + 2)
-    prove touch[..done + 2][..done + 1] == touch[..done + 1]
   } else {
-    prove touch[..done + 1] == touch
     changes_in_leads(method, leads, 0)
   }
 }
@@ -85,12 +75,7 @@ pub proof fn calls_in_parts(calling: [Int], size: Int, parts: Int) {
   decreases parts
   claim size <= calling.size and calls_in(calling) == parts * calls_in(calling[..size])
 
-  if parts > 1 {
-    mul_monotonic(2, parts, size)
-    calls_in_parts(calling[size..], size, parts - 1)
-    prove calling[size..][..size] == calling[..size]
-    prove calls_in(calling) == calls_in(calling[..size]) + calls_in(calling[size..])
-  }
+  if parts > 1 { calls_in_parts(calling[size..], size, parts - 1) }
 }
 
 // `row` is what `start` becomes by the changes that make `step` of rounds.
@@ -120,8 +105,6 @@ proof fn next_row_reached(method: Method, touch: [Int], parts: Int, done: Int) {
   )
 
   parts_ring_in_full(method, touch, parts, done)
-  start_of_calling(method, touch, done + 1)
-  prove touch[..done + 1][..done] == touch[..done]
 }
 
 // What follows the first part rings the touch's own changes again, from where that part ended.
@@ -144,9 +127,6 @@ proof fn follows_first_part(method: Method, touch: [Int], parts: Int, leads: Int
     next_row_reached(method, touch, parts, at)
     next_row_reached(method, touch, parts, size + at)
     width = method.sections.size
-    index_splits(leads + at / width, at % width, width)
-    prove (size + at) % width == at % width
-    prove touch[size + at] == touch[at]
     changes = method.sections[at % width].choices[touch[at]].changes
     stays_transposed(
       row_reached(method, touch[..size + at]),
@@ -183,19 +163,10 @@ pub proof fn part_comes_round(method: Method, touch: [Int], parts: Int, size: In
   claim 0 < size <= touch.size and row_reached(method, touch[..size]).has_order(parts)
 
   leads = leads_in_part(method, touch, parts)
-  mul_monotonic(1, parts, size)
   part_end = row_reached(method, touch[..size])
   prove every times in 1..parts + 1 { part_end.comes_round_after(times) == (times == parts) } by {
-    mul_monotonic(times, parts, size)
-    mul_monotonic(1, times, size)
     row_after_parts(method, touch, parts, leads, times)
     prove part_end.comes_round_after(times) == is_rounds(row_reached(method, touch[..times * size]))
-    if times < parts {
-      mul_monotonic(times + 1, parts, size)
-      start_of_calling(method, touch, times * size + 1)
-      prove touch[..times * size + 1][..times * size] == touch[..times * size]
-    } else {
-      prove touch[..times * size] == touch
-    }
+    if times < parts { start_of_calling(method, touch, times * size + 1) }
   }
 }

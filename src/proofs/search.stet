@@ -69,8 +69,6 @@ proof fn stays_in_place(method: Method, conductor: Conductor, calling: [Int], ch
     row_reached(method, calling),
   )
   claim is_called_in_place(method, conductor, calling + [choice])
-
-  prove every done in 0..calling.size + 1 { (calling + [choice])[..done] == calling[..done] }
 }
 
 proof fn no_overlap_no_repeat(rung: RowSet, before: [Row], more: RowSet, added: [Row]) {
@@ -234,7 +232,6 @@ proof fn next_choice(method: Method, limits: Limits, calling: [Int], touch: [Int
     goes_on_from(touch, longer)
   }
 
-  prove touch[..calling.size + 1] == longer and longer[..calling.size] == calling
   start_of_calling(method, touch, calling.size + 1)
 
   if longer.size < touch.size { start_of_calling(method, touch, longer.size + 1) }
