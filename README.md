@@ -54,8 +54,45 @@ the numbers depend on them.
 | `--max-disturbing N` | The most calls that may disturb a learner. |
 | `--max-calls N` | The most calls. |
 | `--min-length N` | The fewest changes. |
+| `--parts N` | Keep to touches that ring one part N times. |
+| `--observe BELL` | The bell that the conductor watches. Calls are written by its position. |
+| `--call-at PLACE` | A position at which calls may be made. Repeat it for several. It needs `--observe`. |
 | `--work-limit N` | How many leads the search may try, or twice that with a learner. The default, 200 million, takes a few seconds. |
 | `--from N`, `--limit N` | For `list`, the first number, and how many touches (20 by default). |
+
+## Calling from memory
+
+A conductor watches one bell, calls when it reaches certain places, and repeats a short part.
+
+    $ out/touches list -b 6 -m x16x16x16,12 -c bob=14 -c single=1234 --min-length 720 -l 720 \
+        --parts 3 --observe 6 --call-at 5 --call-at 6 -n 3
+    number  changes  calls  positions
+         1      720     15  B6 S6 B6 B5 S6 x3
+         2      720     15  B6 B5 S6 B6 S6 x3
+         3      720     15  S6 B6 B5 S6 B6 x3
+    Touches listed: 3 of 80
+
+`--parts N` keeps the touches that are one part, a whole number of leads, rung N times, with rounds at
+the very end of the last lead. A part may itself repeat, so `pppp` is in 1, 2 and 4 parts, and
+`--parts 1` just drops touches that end partway through a lead. If N is 2 or more, a calling is written
+as one part, as in `pppB x3`, and `show` draws its line between parts with `=`. Lengths, calls,
+disturbing calls, their limits and the warning are still about the whole touch.
+
+`--observe BELL` changes no count or number. It has `list` give positions in place of the calling, and
+`show` give both. A call's position is the place in which its last change leaves that bell, even if
+the touch comes round before that change. For the tenor in Plain Bob Minor, 5 is Wrong and 6 is Home.
+
+- `B5 S6` is a bob at position 5, and then a single at 6. A touch with no calls is `plain`.
+- Each `'` is a chance to pass: a time, since the previous call or the start, that a call with that
+  letter could have been made at that position, true or not. So `S4'` is a single at the second chance.
+- With two parts or more, positions that are the same list N times, marks included, are written once,
+  with ` xN`. Otherwise they're all written out.
+
+`--call-at PLACE` keeps the touches whose every call is at one of the given positions.
+
+`--parts` and `--call-at` narrow the search itself, so they can make it complete. For Plain Bob Minor
+with bobs and singles, the default work limit is enough for the 720s with the tenor called at 5 and 6,
+the 720s in five parts, and the 360s in two. All the 720s in three parts need `--work-limit 300000000`.
 
 ## Methods and calls
 
@@ -82,10 +119,10 @@ A search that reaches its work limit says so, and writes "at least" before every
     ...
       total         at least 7153439
 
-Short touches are found first, so to reach long ones, use `--min-length`, `--max-calls` or
-`--max-disturbing`. A count of "at least 0" doesn't mean that there are none: where calls can be made
-every few changes, as in Original, the search can use up its work on one start that never comes round.
-So a long touch of Original may not be found.
+Short touches are found first, so to reach long ones, use `--min-length`, `--max-calls`,
+`--max-disturbing`, `--parts` or `--call-at`. A count of "at least 0" doesn't mean that there are none:
+where calls can be made every few changes, as in Original, the search can use up its work on one start
+that never comes round. So a long touch of Original may not be found.
 
 If there's a learner, a search that's cut short looks again with no disturbing calls allowed, then with
 one, and so on, staying below any `--max-disturbing`. It stops at the first look that finds a touch or
@@ -103,9 +140,10 @@ kinder touch may still be missing. The warning is the first search's in either c
 
 ## What's proved, and what's tested
 
-src/definition.stet says what a touch, its length, its calls and its disturbances are. The proofs
-start from the method and the limits as they've been read, and hold for every one of them, whenever
-the program gives an answer.
+src/definition.stet says what a touch, its length, its calls, its disturbances, its parts and its
+positions are. The proofs start from the method and the limits as they've been read, and hold for every
+one of them, whenever the program gives an answer. The limits include `--parts` and `--call-at`, for the
+looks too.
 
 **Proved.**
 
@@ -126,24 +164,31 @@ the program gives an answer.
   printed in one place, which puts INCOMPLETE first just when the search was cut short, and then
   names the length from which touches may be missing.
 - In a touch with no disturbing calls, the learners ring the places that they would with no calls.
+- The code that works out a touch's positions gives each call a letter, a place and a number of chances
+  to pass. A conductor who follows those, and then rings plain, makes just that touch's calls, each at
+  the right lead. Writing them out is only tested.
 - The code that rings a touch for `list` and `show` only gives one that starts and ends in rounds,
   repeats no other row, moves no bell more than one place, and follows the changes that it's given.
 
 **Checked at run time.** As a method is read, each part of its lead is checked to have choices of one
-length, for the right number of bells. Each touch that's listed or shown is rung afresh from its
-calling, and the program stops if it isn't a touch of the length that the search gave.
+length, for the right number of bells, and with different letters. Each touch that's listed or shown is
+rung afresh from its calling, and the program stops if it isn't a touch of the length that the search
+gave.
 
 **Only tested.**
 
 - Reading the options and the notation, and placing the calls in the lead.
 - That a search ends without a crash.
 - That in common methods, one that's cut short still finds some touches, whatever the minimum length.
+- That `--parts` and `--call-at` save work, and that `--observe` alone changes no count.
 - Numbering the touches, putting first those that suit a learner, and fetching one by its number.
 - That the looks stop at the first that finds a touch, and stay below `--max-disturbing`. The proofs
   would let them go on within their work limit.
 - Which count goes in which cell, the rest of the warning's words, the callings' letters, and what
   `show` writes beside the rows, including which learners a call disturbs.
+- How positions and parts are written: the `'` marks, `plain`, ` xN`, and the line between parts.
 
 The tests compare the search, and all that the three commands print, with a slow model, on real and
-made-up methods and at many work limits. A second model checks the looks.
+made-up methods and at many work limits. A second model checks the looks, and a model conductor rings
+each touch from its positions.
 test/run.sh runs the largest searches on the built program.
