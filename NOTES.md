@@ -2,8 +2,10 @@
 
 ## Open questions
 
-- With `--parts 2` or more, should the positions of a touch with no calls end in ` xN`? They're just
-  `plain` for now, since `plain x2` could be read as two plain courses. Its calling does have the ` xN`.
+- With a learner, is the kindest rotation the one that `--skip-rotations` should list? The ticket says
+  that the one whose calling comes first will do. But with `--learner 2` in Plain Bob Doubles, that would
+  leave out the only extent that leaves the learner alone, against rule 6. So the lowest number is listed.
+  That's the calling that comes first, unless another rotation has fewer disturbing calls.
 
 ## Rules that must always hold
 
@@ -23,6 +25,9 @@
 11. A complete search with `--parts` or `--call-at` gives exactly those touches that fit them, in the
     order that they have without them. One that's cut short says so, gives no others, and keeps to the
     work limit.
+12. With `--skip-rotations`, over all of the pages, each set of rotations is listed exactly once, by its
+    lowest number. Only touches that have a number take part.
+13. `show`, given a listed number and the same search, prints the touch on that line.
 
 ## Other rules
 
@@ -33,7 +38,7 @@
   would have.
 - A touch ends the first time that rounds comes up, even partway through a lead.
 - Two callings that ring the same rows are one touch. A calling that is started at another lead rings
-  other rows, so rotations are different touches.
+  other rows, so rotations are different touches, each with its own number.
 - Calls that end at different changes may not overlap, so Grandsire's calls are refused as `bob=3@9`
   and `single=3.123`. Padding the bob to `3.1` gives the same touches.
 - A touch's length is its number of changes, so the closing rounds counts and the opening one doesn't.
@@ -51,11 +56,14 @@
 - With `--parts`, the leads that are tried in the later parts count toward the work limit too.
 - If two calls would come round before they differ, `--call-at` goes by the position of the one that's
   named, even if the other's would have fitted.
+- The positions of a touch with no calls are just `plain`, with no ` xN`. Its calling does have the ` xN`.
 - Calls with one letter share their chances, even if they end at different changes of the lead.
 - Chances are counted from the previous call, even if that was in the part before.
 - An `--observe` or `--call-at` that isn't from 1 to `--bells`, `--parts` below 1, and `--call-at` without
   `--observe` are mistakes on the command line.
 - `list` and `show` run the search a second time to fetch their touches, so they may do twice the work.
+  Checking a touch's rotations doesn't count toward the work limit.
+- `--skip-rotations` is a mistake on the command line with `count` or `show`, as `--from` is.
 - A call lies within one lead. Calls that end at the same change need different first letters and
   different changes, and can't equal the plain method.
 - A call's name is an ASCII letter, and then any letters, digits and dashes.
