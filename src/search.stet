@@ -93,6 +93,27 @@ pub fn Search.new(method: Method, limits: Limits) -> Search {
   Search { stage: method.stage, graph, parts, limits }
 }
 
+// The score of the touch that has this calling, or none if that isn't a touch within the limits. It
+// takes just the calling's legs, and tests them as a search would.
+fn Search.score_of(self, calling: [Int]) -> Score? {
+  var stop: Int? = first_stop, score = Score {}, rung = RowSet.empty(), part_leads = 1
+  for done, choice in calling {
+    leg = try @graph.legs[try stop].first_where(leaving => leaving.choice == choice)
+    if rung.overlaps(leg.rows) { return none }
+    rung.toggle(leg.rows)
+    (stop, score) = (leg.next_stop, score.plus(leg.score))
+    if @parts is some(parts) {
+      (_, part_leads) = try parts.narrow(score, part_leads, calling[..done], leg, score.calls)
+    }
+  }
+
+  if stop is not none or score.length < @limits.min_length or @limits.rule_out(score) {
+    return none
+  }
+
+  score
+}
+
 // A pass should cost this many times the one before, so that little work goes on repeating it.
 const pass_growth = 3
 

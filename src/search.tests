@@ -269,3 +269,26 @@ test "no touch has more parts than there are rows" {
   limits = in_parts(Limits { max_length: Int.max_value() }, each(721, Int.max_value()))
   expect scores(samples.plain_bob_minor(), limits) == []
 }
+
+// Every calling of up to `most` choices, with one choice more than any of the samples has.
+fn all_callings(most: Int) -> List<List<Int>> {
+  if most == 0 { return [[]] }
+  shorter = all_callings(most - 1)
+  [List<Int>()] + shorter.flat_map(start => List.filled_by(4, choice => start + [choice]))
+}
+
+test "a calling has a score just if a complete search finds it" {
+  (method, max_length) =
+    each((samples.grandsire_doubles(), 59), (Method.parse(5, "5.1", ["bob=3"]), 12))
+  band = each(
+    Band {},
+    Band { learners: [3], max_calls: 4, max_disturbances: 2 },
+    Band { conductor: Conductor { parts: 2 } },
+    Band { conductor: Conductor { observed: 3, call_at: [2, 5] } },
+  )
+  limits = Limits { min_length: each(1, 11), max_length, band }
+  (found, _) = callings(method, limits)
+  scored = Map.of(found, ((score, calling)) => (calling, score))
+  search = Search(method, limits)
+  for calling in all_callings(6) { expect search.score_of(calling) == scored.get(calling) }
+}
