@@ -8,7 +8,8 @@ import ./definition { disturbances_in, is_at_most, is_wanted, one_comes_first }
 import ./graph { Graph, Score }
 import ./method { Method }
 import ./search {
-  Coverage, Limits, Outcome, Positive, Search, are_wanted, is_among, misses_none, skips_none,
+  Coverage, Frontier, Limits, Outcome, Positive, Search, are_wanted, is_among, misses_none,
+  skips_none,
 }
 import ./tally { Found, Tally, are_nested, count_with_score, have_same_scores }
 import ./touch { Touch }
@@ -17,6 +18,7 @@ pub type Census {
   pub readonly method: Method,
   pub readonly band: Band,
   search: Search,
+  frontier: Frontier?,
   look: Look?,
   groups: List<Group>,  // They're in order of score, and none is empty.
   pub readonly coverage: Coverage,
@@ -77,7 +79,7 @@ spec fn has_kindest(method: Method, limits: Limits, found: [Found]) -> Bool {
 }
 
 // The look that found a touch, and the scores of which it has every touch that's counted.
-data Look { search: Search, scores: Set<Score> }
+data Look { search: Search, frontier: Frontier?, scores: Set<Score> }
 
 fn Look.supplies(self, score: Score) -> Bool { @scores.has(score) }
 
@@ -101,7 +103,7 @@ pub fn Census.new(method: Method, limits: Limits) -> Census {
   }
 
   search = Search(method, limits)
-  Outcome { tally: first_tally, coverage, .. } = search.run((_, _) => {})
+  Outcome { tally: first_tally, coverage, frontier, .. } = search.run((_, _) => {})
 
   var tally = first_tally
   look = if coverage is :complete { none } else { look_again(method, limits, edit tally) }
@@ -110,6 +112,7 @@ pub fn Census.new(method: Method, limits: Limits) -> Census {
     method,
     band: limits.band,
     search,
+    frontier,
     look,
     groups: groups_of(tally),
     coverage,
@@ -147,7 +150,7 @@ fn look_again(method: Method, limits: Limits, edit tally: Tally) -> Look? {
       proof can_be_merged(method, limits, strict, tally.found, outcome.tally.found)
       scores = tally.merge(outcome.tally)
       proof kinder_than_the_missing(method, limits, allowance, tally.found, outcome.tally.found[0])
-      return Look { search, scores }
+      return Look { search, frontier: outcome.frontier, scores }
     }
 
     (allowance, work) = (allowance + 1, outcome.work_left)
@@ -168,6 +171,13 @@ pub fn Census.scores(self) -> List<Score> {
   claim every touch in @found { result.has(touch.score) }
 
   @groups.map(group => group.score)
+}
+
+// The score of the touch that has this calling, or none if no such touch was counted.
+pub fn Census.score_of(self, calling: [Int]) -> Score? {
+  if @search.score_if_found(@frontier, calling) is some(score) { return score }
+  look = try @look
+  look.search.score_if_found(look.frontier, calling)
 }
 
 // How many touches have a score that passes the test.

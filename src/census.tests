@@ -201,3 +201,17 @@ test "the looks keep to the conductor's parts and positions" {
 
   expect has_looked
 }
+
+test "at every work limit, a calling has a score just if its touch has a number" {
+  method = samples.stedman_doubles()
+  band = Band { learners: each([], [2], [2, 3]) }
+  limits = Limits { min_length: each(1, 100), max_length: 120, band }
+  touches = Census(method, limits).entries(1, all)
+  for work in 1..=600 by 13 {
+    census = Census(method, Limits { ..limits, work })
+    numbered = Map.of(census.entries(1, all), entry => (entry.calling, entry.score))
+    for touch in touches {
+      expect census.score_of(touch.calling) == numbered.get(touch.calling)
+    }
+  }
+}

@@ -38,7 +38,16 @@ pub type Coverage =
   // It reached its work limit, but missed no touch shorter than this.
   | cut_short(missing_from: Int)
 
-pub data Outcome { tally: Tally, coverage: Coverage, work_left: Int }
+// The frontier is none if the search was complete.
+pub data Outcome { tally: Tally, coverage: Coverage, frontier: Frontier?, work_left: Int }
+
+// Where a search ran out of work: in its pass over these lengths, just before it would have tried
+// the last leg of this calling.
+pub data Frontier { shortest: Int, longest: Int, calling: List<Int> }
+
+fn Frontier.is_past(self, length: Int, touch: [Int]) -> Bool {
+  length < @shortest or (length <= @longest and touch < @calling)
+}
 
 // Each is a touch within the limits, and has been given its true score.
 pub spec fn are_wanted(method: Method, limits: Limits, found: [Found]) -> Bool {
@@ -93,6 +102,13 @@ pub fn Search.new(method: Method, limits: Limits) -> Search {
   Search { stage: method.stage, graph, parts, limits }
 }
 
+// The score of the touch that has this calling, if a run that ended at this frontier found it.
+pub fn Search.score_if_found(self, frontier: Frontier?, calling: [Int]) -> Score? {
+  score = try @score_of(calling)
+  if frontier is some(end) and not end.is_past(score.length, calling) { return none }
+  score
+}
+
 // The score of the touch that has this calling, or none if that isn't a touch within the limits. It
 // takes just the calling's legs, and tests them as a search would.
 fn Search.score_of(self, calling: [Int]) -> Score? {
@@ -142,7 +158,7 @@ pub fn Search.run<E>(self, visit: fn(Score, [Int]) fails E) -> Outcome {
   var tally = Tally()
   proof none_is_longer_than_extent(@graph.method)
   if @limits.min_length > extent(@stage) {
-    return Outcome { tally, coverage: :complete, work_left: @limits.work }
+    return Outcome { tally, coverage: :complete, frontier: none, work_left: @limits.work }
   }
 
   var shortest: Int = @limits.min_length, longest = shortest
@@ -157,7 +173,8 @@ pub fn Search.run<E>(self, visit: fn(Score, [Int]) fails E) -> Outcome {
     part_leads = @parts?.leads_to_reach(shortest) else 0
     pass.explore(self, first_stop, Score {}, part_leads, edit tally, visit) catch Halt(halt) {
       if halt is :out_of_work {
-        return Outcome { tally, coverage: :cut_short(shortest), work_left: 0 }
+        frontier = Frontier { shortest, longest, calling: pass.calling }
+        return Outcome { tally, coverage: :cut_short(shortest), frontier, work_left: 0 }
       }
 
       too_long = pass.next_length else panic("a pass is only too narrow if it left something out")
@@ -166,7 +183,7 @@ pub fn Search.run<E>(self, visit: fn(Score, [Int]) fails E) -> Outcome {
     }
 
     next_length = pass.next_length
-      else return Outcome { tally, coverage: :complete, work_left: pass.work_left }
+      else return Outcome { tally, coverage: :complete, frontier: none, work_left: pass.work_left }
     cost = work_left - pass.work_left
     stride = if cost / pass_growth < last_cost { 2 * stride + 1 } else { stride / 2 }
     (shortest, longest) = (next_length, next_length + stride)
@@ -234,7 +251,11 @@ fn Pass.explore<E>(
     invariant Graph.least_via.calls.size == old @work_left - @work_left
 
     proof keeps_every_touch(search, stop, calling, at, @rung)
-    if @work_left == 0 { fail Halt.out_of_work }
+    if @work_left == 0 {
+      @calling.push(leg.choice)  // This leaves the calling at the frontier.
+      fail Halt.out_of_work
+    }
+
     if @work_left == @halfway and tally.is_empty() and @next_length is not none {
       fail Halt.too_narrow
     }
