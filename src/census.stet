@@ -237,6 +237,51 @@ pub fn Census.entries(self, first: Positive, most: Positive) -> List<Entry> {
   panic("the second run finds all that the first one did")
 }
 
+// Like `entries`, but passes over the touches that fail the test. So it can't know the last number
+// beforehand, and touches aren't visited in order of number. It keeps the lowest so far, and stops
+// once no touch that's still to come could take the place of one.
+pub fn Census.entries_where(
+  self,
+  first: Positive,
+  most: Positive,
+  is_listed: fn(Score, [Int]) -> Bool,
+) -> List<Entry> {
+  var next_numbers = @first_numbers(), page = Heap<Entry>()
+
+  // The groups that reach `first` and have touches still to come, each with its last number.
+  var unfinished = Deque<(Score, Int)>()
+  for group in @groups {
+    last = next_numbers[group.score] + group.count - 1
+    if last >= first { unfinished.push_back((group.score, last)) }
+  }
+
+  if unfinished.is_empty() { return [] }
+
+  var highest = Int.max_value()  // The highest number that could be on the page.
+  @visit_touches((score, calling) => {
+    edit number = next_numbers.get(score) else panic("the first run counted every score")
+    if first <= number <= highest and is_listed(score, calling) {
+      page.push(Entry { number, score, calling }, is_later)
+      if page.size > most { page.pop(is_later) }
+      if page.size == most and page.peek() is some(latest) { highest = latest.number }
+    }
+
+    number += 1
+    while unfinished.first() is some((best, last)) and next_numbers[best] > last {
+      _ = unfinished.pop_front()
+    }
+
+    (best, _) = unfinished.first() else fail AllFound {}
+    if next_numbers[best] > highest { fail AllFound {} }
+  }) catch AllFound { .. } {
+    return page.into_list().sorted_by(entry => entry.number)
+  }
+
+  panic("the second run finds all that the first one did")
+}
+
+fn is_later(a: Entry, b: Entry) -> Bool { a.number > b.number }
+
 // Finds the touches that were counted again. Those with the same score always come in one order.
 fn Census.visit_touches<E>(self, visit: fn(Score, [Int]) fails E) {
   look = @look else {

@@ -215,3 +215,38 @@ test "at every work limit, a calling has a score just if its touch has a number"
     }
   }
 }
+
+// With these learners, touches are visited far out of order, and the first comes from a look.
+fn looked_for() -> Census {
+  limits = Limits { min_length: 108, max_length: 108, band: Band { learners: [3, 4] }, work: 1000 }
+  census = Census(samples.plain_bob_minor(), limits)
+  expect census.look is not none
+  census
+}
+
+test "a page of the touches that pass a test is that page of them all" {
+  census = if each(false, true) { looked_for() } else { grandsire(each(300, all)) }
+  entries = census.entries(1, all)
+  every_nth = each(1, 3, 1000)
+  passing = entries.filter(entry => entry.number % every_nth == 0)
+  callings = Set.of(passing.map(entry => entry.calling))
+  for first in 1..=entries.size + 1 {
+    for most in [1, 4, all] {
+      expect census.entries_where(first, most, (_, calling) => callings.has(calling))
+        == passing.filter(entry => entry.number >= first).first_items(most)
+    }
+  }
+
+  expect census.entries_where(all, all, (_, _) => true) == []
+}
+
+test "a page stops testing touches once it has the lowest numbers" {
+  census = grandsire(all)
+  var tested = 0
+  page = census.entries_where(1, 2, (_, _) => {
+    tested += 1
+    true
+  })
+
+  expect page == census.entries(1, 2) and tested == 2
+}
