@@ -3,10 +3,11 @@ import cli
 import io
 import system
 import ./band { Band, Count }
-import ./census { Census }
+import ./census { Census, Entry }
 import ./conductor { Conductor }
 import ./method { Method }
 import ./report
+import ./rotations { is_first_rotation }
 import ./rows { Stage }
 import ./search { Limits, Positive, default_work }
 
@@ -42,9 +43,17 @@ type Command =
 data Page {
   from: Positive = 1,    // start at touch number N
   limit: Positive = 20,  // list at most N touches
+  skip_rotations: Bool,  // list a touch once, and not from each of its leads
 }
 
-Page is cli.Cli { from as "--from N", limit as "-n --limit N" }
+Page is cli.Cli {
+  from as "--from N", limit as "-n --limit N", skip_rotations as "--skip-rotations"
+}
+
+fn Page.entries(self, census: Census) -> List<Entry> {
+  if not @skip_rotations { return census.entries(@from, @limit) }
+  census.entries_where(@from, @limit, (score, calling) => is_first_rotation(census, score, calling))
+}
 
 Options is cli.Cli {
   bells as "-b --bells N",
@@ -108,7 +117,7 @@ fn main() -> u8 {
   census = Census(method, options.limits())
   output = match options.command {
     :count => report.counts(census)
-    :list(page) => report.list(census, census.entries(page.from, page.limit))
+    :list(page) => report.list(census, page.entries(census))
     :show(number) => {
       [entry] =
         census.entries(number, 1) else return report_error(1, report.no_such_touch(census, number))
