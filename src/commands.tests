@@ -43,12 +43,26 @@ fn Answer.figures(self, touches: [Touch]) -> Text {
   "{@figure(touches.size)} {@figure(touches.count(touch => touch.disturbances() == 0))}"
 }
 
-fn Answer.list(self) -> Text {
+fn Answer.list(self) -> Text { @page(List.filled_by(@touches.size, at => at + 1)) }
+
+// The number of each touch that isn't a rotation of one that has been listed already.
+fn Answer.without_rotations(self) -> List<Int> {
+  var numbers = List<Int>(), seen = Set<(Int, List<Int>)>()
+  for at, touch in @touches {
+    if seen.has((touch.length(), @pattern.calling(touch))) { continue }
+    numbers.push(at + 1)
+    for calling in @pattern.rotations(touch) { seen.add((touch.length(), calling)) }
+  }
+
+  numbers
+}
+
+fn Answer.page(self, numbers: [Int]) -> Text {
   var text = @warning() + "number changes calls"
   if @has_learners() { text.add(" disturbing") }
   text.add(if @pattern.observed is none { " calling\n" } else { " positions\n" })
-  for at, touch in @touches { text.add("{at + 1} {@summary(touch)}\n") }
-  text + "Touches listed: {@touches.size} of {@figure(@touches.size)}\n"
+  for number in numbers { text.add("{number} {@summary(@touches[number - 1])}\n") }
+  text + "Touches listed: {numbers.size} of {@figure(@touches.size)}\n"
 }
 
 fn Answer.summary(self, touch: Touch) -> Text {
@@ -145,6 +159,8 @@ fn table_printed(arguments: Str) -> Text {
 fn expect_printed(arguments: Str, answer: Answer, shown: Int) {
   expect table_printed("count {arguments}") == answer.counts()
   expect table_printed("list {arguments} -n 1000000") == answer.list()
+  expect table_printed("list {arguments} -n 1000000 --skip-rotations")
+    == answer.page(answer.without_rotations())
   for at in 0..min(shown, answer.touches.size) {
     number = answer.touches.size - at * max(1, answer.touches.size / shown)
     expect run_command("show {number} {arguments}") == CommandResult { stdout: answer.show(number) }
@@ -235,4 +251,19 @@ test "every touch of Stedman Doubles in parts is printed as the model says" with
   answer = Answer.complete(pattern, 120)
   expect not answer.touches.is_empty()
   scenarios.run(main.main, autostart: false, () => expect_printed(options(pattern, 120), answer, 4))
+}
+
+test "every page without rotations is as the model says, at any work limit" with scenarios {
+  set_time_limit(120s)
+  pattern = stedman(each([], [2], [2, 5]))
+  complete = Answer.complete(pattern, 120)
+  arguments = "{options(pattern, 120)} --work-limit {each(300, 1000, 1_000_000)}"
+  scenarios.run(main.main, autostart: false, () => {
+    answer = complete.as_far_as_listed(arguments)
+    numbers = answer.without_rotations()
+    for from in 1..=answer.touches.size + 1 {
+      expect table_printed("list {arguments} --skip-rotations --from {from} -n 2")
+        == answer.page(numbers.filter(number => number >= from).first_items(2))
+    }
+  })
 }

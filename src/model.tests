@@ -70,6 +70,20 @@ pub fn Pattern.calling(self, touch: Touch) -> List<Int> {
   calling
 }
 
+// The callings that come from moving whole leads from the start of the touch's to its end. There
+// are none if it comes round partway through a lead.
+pub fn Pattern.rotations(self, touch: Touch) -> List<List<Int>> {
+  if touch.length() % @lead.size != 0 { return [] }
+  var leads = @calling(touch).chunks(@part_ends().size).map(lead => copy lead)
+  var rotations = List<List<Int>>()
+  for _ in 0..touch.length() / @lead.size {
+    leads.push(leads.remove(0))
+    rotations.push(leads.flat_map(lead => lead))
+  }
+
+  rotations
+}
+
 // Where the observed bell would be after the whole of a call that's rung from this row.
 fn Pattern.position(self, call: Call, start: Str) -> Int {
   var row: Text = start
