@@ -23,13 +23,26 @@ pub type Census {
   groups: List<Group>,  // They're in order of score, and none is empty.
   pub readonly coverage: Coverage,
   limits: ProofOnly<Limits>,
-  found: ProofOnly<List<Found>>,  // The touches that were counted.
+  pub readonly found: ProofOnly<List<Found>>,  // The touches that were counted.
 }
   // All that's counted is a touch within the limits, and none is counted twice.
   claim are_wanted(@method, @limits, @found), @found.all_distinct(touch => touch.calling)
   // None is missed, apart from the lengths that the coverage warns of.
   claim misses_none(@method, @limits, @found, @coverage)
   claim are_groups_of(@groups, @found)
+  // What's counted is just what the first search or the look came to.
+  claim every touch: List<Int> {
+    is_among(touch, @found) == (@search.reaches(@frontier, touch) or look_reaches(@look, touch))
+  }
+  claim scores_truly(@search, @found), if @look is some(look) { scores_truly(look.search, @found) }
+
+spec fn look_reaches(look: Look?, touch: [Int]) -> Bool {
+  look is some(last) and last.search.reaches(last.frontier, touch)
+}
+
+spec fn scores_truly(search: Search, found: [Found]) -> Bool {
+  every touch in found { search.is_true_score(touch.calling, touch.score) }
+}
 
 // There's one group for each score that was found, and it has the number of touches with that
 // score.
@@ -128,6 +141,12 @@ fn look_again(method: Method, limits: Limits, edit tally: Tally) -> Look? {
   proved require are_wanted(method, limits, tally.found), skips_none(method, limits, tally.found)
   claim are_wanted(method, limits, tally.found)
   claim every touch in old tally.found { tally.found.has(touch) }
+  claim every touch: List<Int> {
+    is_among(touch, tally.found)
+      == (is_among(touch, old tally.found) or look_reaches(result, touch))
+  }
+
+  claim if result is some(look) { scores_truly(look.search, tally.found) }
   claim Graph.least_via.calls.size <= if limits.band.learners.is_empty() { 0 } else { limits.work }
   claim has_every_find(tally.found), has_all_for_finished_looks(method, limits, tally.found)
   claim if not limits.band.learners.is_empty() and Graph.least_via.calls.size < limits.work {
@@ -149,6 +168,7 @@ fn look_again(method: Method, limits: Limits, edit tally: Tally) -> Look? {
     if not outcome.tally.is_empty() {
       proof can_be_merged(method, limits, strict, tally.found, outcome.tally.found)
       scores = tally.merge(outcome.tally)
+      proof look_scores_truly(method, limits, search, tally.found)
       proof kinder_than_the_missing(method, limits, allowance, tally.found, outcome.tally.found[0])
       return Look { search, frontier: outcome.frontier, scores }
     }
@@ -175,6 +195,11 @@ pub fn Census.scores(self) -> List<Score> {
 
 // The score of the touch that has this calling, or none if no such touch was counted.
 pub fn Census.score_of(self, calling: [Int]) -> Score? {
+  claim (result is not none) == is_among(calling, @found)
+  claim every touch in @found {
+    if touch.calling == calling { result == touch.score }
+  }
+
   if @search.score_if_found(@frontier, calling) is some(score) { return score }
   look = try @look
   look.search.score_if_found(look.frontier, calling)

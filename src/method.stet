@@ -1,7 +1,7 @@
 // A method is a lead of changes that's rung over and over, and the calls that may alter it. Here
 // the lead is cut into sections, each of which ends where a call may end. So a touch is settled by
 // making one choice for each section in turn.
-import ./definition { changes_in_lead, row_after }
+import ./definition { begins_with, changes_in_lead, comes_before, row_after }
 import ./notation
 import ./rows { Change, Row, Stage }
 
@@ -115,6 +115,19 @@ pub fn Method.lead_size(self) -> Int {
   claim result == changes_in_lead(self)
 
   @sections.sum(section => section.choices[plain].changes.size)
+}
+
+// Callings are in order of their first difference: plain, and then the calls as they were given.
+pub fn is_earlier(first: [Int], second: [Int]) -> Bool {
+  claim result == comes_before(first, second)
+
+  for at in 0..min(first.size, second.size) {
+    invariant begins_with(first, second[..at])
+
+    if first[at] != second[at] { return first[at] < second[at] }
+  }
+
+  false
 }
 
 // A letter for each choice. If a lead has several sections, spaces separate the leads.

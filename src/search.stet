@@ -4,12 +4,12 @@ part proofs/search
 import ./band { Band }
 import ./conductor { Conductor }
 import ./definition {
-  is_called_in_place, is_in_place, parts_ring_in_full, begins_with, calls_in, choice_rows,
-  comes_before, disturbances_in, goes_on_from, has_no_repeat, has_score, is_calling, is_touch,
-  is_wanted, length_of, row_reached, rows_of, section_after, start_of_calling,
+  is_called_in_place, is_in_parts, is_in_place, parts_ring_in_full, begins_with, calls_in,
+  choice_rows, comes_before, disturbances_in, goes_on_from, has_no_repeat, has_score, is_calling,
+  is_touch, is_wanted, length_of, row_reached, rows_of, section_after, start_of_calling,
 }
 import ./graph { Graph, Leg, Score, first_stop, needs_leg }
-import ./method { Method }
+import ./method { Method, is_earlier }
 import ./parts { Parts }
 import ./row_set { RowSet, number_is_in_range, number_of, numbers_differ }
 import ./rows { Row, Stage, extent, is_rounds }
@@ -46,7 +46,7 @@ pub data Outcome { tally: Tally, coverage: Coverage, frontier: Frontier?, work_l
 pub data Frontier { shortest: Int, longest: Int, calling: List<Int> }
 
 fn Frontier.is_past(self, length: Int, touch: [Int]) -> Bool {
-  length < @shortest or (length <= @longest and touch < @calling)
+  length < @shortest or (length <= @longest and is_earlier(touch, @calling))
 }
 
 // Each is a touch within the limits, and has been given its true score.
@@ -85,6 +85,27 @@ pub spec fn skips_none(method: Method, limits: Limits, found: [Found]) -> Bool {
   }
 }
 
+// It's a touch within the limits, and a search comes to it before this frontier.
+pub spec fn is_reached(method: Method, limits: Limits, frontier: Frontier?, touch: [Int]) -> Bool {
+  opaque
+
+  length = length_of(method, touch)
+  is_wanted(method, limits, touch)
+    and if frontier is some(end) {
+      length < end.shortest or (length <= end.longest and comes_before(touch, end.calling))
+    }
+}
+
+pub spec fn Search.is_for(self, method: Method) -> Bool { identical(@graph.method, method) }
+
+pub spec fn Search.reaches(self, frontier: Frontier?, touch: [Int]) -> Bool {
+  is_reached(@graph.method, @limits, frontier, touch)
+}
+
+pub spec fn Search.is_true_score(self, touch: [Int], score: Score) -> Bool {
+  has_score(@graph.method, @limits.band, touch, score)
+}
+
 pub spec fn is_among(calling: [Int], found: [Found]) -> Bool {
   any touch in found { touch.calling == calling }
 }
@@ -104,6 +125,9 @@ pub fn Search.new(method: Method, limits: Limits) -> Search {
 
 // The score of the touch that has this calling, if a run that ended at this frontier found it.
 pub fn Search.score_if_found(self, frontier: Frontier?, calling: [Int]) -> Score? {
+  claim (result is not none) == @reaches(frontier, calling)
+  claim if result is some(score) { @is_true_score(calling, score) }
+
   score = try @score_of(calling)
   if frontier is some(end) and not end.is_past(score.length, calling) { return none }
   score
@@ -112,12 +136,28 @@ pub fn Search.score_if_found(self, frontier: Frontier?, calling: [Int]) -> Score
 // The score of the touch that has this calling, or none if that isn't a touch within the limits. It
 // takes just the calling's legs, and tests them as a search would.
 fn Search.score_of(self, calling: [Int]) -> Score? {
+  spec is_findable = is_wanted(@graph.method, @limits, calling)
+  claim (result is not none) == is_findable
+  claim if result is some(score) { has_score(@graph.method, @limits.band, calling, score) }
+
   var stop: Int? = first_stop, score = Score {}, rung = RowSet.empty(), part_leads = 1
   for done, choice in calling {
-    leg = try @graph.legs[try stop].first_where(leaving => leaving.choice == choice)
+    invariant @has_walked(stop, calling[..done], score, rung) and part_leads >= 1
+    invariant if is_findable { (stop is none) == (done == calling.size) }
+    invariant if is_findable and @parts is some(parts) { parts.fit(calling, part_leads) }
+
+    from = try stop
+    proof has_every_leg(self, from, calling[..done])
+    at = try @graph.legs[from].find_where(leaving => leaving.choice == choice)
+    leg = @graph.legs[from][at]
+    proof keeps_every_touch(self, from, calling[..done], at, rung)
     if rung.overlaps(leg.rows) { return none }
+
+    longer = score.plus(leg.score)
+    proof take_leg(self, from, calling[..done], score, rung, at, longer)
+    prove calling[..done + 1] == calling[..done] + [leg.choice]
     rung.toggle(leg.rows)
-    (stop, score) = (leg.next_stop, score.plus(leg.score))
+    (stop, score) = (leg.next_stop, longer)
     if @parts is some(parts) {
       (_, part_leads) = try parts.narrow(score, part_leads, calling[..done], leg, score.calls)
     }
@@ -146,6 +186,11 @@ pub fn Search.run<E>(self, visit: fn(Score, [Int]) fails E) -> Outcome {
   }
 
   claim if succeeds { skips_none(@graph.method, @limits, result.tally.found) }
+  claim if succeeds {
+    every touch: List<Int> {
+      is_among(touch, result.tally.found) == @reaches(result.frontier, touch)
+    }
+  }
 
   // It tries no more legs than its limit, and is only cut short once it has tried that many.
   claim Graph.least_via.calls.size <= @limits.work except [visit]
@@ -236,6 +281,13 @@ fn Pass.explore<E>(
   claim Graph.least_via.calls.size == old @work_left - @work_left except [visit]
   claim if fails Halt.out_of_work { @work_left == 0 }
 
+  // If that runs out, it has dealt with the touches before its calling, and added no others.
+  claim if fails Halt.out_of_work {
+    goes_on_from(@calling, old @calling) and @has_passed(search, @calling, tally.found)
+  }
+
+  claim if fails Halt.out_of_work { are_added_before(@calling, old tally.found, tally.found) }
+
   // If it finishes, it has dealt with every such touch, and is back where it began.
   claim if succeeds { @has_covered(search, old @calling, legs, tally.found) }
   claim if succeeds { @has_rung(search, old @calling) }
@@ -251,6 +303,8 @@ fn Pass.explore<E>(
     invariant Graph.least_via.calls.size == old @work_left - @work_left
 
     proof keeps_every_touch(search, stop, calling, at, @rung)
+    proof passes_earlier_legs(self, search, stop, at, tally.found)
+    proof earlier_legs_come_first(search, stop, calling, at)
     if @work_left == 0 {
       @calling.push(leg.choice)  // This leaves the calling at the frontier.
       fail Halt.out_of_work

@@ -91,3 +91,12 @@ proof fn only_learners_matter(method: Method, a: Band, b: Band, calling: [Int]) 
     only_learners_matter(method, a, b, calling[..calling.size - 1])
   }
 }
+
+proof fn look_scores_truly(method: Method, limits: Limits, look: Search, found: [Found]) {
+  require look.is_for(method), is_narrowed(look.limits, limits), are_wanted(method, limits, found)
+  claim scores_truly(look, found)
+
+  prove every touch in found { look.is_true_score(touch.calling, touch.score) } by {
+    only_learners_matter(method, limits.band, look.limits.band, touch.calling)
+  }
+}

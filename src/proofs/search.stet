@@ -395,3 +395,40 @@ pub proof fn no_longer_than_extent(method: Method, touch: [Int]) {
 
   pigeonhole_in_range(rows, row => number_of(row), 0, extent(method.stage))
 }
+
+// The calling has led to this stop with this score and these rows, or with no stop, it's a touch
+// that suits the conductor.
+spec fn Search.has_walked(self, stop: Int?, calling: [Int], score: Score, rung: RowSet) -> Bool {
+  method = @graph.method
+  if stop is some(at) {
+    @has_reached(at, calling, score) and rung.is_set_of(rows_of(method, calling))
+  } else {
+    is_touch(method, calling)
+      and has_score(method, @limits.band, calling, score)
+      and is_called_in_place(method, @limits.band.conductor, calling)
+      and if @parts is some(parts) { is_in_parts(method, calling, parts.count) }
+  }
+}
+
+spec fn are_added_before(calling: [Int], before: [Found], found: [Found]) -> Bool {
+  every at in before.size..found.size { comes_before(found[at].calling, calling) }
+}
+
+proof fn earlier_legs_come_first(search: Search, stop: Int, calling: [Int], at: Int) {
+  require search.is_at(stop, calling), 0 <= at < search.graph.legs[stop].size
+
+  spec legs = search.graph.legs[stop]
+  claim every touch: List<Int> {
+    every later: List<Int> {
+      if takes_one_of(touch, calling, legs[..at])
+          and begins_with(later, calling + [legs[at].choice]) {
+        comes_before(touch, later)
+      }
+    }
+  } by {
+    prove if takes_one_of(touch, calling, legs[..at])
+        and begins_with(later, calling + [legs[at].choice]) {
+      begins_with(touch, later[..calling.size]) and touch[calling.size] < later[calling.size]
+    }
+  }
+}
