@@ -214,6 +214,23 @@ pub spec fn changes_in_lead(method: Method) -> Int {
   method.sections.sum(section => section.choices[plain].changes.size)
 }
 
+// Both come round at the very end of a lead, and moving some whole leads from the start of the
+// first calling to its end gives the second.
+pub spec fn are_rotations(method: Method, first: [Int], second: [Int]) -> Bool {
+  ends_with_lead(method, first) and ends_with_lead(method, second) and any start in 0..first.size {
+    start % method.sections.size == 0 and second == rotated(first, start)
+  }
+}
+
+pub spec fn ends_with_lead(method: Method, calling: [Int]) -> Bool {
+  calling.size % method.sections.size == 0
+    and length_of(method, calling) % changes_in_lead(method) == 0
+}
+
+pub spec fn rotated(calling: [Int], start: Int) -> [Int] {
+  if 0 <= start <= calling.size { calling[start..] + calling[..start] } else { calling }
+}
+
 // Ringers tell touches apart by their rows, so to count callings is to count no touch twice.
 pub proof fn callings_ring_different_rows(method: Method, a: [Int], b: [Int]) {
   require is_touch(method, a), is_touch(method, b)
