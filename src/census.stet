@@ -156,9 +156,17 @@ fn look_again(method: Method, limits: Limits, edit tally: Tally) -> Look? {
   var allowance = 0, work: Int = limits.work
   while work > 0 and limits.band.allows_more_than(allowance) {
     invariant 0 <= work and Graph.least_via.calls.size == limits.work - work
+
+    // With no learner, there are no looks.
     invariant if limits.band.learners.is_empty() { work == limits.work }
+
+    // The tally only changes in the last look.
     invariant identical(tally, old tally) and allowance >= 0
+
+    // Every look so far has found nothing.
     invariant has_every_find([]) and has_all_for_finished_looks(method, limits, [])
+
+    // So unless the work has run out, no touch has fewer disturbing calls than the allowance.
     invariant work == 0 or has_all_within(method, limits, [], allowance - 1)
 
     strict = Limits { ..limits, band: limits.band.allowing(allowance), work }

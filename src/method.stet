@@ -122,8 +122,6 @@ pub fn is_earlier(first: [Int], second: [Int]) -> Bool {
   claim result == comes_before(first, second)
 
   for at in 0..min(first.size, second.size) {
-    invariant begins_with(first, second[..at])
-
     if first[at] != second[at] { return first[at] < second[at] }
   }
 

@@ -304,7 +304,6 @@ fn Pass.explore<E>(
 
     proof keeps_every_touch(search, stop, calling, at, @rung)
     proof passes_earlier_legs(self, search, stop, at, tally.found)
-    proof earlier_legs_come_first(search, stop, calling, at)
     if @work_left == 0 {
       @calling.push(leg.choice)  // This leaves the calling at the frontier.
       fail Halt.out_of_work

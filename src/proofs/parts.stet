@@ -52,7 +52,6 @@ proof fn allows_touch(parts: Parts, calling: [Int], leg: Leg, touch: [Int]) {
   no_longer_than_extent(method, touch)
   quotient_bound(extent(method.stage) / parts.count, parts.lead_size, leads)
   part_comes_round(method, touch, parts.count, leads * parts.sections)
-  index_splits(leads, 0, parts.sections)
   if leg.next_stop is none { nothing_follows(method, longer, touch) }
 }
 

@@ -5,12 +5,7 @@ proof fn rotates_back(method: Method, a: [Int], b: [Int]) {
 
   if are_rotations(method, a, b) {
     start = start_of(method, a, b)
-    if start > 0 {
-      prove (a.size - start) % method.sections.size == 0
-      prove a == rotated(b, a.size - start)
-    } else {
-      prove a == rotated(b, 0)
-    }
+    if start > 0 { prove a == rotated(b, a.size - start) }
   }
 }
 
@@ -30,14 +25,7 @@ proof fn rotates_on(method: Method, a: [Int], b: [Int], c: [Int]) {
 
   sum = start_of(method, a, b) + start_of(method, b, c)
   start = if sum < a.size { sum } else { sum - a.size }
-  prove sum % method.sections.size == 0
-  prove start % method.sections.size == 0
   prove c == rotated(a, start)
-}
-
-proof fn is_in_order(a: Found, b: Found, c: Found) {
-  claim not precedes(a, a)
-  claim if precedes(a, b) and precedes(b, c) { precedes(a, c) }
 }
 
 // A touch that isn't listed has a rotation before it, and so on until one is.
@@ -71,8 +59,5 @@ proof fn has_fewer_before(found: [Found], earlier: Found, later: Found) {
   claim found.count(other => precedes(other, earlier)) + Int(found.has(earlier))
     <= found.count(other => precedes(other, later))
 
-  if found.last() is some(last) {
-    has_fewer_before(found[..found.size - 1], earlier, later)
-    is_in_order(last, earlier, later)
-  }
+  if found.last() is some(last) { has_fewer_before(found[..found.size - 1], earlier, later) }
 }

@@ -413,22 +413,3 @@ spec fn Search.has_walked(self, stop: Int?, calling: [Int], score: Score, rung: 
 spec fn are_added_before(calling: [Int], before: [Found], found: [Found]) -> Bool {
   every at in before.size..found.size { comes_before(found[at].calling, calling) }
 }
-
-proof fn earlier_legs_come_first(search: Search, stop: Int, calling: [Int], at: Int) {
-  require search.is_at(stop, calling), 0 <= at < search.graph.legs[stop].size
-
-  spec legs = search.graph.legs[stop]
-  claim every touch: List<Int> {
-    every later: List<Int> {
-      if takes_one_of(touch, calling, legs[..at])
-          and begins_with(later, calling + [legs[at].choice]) {
-        comes_before(touch, later)
-      }
-    }
-  } by {
-    prove if takes_one_of(touch, calling, legs[..at])
-        and begins_with(later, calling + [legs[at].choice]) {
-      begins_with(touch, later[..calling.size]) and touch[calling.size] < later[calling.size]
-    }
-  }
-}
