@@ -59,6 +59,7 @@ the numbers depend on them.
 | `--call-at PLACE` | A position at which calls may be made. Repeat it for several. It needs `--observe`. |
 | `--work-limit N` | How many leads the search may try, or twice that with a learner. The default, 200 million, takes a few seconds. |
 | `--from N`, `--limit N` | For `list`, the first number, and how many touches (20 by default). |
+| `--skip-rotations` | For `list`, print a calling once, and not from each of its leads. |
 
 ## Calling from memory
 
@@ -93,6 +94,30 @@ the touch comes round before that change. For the tenor in Plain Bob Minor, 5 is
 `--parts` and `--call-at` narrow the search itself, so they can make it complete. For Plain Bob Minor
 with bobs and singles, the default work limit is enough for the 720s with the tenor called at 5 and 6,
 the 720s in five parts, and the 360s in two. All the 720s in three parts need `--work-limit 300000000`.
+
+## Skipping rotations
+
+Two touches are rotations of each other if both come round at the very end of a lead, and moving some
+whole leads from the start of one's calling to its end gives the other's, as with `pBpBpB` and `BpBpBp`.
+`list --skip-rotations` prints just one of each set. The 40 720s of Cambridge in three parts are really
+four:
+
+    $ out/touches list -b 6 -m x36x14x12x36x14x56,12 -c bob=14 --min-length 720 -l 720 \
+        --parts 3 --observe 6 --skip-rotations
+    number  changes  calls  positions
+         1      720      9  B6 B5 B6 x3
+         2      720      9  B6 B2 B2 B3 B5 B4 B2 B4 B6
+        21      720     21  B2 B4 B5 B6 B4 B5 B3 B5 B6 B4 B3 B2 B6 B4 B3 B5 B3 B5 B3 B2 B6
+        22      720     21  B2 B4 B5 B3 B2 B4 B5 B6 B2 B6 B4 B5 B6 B4 B3 B5 B3 B2 B6 B2 B6
+    Touches listed: 4 of 40
+
+- The one that's listed has the lowest number in its set. So it disturbs the learners least, and of those
+  that tie, its calling comes first.
+- Only touches that have a number take part. None is left out for a rotation that breaks a limit, or that
+  a search which was cut short didn't find.
+- Touches keep their numbers, so the list has gaps, and `show` takes the same numbers, without this
+  option. `--from N` starts at the first that's listed from N on, and `--limit` counts the lines. Neither
+  changes which touches are left out.
 
 ## Methods and calls
 
@@ -140,10 +165,10 @@ kinder touch may still be missing. The warning is the first search's in either c
 
 ## What's proved, and what's tested
 
-src/definition.stet says what a touch, its length, its calls, its disturbances, its parts and its
-positions are. The proofs start from the method and the limits as they've been read, and hold for every
-one of them, whenever the program gives an answer. The limits include `--parts` and `--call-at`, for the
-looks too.
+src/definition.stet says what a touch, its length, its calls, its disturbances, its parts, its
+positions and its rotations are. The proofs start from the method and the limits as they've been read, and
+hold for every one of them, whenever the program gives an answer. The limits include `--parts` and
+`--call-at`, for the looks too.
 
 **Proved.**
 
@@ -167,6 +192,9 @@ looks too.
 - The code that works out a touch's positions gives each call a letter, a place and a number of chances
   to pass. A conductor who follows those, and then rings plain, makes just that touch's calls, each at
   the right lead. Writing them out is only tested.
+- The test that `--skip-rotations` puts to each touch passes exactly one of each set of rotations that
+  were counted, even if the search was cut short. None in its set has fewer disturbing calls, and of those
+  that tie, its calling comes first. Putting the touches that pass on pages is only tested.
 - The code that rings a touch for `list` and `show` only gives one that starts and ends in rounds,
   repeats no other row, moves no bell more than one place, and follows the changes that it's given.
 
@@ -182,6 +210,8 @@ gave.
 - That in common methods, one that's cut short still finds some touches, whatever the minimum length.
 - That `--parts` and `--call-at` save work, and that `--observe` alone changes no count.
 - Numbering the touches, putting first those that suit a learner, and fetching one by its number.
+- That the pages of `--skip-rotations` have each touch that passes its test once, under the number that
+  `show` takes.
 - That the looks stop at the first that finds a touch, and stay below `--max-disturbing`. The proofs
   would let them go on within their work limit.
 - Which count goes in which cell, the rest of the warning's words, the callings' letters, and what
@@ -191,4 +221,4 @@ gave.
 The tests compare the search, and all that the three commands print, with a slow model, on real and
 made-up methods and at many work limits. A second model checks the looks, and a model conductor rings
 each touch from its positions.
-test/run.sh runs the largest searches on the built program.
+The scripts in test/ run the largest searches on the built program.
