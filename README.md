@@ -166,9 +166,10 @@ kinder touch may still be missing. The warning is the first search's in either c
 ## What's proved, and what's tested
 
 src/definition.stet says what a touch, its length, its calls, its disturbances, its parts, its
-positions and its rotations are. The proofs start from the method and the limits as they've been read, and
-hold for every one of them, whenever the program gives an answer. The limits include `--parts` and
-`--call-at`, for the looks too.
+positions and its rotations are. The proofs hold for any method and any limits, including `--parts` and
+`--call-at`, whenever the program gives an answer. They start after the command line has been read. Apart
+from "at least" and the warning, they stop before the touches are numbered and the answer is written out.
+A "look" is one of the further searches for a learner, which "The work limit" describes.
 
 **Proved.**
 
@@ -179,24 +180,22 @@ hold for every one of them, whenever the program gives an answer. The limits inc
 - A complete search misses no touch, so its counts are exact. One that's cut short misses none that's
   shorter than the length it reports.
 - Counting tries at most `--work-limit` leads, or twice that with a learner, and a search is only cut
-  short once it has used all of its limit.
-- Every touch that the first search or a look finds is counted. If a look finishes, no touch within
-  its allowance is missing.
-- With a learner, unless both work limits are used up, any touch that's missing has more disturbing
-  calls than one that's counted, or has just the number that `--max-disturbing` gives.
-- A count is worded as a lower bound just when the search was cut short, and the code that lays out
-  the output is never given a count's bare number. The answers of `count`, `list` and `show` are
-  printed in one place, which puts INCOMPLETE first just when the search was cut short, and then
-  names the length from which touches may be missing.
+  short once it has used all of its limit. `list` and `show` then search again to fetch their touches,
+  which is extra work.
+- Every touch that the first search or a look finds is counted. If a look finishes, no touch is missing
+  that has as few disturbing calls as that look allowed.
+- With a learner, if the looks don't run out of work, any touch that's missing has more disturbing calls
+  than one that's counted, or has the most that `--max-disturbing` allows. The output doesn't say whether
+  they ran out.
+- If a search is cut short, the answer starts with INCOMPLETE and names the length from which touches may
+  be missing, and each count is marked as a lower bound. A complete search has no such warning or mark.
 - In a touch with no disturbing calls, the learners ring the places that they would with no calls.
-- The code that works out a touch's positions gives each call a letter, a place and a number of chances
-  to pass. A conductor who follows those, and then rings plain, makes just that touch's calls, each at
-  the right lead. Writing them out is only tested.
-- The test that `--skip-rotations` puts to each touch passes exactly one of each set of rotations that
-  were counted, even if the search was cut short. None in its set has fewer disturbing calls, and of those
-  that tie, its calling comes first. Putting the touches that pass on pages is only tested.
-- The code that rings a touch for `list` and `show` only gives one that starts and ends in rounds,
-  repeats no other row, moves no bell more than one place, and follows the changes that it's given.
+- A conductor who makes each call at its position, passing the given number of chances, and then rings
+  plain, rings exactly that touch.
+- `--skip-rotations` chooses exactly one of each set of rotations that were counted, even if the search
+  was cut short. None in its set has fewer disturbing calls, and of those that tie, its calling comes first.
+- The rows that are worked out for `show` start and end in rounds, repeat no other row, and move no bell
+  more than one place. That they're the rows of the calling above them is only tested.
 
 **Checked at run time.** As a method is read, each part of its lead is checked to have choices of one
 length, for the right number of bells, and with different letters. Each touch that's listed or shown is
@@ -207,11 +206,12 @@ gave.
 
 - Reading the options and the notation, and placing the calls in the lead.
 - That a search ends without a crash.
-- That in common methods, one that's cut short still finds some touches, whatever the minimum length.
+- That in common methods, one that's cut short still finds some touches, whatever the minimum length. The
+  tests try Plain Bob, Cambridge and Kent Minor. It fails for Grandsire Minor from 637 changes up
+  (REVIEWS.md), where `--parts 5` does find 720s.
 - That `--parts` and `--call-at` save work, and that `--observe` alone changes no count.
 - Numbering the touches, putting first those that suit a learner, and fetching one by its number.
-- That the pages of `--skip-rotations` have each touch that passes its test once, under the number that
-  `show` takes.
+- That the pages of `--skip-rotations` have each chosen touch once, under the number that `show` takes.
 - That the looks stop at the first that finds a touch, and stay below `--max-disturbing`. The proofs
   would let them go on within their work limit.
 - Which count goes in which cell, the rest of the warning's words, the callings' letters, and what
