@@ -2,10 +2,7 @@
 
 ## Open questions
 
-- With a learner, is the kindest rotation the one that `--skip-rotations` should list? The ticket says
-  that the one whose calling comes first will do. But with `--learner 2` in Plain Bob Doubles, that would
-  leave out the only extent that leaves the learner alone, against rule 6. So the lowest number is listed.
-  That's the calling that comes first, unless another rotation has fewer disturbing calls.
+None.
 
 ## Rules that must always hold
 
