@@ -993,3 +993,82 @@ test "only a list can skip rotations" with scenarios {
     expect result.stderr.contains("skip-rotations")
   })
 }
+
+const grandsire_minor = "-b 6 -m 3,1x1x1x -c bob=3.1 -c single=3.123 --work-limit 20000000"
+
+test "a search that finds nothing gives its touches in six parts" with scenarios {
+  set_time_limit(120s)
+  with_tool(() => {
+    expect_output(
+      "count {grandsire_minor} --min-length 720 -l 720",
+      """
+        INCOMPLETE: the search reached its work limit, so its counts are lower bounds.
+        Touches of 720 changes or more may be missing. Raise --work-limit, or narrow the search.
+        Only touches in 6 parts were found.
+
+        changes  calls      touches
+            720     60  at least 20
+          total         at least 20
+        """,
+    )
+  })
+}
+
+test "the touches in parts keep to the calling positions, and are written in full" with scenarios {
+  set_time_limit(120s)
+  with_tool(() => {
+    expect_output(
+      "list {minor_with_singles} --min-length 720 -l 720 --observe 2 --call-at 3 --call-at 4 "
+        + "--call-at 5 --call-at 6 --work-limit 20000000 -n 3",
+      """
+        INCOMPLETE: the search reached its work limit, so its counts are lower bounds.
+        Touches of 720 changes or more may be missing. Raise --work-limit, or narrow the search.
+        Only touches in 6 parts were found.
+
+        number  changes  calls  positions
+             1      720     24  B4 S4 B6 B5 B5 S3 B3 B3 B4 S4 B6 B5 B5 S3 B3 B3 B4 S4 B6 B5 B5 S3 B3 B3
+             2      720     24  B5 S3 B3 B3 B4 S4 B6 B5 B5 S3 B3 B3 B4 S4 B6 B5 B5 S3 B3 B3 B4 S4 B6 B5
+             3      720     24  B5 S4 S4 S5 B6 S5 S3 S3 B5 S4 S4 S5 B6 S5 S3 S3 B5 S4 S4 S5 B6 S5 S3 S3
+        Touches listed: 3 of at least 11
+        """,
+    )
+  })
+}
+
+test "if there's no touch in six parts either, it gives those in five" with scenarios {
+  set_time_limit(120s)
+  with_tool(() => {
+    expect_output(
+      "list {grandsire_minor} --min-length 660 -l 660 --from 2 -n 2",
+      """
+        INCOMPLETE: the search reached its work limit, so its counts are lower bounds.
+        Touches of 660 changes or more may be missing. Raise --work-limit, or narrow the search.
+        Only touches in 5 parts were found.
+
+        number  changes  calls  calling
+             2      660     50  pBSSSBSSSSBpBSSSBSSSSBpBSSSBSSSSBpBSSSBSSSSBpBSSSBSSSSB
+             3      660     50  pSSSSSBSSSSpSSSSSBSSSSpSSSSSBSSSSpSSSSSBSSSSpSSSSSBSSSS
+        Touches listed: 2 of at least 143
+        """,
+    )
+  })
+}
+
+test "touches in six parts are written in the two that were asked for" with scenarios {
+  set_time_limit(120s)
+  with_tool(() => {
+    expect_output(
+      "list {grandsire_minor} --min-length 720 -l 720 --parts 2 --skip-rotations",
+      """
+        INCOMPLETE: the search reached its work limit, so its counts are lower bounds.
+        Touches of 720 changes or more may be missing. Raise --work-limit, or narrow the search.
+        Only touches in 6 parts were found.
+
+        number  changes  calls  calling
+             1      720     60  BBBBSBSSSSBBBBSBSSSSBBBBSBSSSS x2
+             2      720     60  BBBBSSSSBSBBBBSSSSBSBBBBSSSSBS x2
+        Touches listed: 2 of at least 20
+        """,
+    )
+  })
+}
