@@ -91,6 +91,36 @@ spec fn has_kindest(method: Method, limits: Limits, found: [Found]) -> Bool {
   }
 }
 
+// A search for these limits was run in this many parts, with a fifth of the work.
+spec fn has_tried(method: Method, limits: Limits, parts: Int) -> Bool {
+  any Search.run(search) returned _ {
+    search.is_for(method) and is_try(search.limits, limits, parts)
+  }
+}
+
+spec fn is_try(narrowed: Limits, limits: Limits, parts: Int) -> Bool {
+  narrowed.band.conductor.parts == parts
+    and narrowed.work == limits.work / 5
+    and narrowed.min_length == limits.min_length
+    and narrowed.max_length == limits.max_length
+    and narrowed.band.learners == limits.band.learners
+    and narrowed.band.max_calls == limits.band.max_calls
+    and narrowed.band.max_disturbances == limits.band.max_disturbances
+    and narrowed.band.conductor.observed == limits.band.conductor.observed
+    and narrowed.band.conductor.call_at == limits.band.conductor.call_at
+}
+
+// It has tried each number of parts, from `fewest` to 6, that's a higher multiple of those asked
+// for.
+spec fn has_tried_from(method: Method, limits: Limits, fewest: Int) -> Bool {
+  asked = limits.band.conductor.parts else 1
+  every parts in fewest..7 {
+    if limits.work >= 5 and parts > asked and parts % asked == 0 {
+      has_tried(method, limits, parts)
+    }
+  }
+}
+
 // The look that found a touch, and the scores of which it has every touch that's counted.
 data Look { search: Search, frontier: Frontier?, scores: Set<Score> }
 
@@ -109,6 +139,11 @@ pub fn Census.new(method: Method, limits: Limits) -> Census {
     <= if limits.band.learners.is_empty() { limits.work } else { 2 * limits.work }
 
   claim has_every_find(result.found), has_all_for_finished_looks(method, limits, result.found)
+
+  // A search that's cut short only ends with nothing if every try was made, and so found nothing.
+  claim if result.coverage is not :complete and result.found.is_empty() {
+    has_tried_from(method, limits, 2)
+  }
 
   // Learners aren't denied the kindest touches while there's work left to look for them.
   claim if not limits.band.learners.is_empty() and Graph.least_via.calls.size < 2 * limits.work {

@@ -101,11 +101,15 @@ test "looking again loses nothing that the first search found, and counts nothin
   }
 }
 
+fn coverage_alone(method: Method, limits: Limits) -> Coverage {
+  Search(method, limits).run((_, _) => {}).coverage
+}
+
 // The least work with which a search finishes, or none if its limit isn't enough.
 fn work_to_finish(method: Method, limits: Limits) -> Int? {
   works = List.filled_by(limits.work, at => at + 1)
   works.get(works.partition_point(work => {
-    Search(method, Limits { ..limits, work }).run((_, _) => {}).coverage is not :complete
+    coverage_alone(method, Limits { ..limits, work }) is not :complete
   }))
 }
 
@@ -114,9 +118,9 @@ fn allowing(limits: Limits, most: Int, work: Int) -> Limits {
 }
 
 // A slow model of looking again, which keeps every touch that each search finds.
-fn found_by_all_searches(method: Method, limits: Limits) -> List<(Score, List<Int>)> {
+fn found_with_looks(method: Method, limits: Limits) -> List<(Score, List<Int>)> {
   var found = Set.of(search_alone(method, limits))
-  if work_to_finish(method, limits) is none and not limits.band.learners.is_empty() {
+  if coverage_alone(method, limits) is not :complete and not limits.band.learners.is_empty() {
     var work: Int = limits.work
     for most in 0..(limits.band.max_disturbances else Int.max_value()) {
       look = allowing(limits, most, work)
@@ -130,12 +134,36 @@ fn found_by_all_searches(method: Method, limits: Limits) -> List<(Score, List<In
   found.keys().sorted()
 }
 
+// A model of the tries: the most parts in which one of them finds touches, and those touches.
+fn found_by_tries(method: Method, limits: Limits) -> (Int, List<(Score, List<Int>)>)? {
+  if limits.work < 5 or coverage_alone(method, limits) is :complete { return none }
+  if not found_with_looks(method, limits).is_empty() { return none }
+
+  numbers: List<Int> = match limits.band.conductor.parts else 1 {
+    1 => [6, 5, 4, 3, 2]
+    2 => [6, 4]
+    3 => [6]
+    else => []
+  }
+
+  for parts in numbers {
+    var narrowed = limits
+    narrowed.band.conductor.parts = parts
+    narrowed.work = limits.work / 5
+    touches = search_alone(method, narrowed)
+    if not touches.is_empty() { return (parts, touches.sorted()) }
+  }
+
+  none
+}
+
 fn expect_same_as_model(method: Method, limits: Limits) {
   census = Census(method, limits)
-  expected = found_by_all_searches(method, limits)
+  tried = found_by_tries(method, limits)
+  expected = if tried is some((_, touches)) { touches } else { found_with_looks(method, limits) }
   expect census.entries(1, all).map(entry => (entry.score, entry.calling)) == expected
   expect census.total().number == expected.size
-  expect census.coverage == Search(method, limits).run((_, _) => {}).coverage
+  expect census.coverage == coverage_alone(method, limits)
 }
 
 // Several learners and a narrow range of lengths make it likely that no touch is undisturbed.
@@ -150,11 +178,53 @@ fn any_limits(edit rng: random.Rng) -> Limits {
   Limits { min_length, max_length: min_length + rng.below(36), band, work: 1 + rng.below(4000) }
 }
 
-test "a census has just what the first search and the looks find, in order" (seed: u64) {
+test "a census has just what the first search, the looks and the tries find, in order" (seed: u64) {
   set_time_limit(120s)
   var rng = random.new(seed)
   method = each(samples.grandsire_doubles(), samples.stedman_doubles(), samples.plain_bob_minor())
   for _ in 0..4 { expect_same_as_model(method, any_limits(edit rng)) }
+}
+
+// These ask for long touches, with so little work that the first search seldom finds one.
+test "a search that finds nothing has the touches of the first try that finds any" (seed: u64) {
+  set_time_limit(120s)
+  var rng = random.new(seed)
+  method = each(samples.original_doubles(), Method.parse(5, "5.1", ["bob=125"]))
+  conductor = Conductor {
+    parts: if rng.below(2) == 0 { 1 + rng.below(4) } else { none },
+    observed: 1 + rng.below(5),
+    call_at: if rng.below(3) == 0 { List.filled_by(8, _ => 1 + rng.below(5)) } else { [] },
+  }
+
+  band = Band {
+    learners: List.filled_by(rng.below(2), _ => 1 + rng.below(5)),
+    max_calls: if rng.below(4) == 0 { 10 + rng.below(30) } else { none },
+    max_disturbances: if rng.below(4) == 0 { rng.below(20) } else { none },
+    conductor,
+  }
+
+  min_length = 48 + rng.below(64)
+  max_length = min_length + rng.below(12)
+  expect_same_as_model(method, Limits { min_length, max_length, band, work: 1 + rng.below(1200) })
+}
+
+test "the tries go from six parts down to two" {
+  set_time_limit(120s)
+  other = Method.parse(5, "5.1", ["bob=125"])
+  (method, length, work, parts) = each(
+    (other, 48, 200, 6),
+    (other, 50, 300, 5),
+    (samples.original_doubles(), 56, 300, 4),
+    (other, 72, 400, 3),
+    (samples.original_doubles(), 56, 200, 2),
+  )
+  limits = Limits { min_length: length, max_length: length, work }
+  expect found_by_tries(method, limits)?.0 == parts
+
+  // It matters just where each try stops.
+  for near in work - 20..=work + 20 {
+    expect_same_as_model(method, Limits { ..limits, work: near })
+  }
 }
 
 type Leads = Int where 9 <= it <= 14
@@ -196,7 +266,8 @@ test "the looks keep to the conductor's parts and positions" {
     entries = Census(method, limited).entries(1, all)
     expect entries.all(entry => suitable.has((entry.score, entry.calling)))
     expect_same_as_model(method, limited)
-    if entries.size > search_alone(method, limited).size { has_looked = true }
+    looked = found_with_looks(method, limited)
+    if looked.size > search_alone(method, limited).size { has_looked = true }
   }
 
   expect has_looked

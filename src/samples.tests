@@ -10,3 +10,6 @@ pub fn stedman_doubles() -> Method {
 }
 
 pub fn plain_bob_minor() -> Method { Method.parse(6, "x16x16x16,12", ["bob=14", "single=1234"]) }
+
+// With a call at every other change, a search for long touches often finds nothing.
+pub fn original_doubles() -> Method { Method.parse(5, "3.1", ["bob=5", "single=145"]) }
