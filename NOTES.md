@@ -16,15 +16,17 @@ None.
 7. When a search is cut short, and the looks up to some allowance all finish, no touch within that
    allowance is missing. So touch 1 is then the very best, if any of them found one.
 8. Looking again never loses a touch that the first search found, and never counts one twice.
-9. Counting tries at most `--work-limit` leads, or twice that with a learner.
+9. Counting tries at most `--work-limit` leads, or twice that with a learner. Only if that's cut short
+   with nothing found may it try more: a fifth of the limit, rounded down, for each try in parts.
 10. If I make each written call at its position, passing one chance for each `'`, and then ring plain
     until rounds, I ring exactly that touch.
 11. A complete search with `--parts` or `--call-at` gives exactly those touches that fit them, in the
-    order that they have without them. One that's cut short says so, gives no others, and keeps to the
-    work limit.
+    order that they have without them. One that's cut short says so, gives no others, and keeps to
+    rule 9.
 12. With `--skip-rotations`, over all of the pages, each set of rotations is listed exactly once, by its
     lowest number. Only touches that have a number take part.
 13. `show`, given a listed number and the same search, prints the touch on that line.
+14. A search that's cut short isn't empty if one of the tries in parts finds a touch.
 
 ## Other rules
 
@@ -45,6 +47,8 @@ None.
 - If a search is cut short, only the touches that it found are numbered, so another work limit may
   give other numbers.
 - The looks stop at the first that finds a touch, even one that the first search had found.
+- A work limit below 5 leaves no work for the tries in parts, so none is made.
+- A try in parts that finishes makes no count exact, and doesn't change the length that the warning names.
 - If calls are made partway through a lead, a calling has a letter for each part of the lead, with
   spaces between leads, and each part that's tried counts toward the work limit.
 - `--parts` and `--call-at` narrow the search itself, and the looks too. For Plain Bob Minor with bobs

@@ -3,6 +3,7 @@ import ./conductor { Conductor }
 import ./definition { moves_learner, row_after }
 import ./method { Section, plain }
 import ./rows { Row }
+import ./search { Positive }
 
 pub data Band {
   learners: List<Int> = [],  // The bells that learners ring.
@@ -28,6 +29,10 @@ pub fn Band.allows_more_than(self, disturbances: Int) -> Bool {
 
 pub fn Band.allowing(self, disturbances: Count) -> Band {
   Band { ..self, max_disturbances: disturbances }
+}
+
+pub fn Band.in_parts(self, parts: Positive) -> Band {
+  Band { ..self, conductor: Conductor { ..@conductor, parts } }
 }
 
 // Returns the learners' bells that a choice puts in another place than the plain method would, in

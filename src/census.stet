@@ -4,7 +4,7 @@
 part proofs/census
 
 import ./band { Band }
-import ./definition { disturbances_in, is_at_most, is_wanted, one_comes_first }
+import ./definition { disturbances_in, is_at_most, is_in_parts, is_wanted, one_comes_first }
 import ./graph { Graph, Score }
 import ./method { Method }
 import ./search {
@@ -19,9 +19,10 @@ pub type Census {
   pub readonly band: Band,
   search: Search,
   frontier: Frontier?,
-  look: Look?,
+  further: Further?,
   groups: List<Group>,  // They're in order of score, and none is empty.
   pub readonly coverage: Coverage,
+  pub readonly only_in_parts: Positive?,  // If the touches came from a try, its number of parts.
   limits: ProofOnly<Limits>,
   pub readonly found: ProofOnly<List<Found>>,  // The touches that were counted.
 }
@@ -30,14 +31,22 @@ pub type Census {
   // None is missed, apart from the lengths that the coverage warns of.
   claim misses_none(@method, @limits, @found, @coverage)
   claim are_groups_of(@groups, @found)
-  // What's counted is just what the first search or the look came to.
+  claim if @only_in_parts is some(parts) { are_in_parts(@method, @found, parts) }
+  // What's counted is just what the first search or the further one came to.
   claim every touch: List<Int> {
-    is_among(touch, @found) == (@search.reaches(@frontier, touch) or look_reaches(@look, touch))
+    is_among(touch, @found)
+      == (@search.reaches(@frontier, touch) or further_reaches(@further, touch))
   }
-  claim scores_truly(@search, @found), if @look is some(look) { scores_truly(look.search, @found) }
+  claim scores_truly(@search, @found)
+  claim if @further is some(further) { scores_truly(further.search, @found) }
 
-spec fn look_reaches(look: Look?, touch: [Int]) -> Bool {
-  look is some(last) and last.search.reaches(last.frontier, touch)
+spec fn further_reaches(further: Further?, touch: [Int]) -> Bool {
+  further is some(last) and last.search.reaches(last.frontier, touch)
+}
+
+// There's a touch, and each is in this many parts.
+spec fn are_in_parts(method: Method, found: [Found], parts: Int) -> Bool {
+  not found.is_empty() and every touch in found { is_in_parts(method, touch.calling, parts) }
 }
 
 spec fn scores_truly(search: Search, found: [Found]) -> Bool {
@@ -54,17 +63,18 @@ spec fn are_groups_of(groups: [Group], found: [Found]) -> Bool {
     }
 }
 
-// It has every touch that the first search or a look has found.
+// It has every touch that the first search, a look or a try has found.
 spec fn has_every_find(found: [Found]) -> Bool {
   every Search.run(_) returned outcome {
     every touch in outcome.tally.found { found.has(touch) }
   }
 }
 
-// For each look that has finished, no touch within that look's allowance is missing.
+// For each look that has finished, no touch within that look's allowance is missing. A try isn't a
+// look, since it has another conductor.
 spec fn has_all_for_finished_looks(method: Method, limits: Limits, found: [Found]) -> Bool {
   every Search.run(look) returned outcome {
-    if outcome.coverage is :complete {
+    if look.limits.band.conductor == limits.band.conductor and outcome.coverage is :complete {
       has_all_within(method, limits, found, look.limits.band.max_disturbances)
     }
   }
@@ -76,6 +86,16 @@ spec fn has_all_within(method: Method, limits: Limits, found: [Found], allowance
     if is_wanted(method, limits, calling)
         and is_at_most(disturbances_in(method, limits.band, calling), allowance) {
       is_among(calling, found)
+    }
+  }
+}
+
+// No look has used the last of the work that the looks share.
+spec fn have_work_left(limits: Limits) -> Bool {
+  every Search.run(look) returned outcome {
+    if look.limits.band.conductor == limits.band.conductor
+        and look.limits.band.max_disturbances != limits.band.max_disturbances {
+      outcome.work_left > 0
     }
   }
 }
@@ -121,10 +141,11 @@ spec fn has_tried_from(method: Method, limits: Limits, fewest: Int) -> Bool {
   }
 }
 
-// The look that found a touch, and the scores of which it has every touch that's counted.
-data Look { search: Search, frontier: Frontier?, scores: Set<Score> }
+// The look or the try that found a touch, and the scores of which it has every touch that's
+// counted.
+data Further { search: Search, frontier: Frontier?, scores: Set<Score> }
 
-fn Look.supplies(self, score: Score) -> Bool { @scores.has(score) }
+fn Further.supplies(self, score: Score) -> Bool { @scores.has(score) }
 
 data Group { score: Score, count: Int }
 pub data Entry { number: Int, score: Score, calling: List<Int> }
@@ -134,9 +155,14 @@ pub fn Census.new(method: Method, limits: Limits) -> Census {
     and identical(result.limits, limits)
     and identical(result.band, limits.band)
 
-  // The leads that it tries, in all its searches, are within the limit, or twice it with a learner.
-  claim Graph.least_via.calls.size
-    <= if limits.band.learners.is_empty() { limits.work } else { 2 * limits.work }
+  // The leads that it tries are within the limit, or twice it with a learner. Only if that finds
+  // nothing does it take more, which is a fifth of the limit for each of at most five tries.
+  spec usual_work = if limits.band.learners.is_empty() { limits.work } else { 2 * limits.work }
+  claim Graph.least_via.calls.size <= usual_work + 5 * (limits.work / 5)
+  claim if result.coverage is :complete
+      or (result.only_in_parts is none and not result.found.is_empty()) {
+    Graph.least_via.calls.size <= usual_work
+  }
 
   claim has_every_find(result.found), has_all_for_finished_looks(method, limits, result.found)
 
@@ -145,25 +171,34 @@ pub fn Census.new(method: Method, limits: Limits) -> Census {
     has_tried_from(method, limits, 2)
   }
 
+  // A try only gives the touches if those in more parts were made first.
+  claim if result.only_in_parts is some(parts) { has_tried_from(method, limits, parts) }
+
   // Learners aren't denied the kindest touches while there's work left to look for them.
-  claim if not limits.band.learners.is_empty() and Graph.least_via.calls.size < 2 * limits.work {
+  claim if not limits.band.learners.is_empty() and have_work_left(limits) {
     has_kindest(method, limits, result.found)
   }
 
   search = Search(method, limits)
   Outcome { tally: first_tally, coverage, frontier, .. } = search.run((_, _) => {})
 
-  var tally = first_tally
-  look = if coverage is :complete { none } else { look_again(method, limits, edit tally) }
+  var tally = first_tally, further: Further? = none, only_in_parts: Positive? = none
+  if coverage is not :complete {
+    further = look_again(method, limits, edit tally)
+    if tally.is_empty() and try_in_parts(method, limits, edit tally) is some((parts, tried)) {
+      (only_in_parts, further) = (parts, tried)
+    }
+  }
 
   Census {
     method,
     band: limits.band,
     search,
     frontier,
-    look,
+    further,
     groups: groups_of(tally),
     coverage,
+    only_in_parts,
     limits: proof_only(limits),
     found: tally.found,
   }
@@ -172,19 +207,19 @@ pub fn Census.new(method: Method, limits: Limits) -> Census {
 // A search that's cut short may have missed the touches that suit the learners best. So this looks
 // for those with no disturbing call, then with one, and so on, and adds the first that it finds to
 // the tally. The looks share one work limit, so one that's cut short is the last.
-fn look_again(method: Method, limits: Limits, edit tally: Tally) -> Look? {
+fn look_again(method: Method, limits: Limits, edit tally: Tally) -> Further? {
   proved require are_wanted(method, limits, tally.found), skips_none(method, limits, tally.found)
   claim are_wanted(method, limits, tally.found)
   claim every touch in old tally.found { tally.found.has(touch) }
   claim every touch: List<Int> {
     is_among(touch, tally.found)
-      == (is_among(touch, old tally.found) or look_reaches(result, touch))
+      == (is_among(touch, old tally.found) or further_reaches(result, touch))
   }
 
   claim if result is some(look) { scores_truly(look.search, tally.found) }
   claim Graph.least_via.calls.size <= if limits.band.learners.is_empty() { 0 } else { limits.work }
   claim has_every_find(tally.found), has_all_for_finished_looks(method, limits, tally.found)
-  claim if not limits.band.learners.is_empty() and Graph.least_via.calls.size < limits.work {
+  claim if not limits.band.learners.is_empty() and have_work_left(limits) {
     has_kindest(method, limits, tally.found)
   }
 
@@ -204,6 +239,8 @@ fn look_again(method: Method, limits: Limits, edit tally: Tally) -> Look? {
     // So unless the work has run out, no touch has fewer disturbing calls than the allowance.
     invariant work == 0 or has_all_within(method, limits, [], allowance - 1)
 
+    invariant work > 0 or not have_work_left(limits)
+
     strict = Limits { ..limits, band: limits.band.allowing(allowance), work }
     search = Search(method, strict)
     outcome = search.run((_, _) => {})
@@ -213,10 +250,50 @@ fn look_again(method: Method, limits: Limits, edit tally: Tally) -> Look? {
       scores = tally.merge(outcome.tally)
       proof look_scores_truly(method, limits, search, tally.found)
       proof kinder_than_the_missing(method, limits, allowance, tally.found, outcome.tally.found[0])
-      return Look { search, frontier: outcome.frontier, scores }
+      return Further { search, frontier: outcome.frontier, scores }
     }
 
     (allowance, work) = (allowance + 1, outcome.work_left)
+  }
+
+  none
+}
+
+const most_parts = 6
+
+// A search that found nothing may have spent all its work on one start that never comes round.
+// There are far fewer callings in parts, so this tries those, from the most parts down. It adds the
+// first touches that it finds to the tally, and returns how many parts they're in.
+fn try_in_parts(method: Method, limits: Limits, edit tally: Tally) -> (Positive, Further)? {
+  proved require tally.found.is_empty()
+  claim are_wanted(method, limits, tally.found), has_every_find(tally.found)
+  claim match result {
+    none => tally.found.is_empty() and has_tried_from(method, limits, 2)
+    some((parts, tried)) => are_in_parts(method, tally.found, parts)
+      and has_tried_from(method, limits, parts)
+      and scores_truly(tried.search, tally.found)
+      and every touch: List<Int> {
+        is_among(touch, tally.found) == tried.search.reaches(tried.frontier, touch)
+      }
+  }
+
+  claim Graph.least_via.calls.size <= 5 * (limits.work / 5)
+  claim every Search.run(search) returned _ {
+    search.limits.band.conductor != limits.band.conductor
+  }
+
+  work = try Positive.of(limits.work / 5)
+  asked = limits.band.conductor.part_count()
+  for parts in reverse 2..most_parts + 1 {
+    // Only these are also in the parts that were asked for.
+    if parts <= asked or parts % asked != 0 { continue }
+
+    search = Search(method, Limits { ..limits, band: limits.band.in_parts(parts), work })
+    outcome = search.run((_, _) => {})
+    if not outcome.tally.is_empty() {
+      scores = tally.merge(outcome.tally)
+      return (parts, Further { search, frontier: outcome.frontier, scores })
+    }
   }
 
   none
@@ -244,8 +321,8 @@ pub fn Census.score_of(self, calling: [Int]) -> Score? {
   }
 
   if @search.score_if_found(@frontier, calling) is some(score) { return score }
-  look = try @look
-  look.search.score_if_found(look.frontier, calling)
+  further = try @further
+  further.search.score_if_found(further.frontier, calling)
 }
 
 // How many touches have a score that passes the test.
@@ -352,13 +429,13 @@ fn is_later(a: Entry, b: Entry) -> Bool { a.number > b.number }
 
 // Finds the touches that were counted again. Those with the same score always come in one order.
 fn Census.visit_touches<E>(self, visit: fn(Score, [Int]) fails E) {
-  look = @look else {
+  further = @further else {
     _ = @search.run(visit)
     return
   }
 
-  _ = look.search.run((score, calling) => if look.supplies(score) { visit(score, calling) })
-  _ = @search.run((score, calling) => if not look.supplies(score) { visit(score, calling) })
+  _ = further.search.run((score, calling) => if further.supplies(score) { visit(score, calling) })
+  _ = @search.run((score, calling) => if not further.supplies(score) { visit(score, calling) })
 }
 
 // The number of the first touch that has each score.

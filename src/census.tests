@@ -162,7 +162,8 @@ fn expect_same_as_model(method: Method, limits: Limits) {
   tried = found_by_tries(method, limits)
   expected = if tried is some((_, touches)) { touches } else { found_with_looks(method, limits) }
   expect census.entries(1, all).map(entry => (entry.score, entry.calling)) == expected
-  expect census.total().number == expected.size
+  expect census.total().number == expected.size and census.only_in_parts == tried?.0
+  expect expected.all(((score, calling)) => census.score_of(calling) == score)
   expect census.coverage == coverage_alone(method, limits)
 }
 
@@ -291,7 +292,7 @@ test "at every work limit, a calling has a score just if its touch has a number"
 fn looked_for() -> Census {
   limits = Limits { min_length: 108, max_length: 108, band: Band { learners: [3, 4] }, work: 1000 }
   census = Census(samples.plain_bob_minor(), limits)
-  expect census.look is not none
+  expect census.further is not none
   census
 }
 

@@ -4,8 +4,13 @@ import server/scenarios { CommandResult, run_command }
 import ./main
 import ./model { Pattern, Touch }
 
-// The touches that a search should have found, by number, and from what length it may lack some.
-data Answer { pattern: Pattern, touches: List<Touch>, missing_from: Int? = none }
+// The touches that a search should have found, by number, and what it should warn of.
+data Answer {
+  pattern: Pattern,
+  touches: List<Touch>,
+  missing_from: Int? = none,
+  only_in_parts: Int? = none,
+}
 
 fn Answer.complete(pattern: Pattern, max_length: Int) -> Answer {
   touches = model.touches(pattern, max_length).sorted_by(
@@ -22,9 +27,11 @@ fn Answer.figure(self, count: Int) -> Text {
 
 fn Answer.warning(self) -> Text {
   length = @missing_from else return ""
-  "INCOMPLETE: the search reached its work limit, so its counts are lower bounds.\n"
+  var text = "INCOMPLETE: the search reached its work limit, so its counts are lower bounds.\n"
     + "Touches of {length.with_noun("change", "changes")} or more may be missing. "
-    + "Raise --work-limit, or narrow the search.\n\n"
+    + "Raise --work-limit, or narrow the search.\n"
+  if @only_in_parts is some(parts) { text.add("Only touches in {parts} parts were found.\n") }
+  text + "\n"
 }
 
 fn Answer.counts(self) -> Text {
@@ -178,7 +185,13 @@ fn Answer.as_far_as_listed(self, arguments: Str) -> Answer {
   missing_from = list.lines()[1].words().get(2)?.to_int() else panic("the warning has a length")
   listed = Set.of(list.lines().filter_map(line => line.cut(' ').1))
   touches = @touches.filter(touch => touch.length() < missing_from or listed.has(@summary(touch)))
-  Answer { pattern: @pattern, touches, missing_from }
+  only_in_parts = list.lines()[2].strip_prefix("Only touches in ")?.first_bytes(1).to_int()
+  if only_in_parts is some(parts) {
+    in_parts = Pattern { ..@pattern, parts }
+    expect not touches.is_empty() and touches.all(touch => in_parts.is_in_parts(touch))
+  }
+
+  Answer { pattern: @pattern, touches, missing_from, only_in_parts }
 }
 
 fn stedman(learners: List<Int>) -> Pattern {
@@ -217,6 +230,32 @@ test "a made-up method is printed as the model says, at any work limit" (seed: u
   scenarios.run(main.main, autostart: false, () => {
     expect_printed(options(pattern, max_length), answer, 4)
     expect_printed(limited, answer.as_far_as_listed(limited), 2)
+  })
+}
+
+test "the touches that a try finds are printed as the model says" with scenarios {
+  set_time_limit(120s)
+  bob = model.Call { name: "bob", changes: ["145"], ends_at: 2 }
+  pattern = Pattern {
+    stage: 5,
+    lead: ["5", "1"],
+    calls: [bob],
+    learners: each([], [2]),
+    observed: each(none, 3),
+  }
+
+  all = Answer.complete(pattern, 24)
+  longest = Answer { ..all, touches: all.touches.filter(touch => touch.length() == 24) }
+  scenarios.run(main.main, autostart: false, () => {
+    var tries = 0
+    for work in 50..=150 by 20 {
+      arguments = "{options(pattern, 24)} --min-length 24 --work-limit {work}"
+      answer = longest.as_far_as_listed(arguments)
+      expect_printed(arguments, answer, 2)
+      if answer.only_in_parts is not none { tries += 1 }
+    }
+
+    expect tries > 0
   })
 }
 

@@ -24,7 +24,7 @@ data Options {
   parts: Positive?,  // keep to touches that ring one part N times
   observe: Int?,  // the bell that the conductor watches. Calls are written by its position
   call_at: List<Int>,  // a position at which calls may be made
-  // give up after trying N leads, or twice that with a learner
+  // give up after trying N leads. A learner adds N more, and so does finding no touch
   work_limit: Positive = default_work,
   command: Command,
 }

@@ -40,7 +40,7 @@ pub fn touches(pattern: Pattern, max_length: Int) -> List<Touch> {
   fewest.values().filter(touch => pattern.is_called_in_place(touch) and pattern.is_in_parts(touch))
 }
 
-fn Pattern.is_in_parts(self, touch: Touch) -> Bool {
+pub fn Pattern.is_in_parts(self, touch: Touch) -> Bool {
   parts = @parts else return true
   if touch.length() % (parts * @lead.size) != 0 { return false }
   calling = @calling(touch)
