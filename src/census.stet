@@ -4,7 +4,11 @@
 part proofs/census
 
 import ./band { Band }
-import ./definition { disturbances_in, is_at_most, is_in_parts, is_wanted, one_comes_first }
+import ./conductor { Conductor }
+import ./definition {
+  disturbances_in, has_score, is_at_most, is_called_in_place, is_in_fewer_parts, is_in_parts,
+  is_wanted, one_comes_first,
+}
 import ./graph { Graph, Score }
 import ./method { Method }
 import ./search {
@@ -267,14 +271,14 @@ const most_parts = 6
 fn try_in_parts(method: Method, limits: Limits, edit tally: Tally) -> (Positive, Further)? {
   proved require tally.found.is_empty()
   claim are_wanted(method, limits, tally.found), has_every_find(tally.found)
-  claim match result {
-    none => tally.found.is_empty() and has_tried_from(method, limits, 2)
-    some((parts, tried)) => are_in_parts(method, tally.found, parts)
-      and has_tried_from(method, limits, parts)
-      and scores_truly(tried.search, tally.found)
-      and every touch: List<Int> {
-        is_among(touch, tally.found) == tried.search.reaches(tried.frontier, touch)
-      }
+  claim if result is none { tally.found.is_empty() and has_tried_from(method, limits, 2) }
+  claim if result is some((parts, _)) { has_tried_from(method, limits, parts) }
+  claim if result is some((parts, _)) { are_in_parts(method, tally.found, parts) }
+  claim if result is some((_, tried)) { scores_truly(tried.search, tally.found) }
+  claim if result is some((_, tried)) {
+    every touch: List<Int> {
+      is_among(touch, tally.found) == tried.search.reaches(tried.frontier, touch)
+    }
   }
 
   claim Graph.least_via.calls.size <= 5 * (limits.work / 5)
@@ -285,13 +289,21 @@ fn try_in_parts(method: Method, limits: Limits, edit tally: Tally) -> (Positive,
   work = try Positive.of(limits.work / 5)
   asked = limits.band.conductor.part_count()
   for parts in reverse 2..most_parts + 1 {
+    // Every try so far has found nothing.
+    invariant identical(tally, old tally) and has_every_find([])
+    invariant has_tried_from(method, limits, parts)
+    invariant Graph.least_via.calls.size <= (most_parts + 1 - parts) * work
+
     // Only these are also in the parts that were asked for.
     if parts <= asked or parts % asked != 0 { continue }
 
-    search = Search(method, Limits { ..limits, band: limits.band.in_parts(parts), work })
+    narrowed = Limits { ..limits, band: limits.band.in_parts(parts), work }
+    search = Search(method, narrowed)
     outcome = search.run((_, _) => {})
     if not outcome.tally.is_empty() {
+      proof try_finds_wanted(method, limits, narrowed, parts, outcome.tally.found)
       scores = tally.merge(outcome.tally)
+      prove tally.found.has(outcome.tally.found[0])
       return (parts, Further { search, frontier: outcome.frontier, scores })
     }
   }

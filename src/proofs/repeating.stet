@@ -53,6 +53,25 @@ pub proof fn repeats_in_parts(method: Method, touch: [Int], parts: Int, leads: I
   changes_in_leads(method, parts * leads, 0)
 }
 
+// Several parts in a row can be taken as one longer part.
+pub proof fn is_in_fewer_parts(method: Method, calling: [Int], parts: Int, times: Int) {
+  require parts >= 1, times >= 1, is_in_parts(method, calling, parts * times)
+  claim is_in_parts(method, calling, parts)
+
+  leads = leads_in_part(method, calling, parts * times)
+  prove calling.size == (parts * method.sections.size) * (times * leads)
+  prove leads_in_part(method, calling, parts) == times * leads
+  repeats_after_several(calling, leads * method.sections.size, times)
+}
+
+proof fn repeats_after_several(calling: [Int], size: Int, times: Int) {
+  require times >= 0, repeats_after(calling, size)
+  decreases times
+  claim repeats_after(calling, times * size)
+
+  if times > 0 { repeats_after_several(calling, size, times - 1) }
+}
+
 // A touch in parts rings every choice in full, and ends with a lead.
 pub proof fn parts_ring_in_full(method: Method, touch: [Int], parts: Int, done: Int) {
   require is_touch(method, touch), parts >= 1, is_in_parts(method, touch, parts)
