@@ -1072,3 +1072,27 @@ test "touches in six parts are written in the two that were asked for" with scen
     )
   })
 }
+
+const little_bob_minor = "-b 6 -m x16x14,12 -c bob=14 -c single=1234 -l 720"
+
+test "Little Bob reaches 480 rows, so it has exactly no longer touch" with scenarios {
+  with_tool(() => {
+    expect_output(
+      "count {little_bob_minor} --min-length {each(481, 720)} --work-limit 1",
+      """
+        changes  calls  touches
+          total               0
+        """,
+    )
+    expect_output(
+      "count {little_bob_minor} --min-length 480 --work-limit 4",
+      """
+        INCOMPLETE: the search reached its work limit, so its counts are lower bounds.
+        Touches of 480 changes or more may be missing. Raise --work-limit, or narrow the search.
+
+        changes  calls     touches
+          total         at least 0
+        """,
+    )
+  })
+}
