@@ -139,6 +139,29 @@ pub fn Pattern.conducted(self, positions: [Text]) -> List<Text> {
   }
 }
 
+// How many different rows the method and its calls can reach, rounds included, true or not.
+pub fn Pattern.rows_in_reach(self) -> Int {
+  home: Text = "123456".first_bytes(@stage)
+  var rows = Set.of([home]), seen = Set<(Int, Text)>(), waiting: List<(Int, Text)> = [(0, home)]
+  while waiting.pop() is some((position, start)) {
+    var ways = @calls.filter(call => call.start() == position).map(call => call.changes)
+    ways.push([@lead[position]])
+    for changes in ways {
+      var row = start
+      for change in changes {
+        row = changed(row, change)
+        rows.add(row)
+      }
+
+      next = ((position + changes.size) % @lead.size, row)
+      if not seen.has(next) { waiting.push(next) }
+      seen.add(next)
+    }
+  }
+
+  rows.size
+}
+
 // Rings either the next plain change, or the whole of a call that starts at that change.
 fn go_on(pattern: Pattern, max_length: Int, so_far: Touch, edit found: List<Touch>) {
   position = so_far.length() % pattern.lead.size

@@ -25,6 +25,10 @@ test "the numbers of extents that ringers know" {
   expect count_of_length(Method.parse(5, "3,1.5.1.5.1", ["bob=3.1"]), 120) == 0
 }
 
+fn method_of(pattern: model.Pattern) -> Method {
+  Method.parse(pattern.stage, model.written(pattern.lead), pattern.calls.map(call => call.text()))
+}
+
 fn expect_same_as_model(
   pattern: model.Pattern,
   max_length: Positive,
@@ -32,8 +36,7 @@ fn expect_same_as_model(
   max_calls: Size? = none,
   max_disturbances: Size? = none,
 ) {
-  method =
-    Method.parse(pattern.stage, model.written(pattern.lead), pattern.calls.map(call => call.text()))
+  method = method_of(pattern)
   conductor = Conductor {
     parts: pattern.parts.map(parts => Positive(parts)),
     observed: pattern.observed,
@@ -201,6 +204,22 @@ test "no search is needed to know that no touch is longer than the extent" {
   expect scores(samples.grandsire_doubles(), Limits { ..limits, min_length: 121 }) == []
   expect scores(samples.grandsire_doubles(), Limits { min_length: 120, max_length: 1260 }).size
     == 10
+}
+
+test "no search is needed to know that no touch has more rows than are in reach" (seed: u64) {
+  set_time_limit(120s)
+  var rng = random.new(seed)
+  var pattern = model.any_pattern(edit rng)
+  pattern.calls.truncate(rng.below(4))  // With fewer calls, it's likelier to leave some rows out.
+  conductor = Conductor {
+    parts: if rng.below(3) == 0 { 1 + rng.below(3) } else { none },
+    observed: 1 + rng.below(pattern.stage),
+    call_at: List.filled_by(rng.below(3), _ => 1 + rng.below(pattern.stage)),
+  }
+
+  band = Band { learners: pattern.learners, conductor }
+  limits = Limits { min_length: pattern.rows_in_reach() + 1, max_length: 1000, band, work: 1 }
+  expect scores(method_of(pattern), limits) == []
 }
 
 fn in_parts(limits: Limits, parts: Positive) -> Limits {
