@@ -8,7 +8,8 @@ None.
 
 1. A touch starts and ends in rounds, and no other row comes twice.
 2. No bell moves more than one place between rows.
-3. A count that isn't marked as a lower bound is exact, and one that is marked is never too high.
+3. A count that isn't marked as a lower bound is exact, even if it's 0, and one that is marked is never
+   too high.
 4. A touch rings only my method and my calls, and keeps within my maximum length and my band's limits.
 5. Every touch that's counted has one number, and I can print it by that number.
 6. Touches that leave my learners alone come first, and in those the learners ring just their plain
@@ -49,6 +50,8 @@ None.
 - The looks stop at the first that finds a touch, even one that the first search had found.
 - A work limit below 5 leaves no work for the tries in parts, so none is made.
 - A try in parts that finishes makes no count exact, and doesn't change the length that the warning names.
+- The rows in reach, which `--min-length` is compared with, leave out any that are only reached after
+  rounds, by a lead that's false in itself, or by one that `--call-at` or `--parts` rules out.
 - If calls are made partway through a lead, a calling has a letter for each part of the lead, with
   spaces between leads, and each part that's tried counts toward the work limit.
 - `--parts` and `--call-at` narrow the search itself, and the looks too. For Plain Bob Minor with bobs

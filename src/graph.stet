@@ -165,6 +165,25 @@ pub fn Graph.of(method: Method, band: Band = Band {}) -> Graph {
   }
 }
 
+// Rounds, and every row that some leg rings. No touch has any other.
+pub fn Graph.rows_in_reach(self) -> RowSet {
+  claim @is_within(result)
+
+  var rows = RowSet.empty()
+  _ = rows.add(@stops[first_stop].row)
+  for leaving in @legs {
+    for leg in leaving { rows.add_all(leg.rows) }
+  }
+
+  rows
+}
+
+pub spec fn Graph.is_within(self, rows: RowSet) -> Bool {
+  rows.has(number_of(rounds(@method.stage))) and every leaving in @legs {
+    every leg in leaving { leg.rows.is_subset_of(rows) }
+  }
+}
+
 // The least that this leg and the rest of a touch could add to each part of its score. Returns none
 // if no touch can use the leg. A search asks this of each leg that it tries, so the claims about
 // its work count these calls.

@@ -12,6 +12,14 @@ pub spec fn RowSet.has(self, number: Int) -> Bool {
   0 <= number < 64 * row_words and has_bit(@words[number / 64], number % 64)
 }
 
+pub spec fn RowSet.numbers(self) -> [Int] {
+  range_list(0, 64 * row_words).filter(number => @has(number))
+}
+
+pub spec fn RowSet.is_subset_of(self, other: RowSet) -> Bool {
+  every number: Int { not @has(number) or other.has(number) }
+}
+
 // It has these rows, apart from rounds, and no others.
 pub spec fn RowSet.is_set_of(self, rows: [Row]) -> Bool {
   every number: Int {
@@ -40,6 +48,22 @@ pub fn RowSet.toggle(edit self, other: RowSet) {
   }
 
   for at in 0..row_words { @words[at] ^= other.words[at] }
+}
+
+pub fn RowSet.add_all(edit self, other: RowSet) {
+  claim every number: Int {
+    @has(number) == ((old self).has(number) or other.has(number))
+  }
+
+  for at in 0..row_words { @words[at] |= other.words[at] }
+}
+
+pub fn RowSet.size(self) -> Int {
+  claim result == @numbers().size
+
+  var size = 0
+  for number in 0..64 * row_words { size += Int((@words[number / 64] >> (number % 64)) & 1) }
+  size
 }
 
 // Returns false if the row was already there.

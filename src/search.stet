@@ -12,7 +12,7 @@ import ./graph { Graph, Leg, Score, first_stop, needs_leg }
 import ./method { Method, is_earlier }
 import ./parts { Parts }
 import ./row_set { RowSet, number_is_in_range, number_of, numbers_differ }
-import ./rows { Row, Stage, extent, is_rounds }
+import ./rows { Row, extent, is_rounds }
 import ./tally { Found, Tally }
 
 pub type Positive = Int where it >= 1, "has to be at least 1"
@@ -110,8 +110,8 @@ pub spec fn is_among(calling: [Int], found: [Found]) -> Bool {
   any touch in found { touch.calling == calling }
 }
 
-pub type Search { stage: Stage, graph: Graph, parts: Parts?, pub readonly limits: Limits }
-  claim @stage == @graph.method.stage and identical(@graph.band, @limits.band)
+pub type Search { graph: Graph, parts: Parts?, pub readonly limits: Limits }
+  claim identical(@graph.band, @limits.band)
   claim @parts?.count == @limits.band.conductor.parts
   claim if @parts is some(parts) {
     identical(parts.method, @graph.method) and identical(parts.stops, @graph.stops)
@@ -120,7 +120,7 @@ pub type Search { stage: Stage, graph: Graph, parts: Parts?, pub readonly limits
 pub fn Search.new(method: Method, limits: Limits) -> Search {
   graph = Graph.of(method, limits.band)
   parts = limits.band.conductor.parts.map(count => Parts(count, method, graph))
-  Search { stage: method.stage, graph, parts, limits }
+  Search { graph, parts, limits }
 }
 
 // The score of the touch that has this calling, if a run that ended at this frontier found it.
@@ -201,8 +201,8 @@ pub fn Search.run<E>(self, visit: fn(Score, [Int]) fails E) -> Outcome {
   claim if succeeds and result.coverage is not :complete { result.work_left == 0 }
 
   var tally = Tally()
-  proof none_is_longer_than_extent(@graph.method)
-  if @limits.min_length > extent(@stage) {
+  in_reach = @graph.rows_in_reach()
+  if @limits.min_length > in_reach.size() {
     return Outcome { tally, coverage: :complete, frontier: none, work_left: @limits.work }
   }
 

@@ -370,14 +370,6 @@ proof fn leg_is_clear(
   }
 }
 
-proof fn none_is_longer_than_extent(method: Method) {
-  claim every touch: List<Int> {
-    if is_touch(method, touch) { length_of(method, touch) <= extent(method.stage) }
-  } by {
-    no_longer_than_extent(method, touch)
-  }
-}
-
 pub proof fn no_longer_than_extent(method: Method, touch: [Int]) {
   require is_touch(method, touch)
   claim length_of(method, touch) <= extent(method.stage)
