@@ -1,6 +1,7 @@
 // Sets of rows, with a bit for each row, which is how the search tells whether a row repeats.
 part proofs/row_set
 
+import ./definition { has_no_repeat }
 import ./rows { Row, extent, is_rounds }
 
 // One bit for each of the 720 rows of six bells.

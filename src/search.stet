@@ -11,8 +11,8 @@ import ./definition {
 import ./graph { Graph, Leg, Score, first_stop, needs_leg }
 import ./method { Method, is_earlier }
 import ./parts { Parts }
-import ./row_set { RowSet, number_is_in_range, number_of, numbers_differ }
-import ./rows { Row, extent, is_rounds }
+import ./row_set { RowSet, has_room_for, number_is_in_range, number_of, numbers_differ }
+import ./rows { Row, extent, is_rounds, rounds }
 import ./tally { Found, Tally }
 
 pub type Positive = Int where it >= 1, "has to be at least 1"
@@ -202,6 +202,7 @@ pub fn Search.run<E>(self, visit: fn(Score, [Int]) fails E) -> Outcome {
 
   var tally = Tally()
   in_reach = @graph.rows_in_reach()
+  proof none_is_longer_than_reach(self, in_reach)
   if @limits.min_length > in_reach.size() {
     return Outcome { tally, coverage: :complete, frontier: none, work_left: @limits.work }
   }

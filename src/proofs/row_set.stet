@@ -15,6 +15,25 @@ pub proof fn numbers_differ(a: Row, b: Row) {
   if number_of(a) == number_of(b) { same_start(a, b, a.bells.size) }
 }
 
+// A set that has some different rows is at least as large as they are many.
+pub proof fn has_room_for(set: RowSet, rows: [Row], stage: Int) {
+  require has_no_repeat(rows)
+  require every row in rows { row.bells.size == stage and set.has(number_of(row)) }
+  claim rows.size <= set.numbers().size
+
+  prove every later in 0..rows.size {
+    every earlier in 0..later { number_of(rows[later]) != number_of(rows[earlier]) }
+  } by {
+    numbers_differ(rows[earlier], rows[later])
+  }
+
+  prove every row in rows { set.numbers().has(number_of(row)) } by {
+    prove range_list(0, 64 * row_words)[number_of(row)] == number_of(row)
+  }
+
+  pigeonhole(rows, row => number_of(row), set.numbers())
+}
+
 proof fn same_start(a: Row, b: Row, places: Int) {
   require a.bells.size == b.bells.size, 0 <= places <= a.bells.size
   require number_up_to(a, places) == number_up_to(b, places)

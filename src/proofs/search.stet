@@ -370,6 +370,51 @@ proof fn leg_is_clear(
   }
 }
 
+// A touch rings only rows that are in reach, and none of them twice.
+proof fn none_is_longer_than_reach(search: Search, in_reach: RowSet) {
+  require search.graph.is_within(in_reach)
+  claim every touch: List<Int> {
+    if is_wanted(search.graph.method, search.limits, touch) {
+      length_of(search.graph.method, touch) <= in_reach.numbers().size
+    }
+  } by {
+    stays_in_reach(search, in_reach, first_stop, [], touch)
+    has_room_for(in_reach, rows_of(search.graph.method, touch), search.graph.method.stage)
+  }
+}
+
+proof fn stays_in_reach(search: Search, in_reach: RowSet, stop: Int, calling: [Int], touch: [Int]) {
+  spec method = search.graph.method
+
+  require search.graph.is_within(in_reach), search.is_at(stop, calling)
+  require is_wanted(method, search.limits, touch), goes_on_from(touch, calling)
+  require every row in rows_of(method, calling) { in_reach.has(number_of(row)) }
+  decreases touch.size - calling.size
+
+  claim every row in rows_of(method, touch) { in_reach.has(number_of(row)) }
+
+  has_leg(search, stop, calling, touch)
+  if search.graph.legs[stop].find_where(leg => leg.choice == touch[calling.size]) is some(at) {
+    leg = search.graph.legs[stop][at]
+    longer = calling + [leg.choice]
+    added = choice_rows(section_after(method, calling), leg.choice, row_reached(method, calling))
+    next_choice(method, search.limits, calling, touch)
+    follow_leg(search, stop, calling, at)
+    prove leg.rows.is_set_of(added) and leg.rows.is_subset_of(in_reach)
+    prove every row in added { in_reach.has(number_of(row)) } by {
+      number_is_in_range(row)
+      if is_rounds(row) {
+        prove row == rounds(method.stage)
+      } else {
+        prove leg.rows.has(number_of(row))
+      }
+    }
+
+    prove every row in rows_of(method, longer) { in_reach.has(number_of(row)) }
+    if leg.next_stop is some(next) { stays_in_reach(search, in_reach, next, longer, touch) }
+  }
+}
+
 pub proof fn no_longer_than_extent(method: Method, touch: [Int]) {
   require is_touch(method, touch)
   claim length_of(method, touch) <= extent(method.stage)
