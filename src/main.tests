@@ -416,6 +416,7 @@ test "the looks share one work limit, so they may run out before the kindest tou
       """
         INCOMPLETE: the search reached its work limit, so its counts are lower bounds.
         Touches of 108 changes or more may be missing. Raise --work-limit, or narrow the search.
+        A touch with fewer disturbing calls than any found may be missing.
 
         number  changes  calls  disturbing  calling
              1      108      5           4  ppBppSSSS
@@ -431,6 +432,7 @@ test "the looks share one work limit, so they may run out before the kindest tou
       """
         INCOMPLETE: the search reached its work limit, so its counts are lower bounds.
         Touches of 720 changes or more may be missing. Raise --work-limit, or narrow the search.
+        A touch with fewer disturbing calls than any found may be missing.
 
         number  changes  calls  disturbing  calling
              1      720     16          10  ppppBppppBppppSppppBppppBpppBpppSppppSSpppSppppSBpSppppSppSS
@@ -1092,6 +1094,46 @@ test "Little Bob reaches 480 rows, so it has exactly no longer touch" with scena
 
         changes  calls     touches
           total         at least 0
+        """,
+    )
+  })
+}
+
+test "the warning says when touch 1 may not be the kindest" with scenarios {
+  set_time_limit(120s)
+  with_tool(() => {
+    expect_output(
+      "list {minor_with_singles} --min-length 720 -l 720 --learner 2 --learner 4 --learner 6 "
+        + "--work-limit 20000000 -n 1",
+      """
+        INCOMPLETE: the search reached its work limit, so its counts are lower bounds.
+        Touches of 720 changes or more may be missing. Raise --work-limit, or narrow the search.
+        A touch with fewer disturbing calls than any found may be missing.
+
+        number  changes  calls  disturbing  calling
+             1      720     15          15  ppppBppppBppppSppppBpppBppppBppppBBpppBpppSppppSSppppBppppSS
+        Touches listed: 1 of at least 9773
+        """,
+    )
+  })
+}
+
+test "the warning names the parts first, and then says that a kinder touch may be missing"
+    with scenarios {
+  set_time_limit(120s)
+  with_tool(() => {
+    expect_output(
+      "list {grandsire_minor} --min-length 720 -l 720 --learner 6 -n 2",
+      """
+        INCOMPLETE: the search reached its work limit, so its counts are lower bounds.
+        Touches of 720 changes or more may be missing. Raise --work-limit, or narrow the search.
+        Only touches in 6 parts were found.
+        A touch with fewer disturbing calls than any found may be missing.
+
+        number  changes  calls  disturbing  calling
+             1      720     60          54  BBBBSBSSSSBBBBSBSSSSBBBBSBSSSSBBBBSBSSSSBBBBSBSSSSBBBBSBSSSS
+             2      720     60          54  BBBBSSSSBSBBBBSSSSBSBBBBSSSSBSBBBBSSSSBSBBBBSSSSBSBBBBSSSSBS
+        Touches listed: 2 of at least 20
         """,
     )
   })
