@@ -337,6 +337,17 @@ pub fn Census.score_of(self, calling: [Int]) -> Score? {
   further.search.score_if_found(further.frontier, calling)
 }
 
+// No touch within the limits has fewer disturbing calls than all of those that were counted.
+pub spec fn Census.has_a_kindest(self) -> Bool {
+  every calling: List<Int> {
+    if is_wanted(@method, @limits, calling) {
+      any touch in @found {
+        touch.score.disturbances <= disturbances_in(@method, @limits.band, calling)
+      }
+    }
+  }
+}
+
 // How many touches have a score that passes the test.
 pub fn Census.count(self, is_counted: fn(Score) -> Bool) -> Figure {
   claim result.is_exact == (@coverage is :complete)

@@ -1,5 +1,6 @@
 import random
 import ./conductor { Conductor }
+import ./report
 import ./rows { Change, Stage, rounds }
 import ./samples
 
@@ -117,27 +118,32 @@ fn allowing(limits: Limits, most: Int, work: Int) -> Limits {
   Limits { ..limits, band: Band { ..limits.band, max_disturbances: most }, work }
 }
 
+// What the first search and the looks found, and the allowances whose looks finished.
+data Looked { touches: List<(Score, List<Int>)>, finished: List<Int> }
+
 // A slow model of looking again, which keeps every touch that each search finds.
-fn found_with_looks(method: Method, limits: Limits) -> List<(Score, List<Int>)> {
-  var found = Set.of(search_alone(method, limits))
+fn with_looks(method: Method, limits: Limits) -> Looked {
+  var found = Set.of(search_alone(method, limits)), finished = List<Int>()
   if coverage_alone(method, limits) is not :complete and not limits.band.learners.is_empty() {
     var work: Int = limits.work
     for most in 0..(limits.band.max_disturbances else Int.max_value()) {
       look = allowing(limits, most, work)
       touches = search_alone(method, look)
       found.extend(touches)
-      work -= work_to_finish(method, look) else work
+      needed = work_to_finish(method, look)
+      if needed is not none { finished.push(most) }
+      work -= needed else work
       if not touches.is_empty() or work == 0 { break }
     }
   }
 
-  found.keys().sorted()
+  Looked { touches: found.keys().sorted(), finished }
 }
 
 // A model of the tries: the most parts in which one of them finds touches, and those touches.
 fn found_by_tries(method: Method, limits: Limits) -> (Int, List<(Score, List<Int>)>)? {
   if limits.work < 5 or coverage_alone(method, limits) is :complete { return none }
-  if not found_with_looks(method, limits).is_empty() { return none }
+  if not with_looks(method, limits).touches.is_empty() { return none }
 
   numbers: List<Int> = match limits.band.conductor.parts else 1 {
     1 => [6, 5, 4, 3, 2]
@@ -160,11 +166,17 @@ fn found_by_tries(method: Method, limits: Limits) -> (Int, List<(Score, List<Int
 fn expect_same_as_model(method: Method, limits: Limits) {
   census = Census(method, limits)
   tried = found_by_tries(method, limits)
-  expected = if tried is some((_, touches)) { touches } else { found_with_looks(method, limits) }
+  looked = with_looks(method, limits)
+  expected = if tried is some((_, touches)) { touches } else { looked.touches }
   expect census.entries(1, all).map(entry => (entry.score, entry.calling)) == expected
   expect census.total().number == expected.size and census.only_in_parts == tried?.0
   expect expected.all(((score, calling)) => census.score_of(calling) == score)
   expect census.coverage == coverage_alone(method, limits)
+
+  kinder_allowances = List.filled_by(expected.first()?.0.disturbances else 0, most => most)
+  is_in_doubt = census.coverage is not :complete
+    and not kinder_allowances.all(most => looked.finished.has(most))
+  expect report.warning(census).contains("fewer disturbing calls") == is_in_doubt
 }
 
 // Several learners and a narrow range of lengths make it likely that no touch is undisturbed.
@@ -249,6 +261,28 @@ test "touch 1 is the very best, given just enough work for the looks to reach it
   expect Census(method, Limits { ..limits, work }).entries(1, 1) == best
 }
 
+// Some of these limits end the work just as a look finishes, and others just before it would.
+test "at every work limit, touch 1 is the kindest unless the warning says otherwise" {
+  set_time_limit(120s)
+  method = samples.grandsire_doubles()
+  band = Band { learners: each([3], [3, 4]), max_disturbances: each(none, 3) }
+  limits = Limits { min_length: 70, max_length: 80, band, work: all }
+  [best] = Census(method, limits).entries(1, 1) else panic("there are such touches")
+
+  var has_missed_best = false
+  for work in 1..=150 {
+    expect_same_as_model(method, Limits { ..limits, work })
+    census = Census(method, Limits { ..limits, work })
+    [first] = census.entries(1, 1) else continue
+    if first.score.disturbances > best.score.disturbances {
+      has_missed_best = true
+      expect report.warning(census).contains("fewer disturbing calls")
+    }
+  }
+
+  expect has_missed_best
+}
+
 test "the looks keep to the conductor's parts and positions" {
   set_time_limit(120s)
   method = samples.plain_bob_minor()
@@ -267,7 +301,7 @@ test "the looks keep to the conductor's parts and positions" {
     entries = Census(method, limited).entries(1, all)
     expect entries.all(entry => suitable.has((entry.score, entry.calling)))
     expect_same_as_model(method, limited)
-    looked = found_with_looks(method, limited)
+    looked = with_looks(method, limited).touches
     if looked.size > search_alone(method, limited).size { has_looked = true }
   }
 

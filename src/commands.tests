@@ -10,7 +10,10 @@ data Answer {
   touches: List<Touch>,
   missing_from: Int? = none,
   only_in_parts: Int? = none,
+  may_lack_kinder: Bool = false,
 }
+
+const kinder_line = "A touch with fewer disturbing calls than any found may be missing."
 
 fn Answer.complete(pattern: Pattern, max_length: Int) -> Answer {
   touches = model.touches(pattern, max_length).sorted_by(
@@ -31,6 +34,7 @@ fn Answer.warning(self) -> Text {
     + "Touches of {length.with_noun("change", "changes")} or more may be missing. "
     + "Raise --work-limit, or narrow the search.\n"
   if @only_in_parts is some(parts) { text.add("Only touches in {parts} parts were found.\n") }
+  if @may_lack_kinder { text.add("{kinder_line}\n") }
   text + "\n"
 }
 
@@ -191,7 +195,14 @@ fn Answer.as_far_as_listed(self, arguments: Str) -> Answer {
     expect not touches.is_empty() and touches.all(touch => in_parts.is_in_parts(touch))
   }
 
-  Answer { pattern: @pattern, touches, missing_from, only_in_parts }
+  may_lack_kinder = list.contains(kinder_line)
+  if may_lack_kinder {
+    expect touches[0].disturbances() > 0
+  } else if touches.first() is some(first) {
+    expect first.disturbances() == @touches[0].disturbances()
+  }
+
+  Answer { pattern: @pattern, touches, missing_from, only_in_parts, may_lack_kinder }
 }
 
 fn stedman(learners: List<Int>) -> Pattern {

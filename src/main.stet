@@ -102,6 +102,12 @@ fn print_answer(census: Census, answer: Str) {
       and out.contains("Touches of {missing_from.with_noun("change", "changes")} or more")
   }
 
+  // Learners are never given a touch as the kindest while a kinder one is missing.
+  claim if succeeds and not census.found.is_empty() and not census.has_a_kindest() {
+    io.printed() is some(out)
+      and out.contains("A touch with fewer disturbing calls than any found may be missing.")
+  }
+
   claim if succeeds and census.coverage is :complete { io.printed() == answer.bytes }
 
   output = report.warning(census) + answer
