@@ -28,6 +28,8 @@ None.
     lowest number. Only touches that have a number take part.
 13. `show`, given a listed number and the same search, prints the touch on that line.
 14. A search that's cut short isn't empty if one of the tries in parts finds a touch.
+15. If there's a learner and a touch, and the warning doesn't say that one with fewer disturbing calls may
+    be missing, no touch within my limits has fewer than touch 1.
 
 ## Other rules
 
@@ -52,6 +54,7 @@ None.
 - A try in parts that finishes makes no count exact, and doesn't change the length that the warning names.
 - The rows in reach, which `--min-length` is compared with, leave out any that are only reached after
   rounds, by a lead that's false in itself, or by one that `--call-at` or `--parts` rules out.
+- If `show` has no touch with that number, it prints only its one-line error, and none of the warning.
 - If calls are made partway through a lead, a calling has a letter for each part of the lead, with
   spaces between leads, and each part that's tried counts toward the work limit.
 - `--parts` and `--call-at` narrow the search itself, and the looks too. For Plain Bob Minor with bobs

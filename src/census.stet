@@ -27,6 +27,7 @@ pub type Census {
   groups: List<Group>,  // They're in order of score, and none is empty.
   pub readonly coverage: Coverage,
   pub readonly only_in_parts: Positive?,  // If the touches came from a try, its number of parts.
+  least_disturbances: Int,  // The looks have shown that no touch has fewer disturbing calls.
   limits: ProofOnly<Limits>,
   pub readonly found: ProofOnly<List<Found>>,  // The touches that were counted.
 }
@@ -35,6 +36,7 @@ pub type Census {
   // None is missed, apart from the lengths that the coverage warns of.
   claim misses_none(@method, @limits, @found, @coverage)
   claim are_groups_of(@groups, @found)
+  claim has_all_within(@method, @limits, [], @least_disturbances - 1)
   claim if @only_in_parts is some(parts) { are_in_parts(@method, @found, parts) }
   // What's counted is just what the first search or the further one came to.
   claim every touch: List<Int> {
@@ -187,8 +189,9 @@ pub fn Census.new(method: Method, limits: Limits) -> Census {
   Outcome { tally: first_tally, coverage, frontier, .. } = search.run((_, _) => {})
 
   var tally = first_tally, further: Further? = none, only_in_parts: Positive? = none
+  var least_disturbances = 0
   if coverage is not :complete {
-    further = look_again(method, limits, edit tally)
+    (further, least_disturbances) = look_again(method, limits, edit tally)
     if tally.is_empty() and try_in_parts(method, limits, edit tally) is some((parts, tried)) {
       (only_in_parts, further) = (parts, tried)
     }
@@ -203,6 +206,7 @@ pub fn Census.new(method: Method, limits: Limits) -> Census {
     groups: groups_of(tally),
     coverage,
     only_in_parts,
+    least_disturbances,
     limits: proof_only(limits),
     found: tally.found,
   }
@@ -210,17 +214,19 @@ pub fn Census.new(method: Method, limits: Limits) -> Census {
 
 // A search that's cut short may have missed the touches that suit the learners best. So this looks
 // for those with no disturbing call, then with one, and so on, and adds the first that it finds to
-// the tally. The looks share one work limit, so one that's cut short is the last.
-fn look_again(method: Method, limits: Limits, edit tally: Tally) -> Further? {
+// the tally. The looks share one work limit, so one that's cut short is the last. It also returns
+// how many finished with nothing, which is the fewest disturbing calls that a touch could have.
+fn look_again(method: Method, limits: Limits, edit tally: Tally) -> (Further?, Int) {
   proved require are_wanted(method, limits, tally.found), skips_none(method, limits, tally.found)
   claim are_wanted(method, limits, tally.found)
   claim every touch in old tally.found { tally.found.has(touch) }
   claim every touch: List<Int> {
     is_among(touch, tally.found)
-      == (is_among(touch, old tally.found) or further_reaches(result, touch))
+      == (is_among(touch, old tally.found) or further_reaches(result.0, touch))
   }
 
-  claim if result is some(look) { scores_truly(look.search, tally.found) }
+  claim if result.0 is some(look) { scores_truly(look.search, tally.found) }
+  claim has_all_within(method, limits, [], result.1 - 1)
   claim Graph.least_via.calls.size <= if limits.band.learners.is_empty() { 0 } else { limits.work }
   claim has_every_find(tally.found), has_all_for_finished_looks(method, limits, tally.found)
   claim if not limits.band.learners.is_empty() and have_work_left(limits) {
@@ -240,8 +246,8 @@ fn look_again(method: Method, limits: Limits, edit tally: Tally) -> Further? {
     // Every look so far has found nothing.
     invariant has_every_find([]) and has_all_for_finished_looks(method, limits, [])
 
-    // So unless the work has run out, no touch has fewer disturbing calls than the allowance.
-    invariant work == 0 or has_all_within(method, limits, [], allowance - 1)
+    // They have all finished, so no touch has fewer disturbing calls than the allowance.
+    invariant has_all_within(method, limits, [], allowance - 1)
 
     invariant work > 0 or not have_work_left(limits)
 
@@ -254,13 +260,14 @@ fn look_again(method: Method, limits: Limits, edit tally: Tally) -> Further? {
       scores = tally.merge(outcome.tally)
       proof look_scores_truly(method, limits, search, tally.found)
       proof kinder_than_the_missing(method, limits, allowance, tally.found, outcome.tally.found[0])
-      return Further { search, frontier: outcome.frontier, scores }
+      return (Further { search, frontier: outcome.frontier, scores }, allowance)
     }
 
+    if outcome.coverage is not :complete { break }
     (allowance, work) = (allowance + 1, outcome.work_left)
   }
 
-  none
+  (none, allowance)
 }
 
 const most_parts = 6
@@ -335,6 +342,15 @@ pub fn Census.score_of(self, calling: [Int]) -> Score? {
   if @search.score_if_found(@frontier, calling) is some(score) { return score }
   further = try @further
   further.search.score_if_found(further.frontier, calling)
+}
+
+// Whether a touch with fewer disturbing calls than touch 1 may have been missed.
+pub fn Census.may_lack_kinder(self) -> Bool {
+  claim result or @found.is_empty() or @has_a_kindest()
+  claim if result { @coverage is not :complete }
+
+  best = @groups.first() else return false
+  @coverage is not :complete and best.score.disturbances > @least_disturbances
 }
 
 // No touch within the limits has fewer disturbing calls than all of those that were counted.

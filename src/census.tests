@@ -265,18 +265,19 @@ test "touch 1 is the very best, given just enough work for the looks to reach it
 test "at every work limit, touch 1 is the kindest unless the warning says otherwise" {
   set_time_limit(120s)
   method = samples.grandsire_doubles()
-  band = Band { learners: each([3], [3, 4]), max_disturbances: each(none, 3) }
-  limits = Limits { min_length: 70, max_length: 80, band, work: all }
-  [best] = Census(method, limits).entries(1, 1) else panic("there are such touches")
-
+  band = Band { learners: [3], max_disturbances: each(none, 5) }
   var has_missed_best = false
-  for work in 1..=150 {
-    expect_same_as_model(method, Limits { ..limits, work })
-    census = Census(method, Limits { ..limits, work })
-    [first] = census.entries(1, 1) else continue
-    if first.score.disturbances > best.score.disturbances {
-      has_missed_best = true
-      expect report.warning(census).contains("fewer disturbing calls")
+  for length in [60, 80, 120] {
+    limits = Limits { min_length: length, max_length: length, band, work: all }
+    [best] = Census(method, limits).entries(1, 1) else panic("there are such touches")
+    for work in 1..=180 {
+      expect_same_as_model(method, Limits { ..limits, work })
+      census = Census(method, Limits { ..limits, work })
+      [first] = census.entries(1, 1) else continue
+      if first.score.disturbances > best.score.disturbances {
+        has_missed_best = true
+        expect report.warning(census).contains("fewer disturbing calls")
+      }
     }
   }
 

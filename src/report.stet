@@ -157,5 +157,9 @@ pub fn warning(census: Census) -> Text {
 
     """
   if census.only_in_parts is some(parts) { text.add("Only touches in {parts} parts were found.\n") }
+  if census.may_lack_kinder() {
+    text.add("A touch with fewer disturbing calls than any found may be missing.\n")
+  }
+
   text + "\n"
 }
