@@ -69,6 +69,7 @@ expect_true_touch 420
 minor -c single=1234 show 1 -l 720 --min-length 720 --learner 2 --learner 3
 expect_line '^INCOMPLETE'
 expect_line '^Calls that disturb a learner: 2$'
+if grep 'fewer disturbing calls' out; then exit 1; fi
 expect_true_touch 720
 
 # So does the kindest 360 of Little Bob.
@@ -90,6 +91,24 @@ minor -c single=1234 show 1 -l 720 --min-length 720 --parts 2 --observe 6
 expect_line '^INCOMPLETE'
 expect_line '^Calling: [pBS]{30} x2$'
 expect_true_touch 720
+
+# These find nothing by themselves, so they give their touches in parts.
+"$PROGRAM" show 1 -b 6 -m 3,1x1x1x -c bob=3.1 -c single=3.123 -l 720 --min-length 637 > out
+expect_line '^Only touches in 6 parts were found.$'
+expect_true_touch 648
+minor -c single=1234 show 11 -l 720 --min-length 720 \
+  --observe 2 --call-at 3 --call-at 4 --call-at 5 --call-at 6
+expect_line '^Touch 11 of at least 11:'
+expect_true_touch 720
+"$PROGRAM" show 440 -b 6 -m x14x36x16,16 -c bob=14 -c single=1456 -l 720 --min-length 720 \
+  --observe 6 --call-at 2 --call-at 3 --call-at 5 --call-at 6 > out
+expect_line '^Only touches in 3 parts were found.$'
+expect_line '^Touch 440 of at least 440:'
+expect_true_touch 720
+
+# A 720 in two parts disturbs these learners only 12 times, so 15 may not be called the kindest.
+minor -c single=1234 count -l 720 --min-length 720 --learner 2 --learner 4 --learner 6
+expect_line '^A touch with fewer disturbing calls than any found may be missing.$'
 
 # Counts that couldn't be written aren't a success.
 if [ -c /dev/full ]; then
