@@ -57,7 +57,7 @@ the numbers depend on them.
 | `--parts N` | Keep to touches that ring one part N times. |
 | `--observe BELL` | The bell that the conductor watches. Calls are written by its position. |
 | `--call-at PLACE` | A position at which calls may be made. Repeat it for several. It needs `--observe`. |
-| `--work-limit N` | How many leads the search may try, or twice that with a learner. The default, 200 million, takes a few seconds. |
+| `--work-limit N` | How many leads the search may try, or twice that with a learner, and up to N more if it finds nothing. The default, 200 million, takes a few seconds. |
 | `--from N`, `--limit N` | For `list`, the first number, and how many touches (20 by default). |
 | `--skip-rotations` | For `list`, print a calling once, and not from each of its leads. |
 
@@ -145,9 +145,12 @@ A search that reaches its work limit says so, and writes "at least" before every
       total         at least 7153439
 
 Short touches are found first, so to reach long ones, use `--min-length`, `--max-calls`,
-`--max-disturbing`, `--parts` or `--call-at`. A count of "at least 0" doesn't mean that there are none:
-where calls can be made every few changes, as in Original, the search can use up its work on one start
-that never comes round. So a long touch of Original may not be found.
+`--max-disturbing`, `--parts` or `--call-at`.
+
+If `--min-length` is more than the number of different rows that the method and its calls can reach, there
+can be no touch, and the answer is an exact 0 at any work limit. Little Bob reaches only 480 rows, for example.
+
+### With a learner
 
 If there's a learner, a search that's cut short looks again with no disturbing calls allowed, then with
 one, and so on, staying below any `--max-disturbing`. It stops at the first look that finds a touch or
@@ -161,7 +164,36 @@ Whatever the first search or a look found is counted once, and numbered in the u
          1      720     18           2  ppBppppBppppSppppBppppBppppSSpppSppSpSppSpSppppSppSpSppSpSSp
 
 If a look finishes and finds a touch, touch 1 is the very best. But if the looks run out of work, a
-kinder touch may still be missing. The warning is the first search's in either case.
+kinder touch may still be missing, and the warning ends with this line:
+
+    A touch with fewer disturbing calls than any found may be missing.
+
+It's left out if there's no touch, if touch 1 has no disturbing call, or if the looks finished for every
+allowance below touch 1's. Without it, no touch within your limits has fewer disturbing calls than touch 1.
+
+### If nothing is found
+
+A search can use up its work on one start that never comes round. So if it's cut short, and neither it nor
+a look has found anything, it tries for touches in 6 parts, then in 5, 4, 3 and 2. It stops at the first
+try that finds any.
+
+    $ out/touches count -b 6 -m 3,1x1x1x -c bob=3.1 -c single=3.123 --min-length 720 -l 720
+    INCOMPLETE: the search reached its work limit, so its counts are lower bounds.
+    Touches of 720 changes or more may be missing. Raise --work-limit, or narrow the search.
+    Only touches in 6 parts were found.
+
+    changes  calls      touches
+        720     60  at least 20
+      total         at least 20
+
+- Each try may use a further fifth of `--work-limit`, rounded down. It keeps all of your other limits, and
+  has no looks of its own.
+- With `--parts P`, only the multiples of P that are above P are tried.
+- The touches are counted, numbered, listed and shown as usual, and written as your own options ask. Every
+  count is still "at least".
+
+**"At least 0" can still hide touches.** They may not be in any of those parts, or the tries may run out of
+work too. It can also mean that there are none, as the search couldn't tell.
 
 ## What's proved, and what's tested
 
@@ -169,7 +201,8 @@ src/definition.stet says what a touch, its length, its calls, its disturbances, 
 positions and its rotations are. The proofs hold for any method and any limits, including `--parts` and
 `--call-at`, whenever the program gives an answer. They start after the command line has been read. Apart
 from "at least" and the warning, they stop before the touches are numbered and the answer is written out.
-A "look" is one of the further searches for a learner, which "The work limit" describes.
+A "look" is one of the further searches for a learner, and a "try" is one of those in parts. "The work limit"
+describes both.
 
 **Proved.**
 
@@ -177,16 +210,19 @@ A "look" is one of the further searches for a learner, which "The work limit" de
   than one place between rows. It rings only the method and its calls, keeps within the limits, and
   is counted under its true length, calls and disturbances.
 - No touch is counted twice, even if two callings would ring its rows. So no count is too high.
-- A complete search misses no touch, so its counts are exact. One that's cut short misses none that's
-  shorter than the length it reports.
-- Counting tries at most `--work-limit` leads, or twice that with a learner, and a search is only cut
-  short once it has used all of its limit. `list` and `show` then search again to fetch their touches,
-  which is extra work.
-- Every touch that the first search or a look finds is counted. If a look finishes, no touch is missing
-  that has as few disturbing calls as that look allowed.
+- A complete search misses no touch, so its counts are exact, even a 0 that needed no search. One that's
+  cut short misses none that's shorter than the length it reports.
+- Counting tries at most `--work-limit` leads, or twice that with a learner. If that finds nothing, the
+  tries take at most `--work-limit` more. A search is only cut short once it has used all of its
+  limit. `list` and `show` then search again to fetch their touches, which is extra work.
+- Every touch that the first search, a look or a try finds is counted. If a look finishes, no touch is
+  missing that has as few disturbing calls as that look allowed.
+- A search that's cut short only ends with no touch if every try was made, with a fifth of the work limit and
+  all of the other limits, and found nothing. The touches that a try gives are all in its number of parts.
 - With a learner, if the looks don't run out of work, any touch that's missing has more disturbing calls
-  than one that's counted, or has the most that `--max-disturbing` allows. The output doesn't say whether
-  they ran out.
+  than one that's counted, or has the most that `--max-disturbing` allows.
+- If there's a touch, and the warning doesn't say that one with fewer disturbing calls may be missing, no
+  touch within the limits has fewer than the kindest that's counted. That this is touch 1 is only tested.
 - If a search is cut short, the answer starts with INCOMPLETE and names the length from which touches may
   be missing, and each count is marked as a lower bound. A complete search has no such warning or mark.
 - In a touch with no disturbing calls, the learners ring the places that they would with no calls.
@@ -206,9 +242,11 @@ gave.
 
 - Reading the options and the notation, and placing the calls in the lead.
 - That a search ends without a crash.
-- That in common methods, one that's cut short still finds some touches, whatever the minimum length. The
-  tests try Plain Bob, Cambridge and Kent Minor. It fails for Grandsire Minor from 637 changes up
-  (REVIEWS.md), where `--parts 5` does find 720s.
+- That one that's cut short finds some touches in Plain Bob, Cambridge and Kent Minor, whatever the minimum
+  length, if that's the only limit. Nothing promises a touch in other searches.
+- That a minimum length beyond the rows in reach is always answered without a search.
+- That the tries stop at the first that finds a touch, and that the warning names its parts.
+- That the line about fewer disturbing calls is left out when the looks have ruled such a touch out.
 - That `--parts` and `--call-at` save work, and that `--observe` alone changes no count.
 - Numbering the touches, putting first those that suit a learner, and fetching one by its number.
 - That the pages of `--skip-rotations` have each chosen touch once, under the number that `show` takes.
@@ -219,6 +257,6 @@ gave.
 - How positions and parts are written: the `'` marks, `plain`, ` xN`, and the line between parts.
 
 The tests compare the search, and all that the three commands print, with a slow model, on real and
-made-up methods and at many work limits. A second model checks the looks, and a model conductor rings
-each touch from its positions.
+made-up methods and at many work limits. A second model checks the looks and the tries, and a model
+conductor rings each touch from its positions.
 The scripts in test/ run the largest searches on the built program.
