@@ -59,7 +59,6 @@ pub proof fn is_in_fewer_parts(method: Method, calling: [Int], parts: Int, times
   claim is_in_parts(method, calling, parts)
 
   leads = leads_in_part(method, calling, parts * times)
-  prove calling.size == (parts * method.sections.size) * (times * leads)
   prove leads_in_part(method, calling, parts) == times * leads
   repeats_after_several(calling, leads * method.sections.size, times)
 }

@@ -401,16 +401,8 @@ proof fn stays_in_reach(search: Search, in_reach: RowSet, stop: Int, calling: [I
     next_choice(method, search.limits, calling, touch)
     follow_leg(search, stop, calling, at)
     prove leg.rows.is_set_of(added) and leg.rows.is_subset_of(in_reach)
-    prove every row in added { in_reach.has(number_of(row)) } by {
-      number_is_in_range(row)
-      if is_rounds(row) {
-        prove row == rounds(method.stage)
-      } else {
-        prove leg.rows.has(number_of(row))
-      }
-    }
+    prove every row in added { in_reach.has(number_of(row)) } by { number_is_in_range(row) }
 
-    prove every row in rows_of(method, longer) { in_reach.has(number_of(row)) }
     if leg.next_stop is some(next) { stays_in_reach(search, in_reach, next, longer, touch) }
   }
 }
