@@ -2,7 +2,10 @@
 
 ## Open questions
 
-None.
+- Should a learner's look that runs out of work with nothing have tries in parts too? For now there are tries
+  only if nothing at all was found, as the ticket says. So adding `--max-disturbing 0` can give an undisturbed
+  touch that the same search misses without it, as in Stedman Doubles with `--learner 2 --work-limit 60`. If
+  touch 1 then disturbs a learner, the warning does say that a kinder touch may be missing.
 
 ## Rules that must always hold
 

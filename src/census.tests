@@ -64,7 +64,7 @@ type Bell = Int where 1 <= it <= 5
 type Length = Int where 1 <= it <= 120
 type Work = Int where 1 <= it <= 2000
 
-test "allowing disturbances never loses an undisturbed touch, at any work limit" (
+test "allowing disturbances never loses an undisturbed touch, unless only a try finds it" (
   bell: Bell,
   min_length: Length,
   work: Work,
@@ -72,12 +72,28 @@ test "allowing disturbances never loses an undisturbed touch, at any work limit"
   method = each(samples.grandsire_doubles(), samples.stedman_doubles(), samples.plain_bob_minor())
   band = Band { learners: [bell], max_disturbances: each(none, 1) }
   limits = Limits { min_length, max_length: 720, band, work }
-  entries = Census(method, limits).entries(1, all)
+  census = Census(method, limits)
+  entries = census.entries(1, all)
   undisturbed = Census(method, Limits { ..limits, band: Band { ..band, max_disturbances: 0 } })
 
   callings = Set.of(entries.map(entry => entry.calling))
-  expect undisturbed.entries(1, all).all(entry => callings.has(entry.calling))
+  if undisturbed.only_in_parts is none {
+    expect undisturbed.entries(1, all).all(entry => callings.has(entry.calling))
+  } else if entries.first() is some(first) {
+    expect census.may_lack_kinder() == (first.score.disturbances > 0)
+  }
+
   expect callings.size == entries.size and entries.map(entry => entry.score).is_sorted()
+}
+
+test "a search that has found a touch makes no tries, but says that a kinder one may be missing" {
+  limits = Limits { max_length: 720, band: Band { learners: [2] }, work: 60 }
+  census = Census(samples.stedman_doubles(), limits)
+  expect census.scores() == [Score { disturbances: 1, length: 38, calls: 2 }]
+  expect census.only_in_parts is none and census.may_lack_kinder()
+
+  undisturbed = Census(samples.stedman_doubles(), allowing(limits, 0, limits.work))
+  expect undisturbed.scores() == [Score { length: 60 }] and undisturbed.only_in_parts == 5
 }
 
 // What one search finds by itself.
