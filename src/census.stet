@@ -36,7 +36,9 @@ pub type Census {
   // None is missed, apart from the lengths that the coverage warns of.
   claim misses_none(@method, @limits, @found, @coverage)
   claim are_groups_of(@groups, @found)
+  // No touch at all, counted or not, has fewer disturbing calls than the least.
   claim has_all_within(@method, @limits, [], @least_disturbances - 1)
+  // The touches that a try gives are in its parts.
   claim if @only_in_parts is some(parts) { are_in_parts(@method, @found, parts) }
   // What's counted is just what the first search or the further one came to.
   claim every touch: List<Int> {
@@ -249,6 +251,7 @@ fn look_again(method: Method, limits: Limits, edit tally: Tally) -> (Further?, I
     // They have all finished, so no touch has fewer disturbing calls than the allowance.
     invariant has_all_within(method, limits, [], allowance - 1)
 
+    // If the work has run out, a look used the last of it.
     invariant work > 0 or not have_work_left(limits)
 
     strict = Limits { ..limits, band: limits.band.allowing(allowance), work }
