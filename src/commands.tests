@@ -1,19 +1,11 @@
 // Compares all that each command prints with what the model's touches say that it should.
 import random
 import server/scenarios { CommandResult, run_command }
-import ./main
+import ./end_to_end/tool { Warning, kinder_line, with_tool }
 import ./model { Pattern, Touch }
 
 // The touches that a search should have found, by number, and what it should warn of.
-data Answer {
-  pattern: Pattern,
-  touches: List<Touch>,
-  missing_from: Int? = none,
-  only_in_parts: Int? = none,
-  may_lack_kinder: Bool = false,
-}
-
-const kinder_line = "A touch with fewer disturbing calls than any found may be missing."
+data Answer { pattern: Pattern, touches: List<Touch>, warning: Warning? = none }
 
 fn Answer.complete(pattern: Pattern, max_length: Int) -> Answer {
   touches = model.touches(pattern, max_length).sorted_by(
@@ -25,21 +17,13 @@ fn Answer.complete(pattern: Pattern, max_length: Int) -> Answer {
 fn Answer.has_learners(self) -> Bool { not @pattern.learners.is_empty() }
 
 fn Answer.figure(self, count: Int) -> Text {
-  if @missing_from is none { "{count}" } else { "at least {count}" }
+  if @warning is none { "{count}" } else { "at least {count}" }
 }
 
-fn Answer.warning(self) -> Text {
-  length = @missing_from else return ""
-  var text = "INCOMPLETE: the search reached its work limit, so its counts are lower bounds.\n"
-    + "Touches of {length.with_noun("change", "changes")} or more may be missing. "
-    + "Raise --work-limit, or narrow the search.\n"
-  if @only_in_parts is some(parts) { text.add("Only touches in {parts} parts were found.\n") }
-  if @may_lack_kinder { text.add("{kinder_line}\n") }
-  text + "\n"
-}
+fn Answer.warning_text(self) -> Text { @warning?.text() else "" }
 
 fn Answer.counts(self) -> Text {
-  var text = @warning() + "changes calls touches"
+  var text = @warning_text() + "changes calls touches"
   text.add(if @has_learners() { " undisturbed\n" } else { "\n" })
   groups = @touches.group_by(touch => (touch.length(), touch.calls()))
   for (length, calls) in groups.keys().sorted() {
@@ -69,7 +53,7 @@ fn Answer.without_rotations(self) -> List<Int> {
 }
 
 fn Answer.page(self, numbers: [Int]) -> Text {
-  var text = @warning() + "number changes calls"
+  var text = @warning_text() + "number changes calls"
   if @has_learners() { text.add(" disturbing") }
   text.add(if @pattern.observed is none { " calling\n" } else { " positions\n" })
   for number in numbers { text.add("{number} {@summary(@touches[number - 1])}\n") }
@@ -115,7 +99,7 @@ fn Answer.calling(self, touch: Touch) -> Text {
 
 fn Answer.show(self, number: Int) -> Text {
   touch = @touches[number - 1]
-  var text = @warning() + "Touch {number} of {@figure(@touches.size)}: "
+  var text = @warning_text() + "Touch {number} of {@figure(@touches.size)}: "
   text.add("{touch.length().with_noun("change", "changes")}, ")
   text.add("{touch.calls().with_noun("call", "calls")}\nCalling: {@calling(touch)}\n")
   if @pattern.observed is some(bell) { text.add("Positions of bell {bell}: {@positions(touch)}\n") }
@@ -202,7 +186,7 @@ fn Answer.as_far_as_listed(self, arguments: Str) -> Answer {
     expect first.disturbances() == @touches[0].disturbances()
   }
 
-  Answer { pattern: @pattern, touches, missing_from, only_in_parts, may_lack_kinder }
+  Answer { ..self, touches, warning: Warning { missing_from, only_in_parts, may_lack_kinder } }
 }
 
 fn stedman(learners: List<Int>) -> Pattern {
@@ -216,7 +200,7 @@ test "every touch of Stedman Doubles is printed as the model says" with scenario
   pattern = stedman(each([], [2, 5]))
   answer = Answer.complete(pattern, 120)
   expect answer.touches.any(touch => Set.of(touch.made.map(made => made.call)).size == 2)
-  scenarios.run(main.main, autostart: false, () => {
+  with_tool(() => {
     expect_printed(options(pattern, 120), answer, answer.touches.size)
   })
 }
@@ -224,9 +208,9 @@ test "every touch of Stedman Doubles is printed as the model says" with scenario
 test "a search that's cut short warns in every command, and marks every count" with scenarios {
   pattern = stedman(each([], [2, 5]))
   arguments = "{options(pattern, 120)} --work-limit {each(1, 300)}"
-  scenarios.run(main.main, autostart: false, () => {
+  with_tool(() => {
     answer = Answer.complete(pattern, 120).as_far_as_listed(arguments)
-    expect answer.missing_from is not none
+    expect answer.warning is not none
     expect_printed(arguments, answer, 2)
   })
 }
@@ -238,7 +222,7 @@ test "a made-up method is printed as the model says, at any work limit" (seed: u
   max_length = (if pattern.part_ends().size > 2 { 3 } else { 4 }) * pattern.lead.size + rng.below(3)
   answer = Answer.complete(pattern, max_length)
   limited = "{options(pattern, max_length)} --work-limit {1 + rng.below(100)}"
-  scenarios.run(main.main, autostart: false, () => {
+  with_tool(() => {
     expect_printed(options(pattern, max_length), answer, 4)
     expect_printed(limited, answer.as_far_as_listed(limited), 2)
   })
@@ -257,13 +241,13 @@ test "the touches that a try finds are printed as the model says" with scenarios
 
   all = Answer.complete(pattern, 24)
   longest = Answer { ..all, touches: all.touches.filter(touch => touch.length() == 24) }
-  scenarios.run(main.main, autostart: false, () => {
+  with_tool(() => {
     var tries = 0
     for work in 50..=150 by 20 {
       arguments = "{options(pattern, 24)} --min-length 24 --work-limit {work}"
       answer = longest.as_far_as_listed(arguments)
       expect_printed(arguments, answer, 2)
-      if answer.only_in_parts is not none { tries += 1 }
+      if answer.warning?.only_in_parts is not none { tries += 1 }
     }
 
     expect tries > 0
@@ -277,7 +261,7 @@ test "every touch of Stedman Doubles can be conducted from its positions" with s
   pattern = Pattern { ..named, calls, observed: each(1, 5) }
   answer = Answer.complete(pattern, 120)
   expect answer.list().contains("'")
-  scenarios.run(main.main, autostart: false, () => expect_printed(options(pattern, 120), answer, 3))
+  with_tool(() => expect_printed(options(pattern, 120), answer, 3))
 }
 
 test "a made-up method is printed for its conductor as the model says" (seed: u64) with scenarios {
@@ -290,7 +274,7 @@ test "a made-up method is printed for its conductor as the model says" (seed: u6
   max_length = (if pattern.part_ends().size > 2 { 3 } else { 4 }) * pattern.lead.size + rng.below(3)
   answer = Answer.complete(pattern, max_length)
   limited = "{options(pattern, max_length)} --work-limit {1 + rng.below(100)}"
-  scenarios.run(main.main, autostart: false, () => {
+  with_tool(() => {
     expect_printed(options(pattern, max_length), answer, 4)
     expect_printed(limited, answer.as_far_as_listed(limited), 2)
   })
@@ -300,7 +284,7 @@ test "every touch of Stedman Doubles in parts is printed as the model says" with
   pattern = Pattern { ..stedman([2]), parts: each(1, 2, 5), observed: each(none, 3) }
   answer = Answer.complete(pattern, 120)
   expect not answer.touches.is_empty()
-  scenarios.run(main.main, autostart: false, () => expect_printed(options(pattern, 120), answer, 4))
+  with_tool(() => expect_printed(options(pattern, 120), answer, 4))
 }
 
 test "every page without rotations is as the model says, at any work limit" with scenarios {
@@ -308,7 +292,7 @@ test "every page without rotations is as the model says, at any work limit" with
   pattern = stedman(each([], [2], [2, 5]))
   complete = Answer.complete(pattern, 120)
   arguments = "{options(pattern, 120)} --work-limit {each(300, 1000, 1_000_000)}"
-  scenarios.run(main.main, autostart: false, () => {
+  with_tool(() => {
     answer = complete.as_far_as_listed(arguments)
     numbers = answer.without_rotations()
     for from in 1..=answer.touches.size + 1 {

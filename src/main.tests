@@ -1,16 +1,8 @@
 // These tests run the real main on a simulated machine.
-import server/scenarios { CommandResult, run_command, start_command }
-
-const plain_bob = "--bells 5 --method 5.1.5.1.5,125 --call bob=145"
-
-fn with_tool(scene: fn()) { scenarios.run(main, autostart: false, scene) }
-
-fn expect_output(arguments: Str, lines: Str) {
-  expect run_command(arguments) == CommandResult { stdout: "{lines}\n" }
-}
-
-fn expect_refusal(arguments: Str, exit_code: u8, message: Str) {
-  expect run_command(arguments) == CommandResult { exit_code, stderr: "touches: {message}\n" }
+import server/scenarios { run_command, start_command }
+import ./end_to_end/tool {
+  Warning, expect_cut_short, expect_output, expect_refusal, grandsire, little_bob,
+  minor_with_singles, plain_bob, stedman, with_tool,
 }
 
 test "counts touches by length and number of calls" with scenarios {
@@ -37,12 +29,10 @@ test "counts touches by length and number of calls" with scenarios {
 
 test "at the work limit, every count is marked as a lower bound" with scenarios {
   with_tool(() => {
-    expect_output(
+    expect_cut_short(
       "count {plain_bob} --max-length 60 --work-limit 10",
+      Warning { missing_from: 40 },
       """
-        INCOMPLETE: the search reached its work limit, so its counts are lower bounds.
-        Touches of 40 changes or more may be missing. Raise --work-limit, or narrow the search.
-
         changes  calls     touches
              20      2  at least 1
              40      0  at least 1
@@ -179,7 +169,7 @@ test "touches that leave the learner undisturbed are counted, and come first" wi
 
 test "a search that's cut short still puts an undisturbed extent first" with scenarios {
   with_tool(() => {
-    minor = "-b 6 -m x16x16x16,12 -c bob=14 -c single=1234 --work-limit 50000"
+    minor = "{minor_with_singles} --work-limit 50000"
     output = run_command("show 1 {minor} --min-length 720 --max-length 720 --learner 2").stdout
     expect output.starts_with("INCOMPLETE") and output.contains("Calls that disturb a learner: 0\n")
   })
@@ -187,35 +177,29 @@ test "a search that's cut short still puts an undisturbed extent first" with sce
 
 test "a learner is offered the plain course that only the first search found" with scenarios {
   with_tool(() => {
-    stedman = "-b 5 -m 3.1.5.3.1.3,1 -c single=345@6 -c single=145 --work-limit 50"
-    output = run_command("list {stedman} --min-length 50 --max-length 120 --learner 1").stdout
+    limits = "--min-length 50 --max-length 120 --work-limit 50"
+    output = run_command("list {stedman} {limits} --learner 1").stdout
     expect output.ends_with("  pp pp pp pp pp\nTouches listed: 1 of at least 1\n")
   })
 }
 
-const minor_with_singles = "-b 6 -m x16x16x16,12 -c bob=14 -c single=1234"
-
 test "if no extent leaves two learners alone, the kindest comes first" with scenarios {
   with_tool(() => {
     extents = "{minor_with_singles} --min-length 720 -l 720 --learner 2 --learner 3"
-    expect_output(
+    expect_cut_short(
       "list {extents} --work-limit 10000000 -n 2",
+      Warning { missing_from: 720 },
       """
-        INCOMPLETE: the search reached its work limit, so its counts are lower bounds.
-        Touches of 720 changes or more may be missing. Raise --work-limit, or narrow the search.
-
         number  changes  calls  disturbing  calling
              1      720     18           2  ppBppppBppppSppppBppppBppppSSpppSppSpSppSpSppppSppSpSppSpSSp
              2      720     18           2  ppBppppBppppSppppBppppBppppSSpSppppSpSppSpSppSppppSpSppSpSSp
         Touches listed: 2 of at least 4351
         """,
     )
-    expect_output(
+    expect_cut_short(
       "list {extents} --max-disturbing 5 --work-limit 10000000 --from 215 -n 5",
+      Warning { missing_from: 720 },
       """
-        INCOMPLETE: the search reached its work limit, so its counts are lower bounds.
-        Touches of 720 changes or more may be missing. Raise --work-limit, or narrow the search.
-
         number  changes  calls  disturbing  calling
            215      720     18           2  pSSpSppSpSppSppppSpSppSpSppSpppSBppppSppppBppppBppppSppppBpp
            216      720     18           2  pSSpSppSpSppSppppSpSppSpSppSpppSSppppBppppBppppSppppBppppBpp
@@ -230,13 +214,10 @@ test "if no extent leaves two learners alone, the kindest comes first" with scen
 
 test "the touches that a later look finds are counted with the first search's" with scenarios {
   with_tool(() => {
-    little_bob = "-b 6 -m x16x14,12 -c bob=14 -c single=1234 --min-length 360 -l 360"
-    expect_output(
-      "count {little_bob} --learner 3 --learner 4 --work-limit 1000000",
+    expect_cut_short(
+      "count {little_bob} --min-length 360 -l 360 --learner 3 --learner 4 --work-limit 1000000",
+      Warning { missing_from: 360 },
       """
-        INCOMPLETE: the search reached its work limit, so its counts are lower bounds.
-        Touches of 360 changes or more may be missing. Raise --work-limit, or narrow the search.
-
         changes  calls        touches  undisturbed
             360     10     at least 5   at least 0
             360     11    at least 45   at least 0
@@ -259,12 +240,10 @@ const short_for_two = "{minor_with_singles} --min-length 108 -l 108 --learner 3 
 
 test "a touch that a later look finds is listed first" with scenarios {
   with_tool(() => {
-    expect_output(
+    expect_cut_short(
       "list {short_for_two} --work-limit 1000 -n 3",
+      Warning { missing_from: 108 },
       """
-        INCOMPLETE: the search reached its work limit, so its counts are lower bounds.
-        Touches of 108 changes or more may be missing. Raise --work-limit, or narrow the search.
-
         number  changes  calls  disturbing  calling
              1      108      5           2  SppSBpBpB
              2      108      5           4  ppBppSSSS
@@ -277,147 +256,138 @@ test "a touch that a later look finds is listed first" with scenarios {
 
 test "a touch that a later look finds is shown by its number" with scenarios {
   with_tool(() => {
-    expect_output(
-      "show 1 {short_for_two} --work-limit 1000",
-      """
-        INCOMPLETE: the search reached its work limit, so its counts are lower bounds.
-        Touches of 108 changes or more may be missing. Raise --work-limit, or narrow the search.
+    expect_cut_short("show 1 {short_for_two} --work-limit 1000", Warning { missing_from: 108 }, """
+      Touch 1 of at least 56: 108 changes, 5 calls
+      Calling: SppSBpBpB
+      Calls that disturb a learner: 2
 
-        Touch 1 of at least 56: 108 changes, 5 calls
-        Calling: SppSBpBpB
-        Calls that disturb a learner: 2
-
-          0  123456  . . 3 4 . .
-          1  214365  . . 4 3 . .
-          2  241635  . 4 . . 3 .
-          3  426153  4 . . . . 3
-          4  462513  4 . . . . 3
-          5  645231  . 4 . . 3 .
-          6  654321  . . 4 3 . .
-          7  563412  . . 3 4 . .
-          8  536142  . 3 . . 4 .
-          9  351624  3 . . . . 4
-         10  315264  3 . . . . 4
-         11  132546  . 3 . . 4 .
-         12  132564  . 3 . . . 4  single
-             ------
-         13  315246  3 . . . 4 .
-         14  351426  3 . . 4 . .
-         15  534162  . 3 4 . . .
-         16  543612  . 4 3 . . .
-         17  456321  4 . . 3 . .
-         18  465231  4 . . . 3 .
-         19  642513  . 4 . . . 3
-         20  624153  . . 4 . . 3
-         21  261435  . . . 4 3 .
-         22  216345  . . . 3 4 .
-         23  123654  . . 3 . . 4
-         24  126345  . . . 3 4 .
-             ------
-         25  213654  . . 3 . . 4
-         26  231564  . 3 . . . 4
-         27  325146  3 . . . 4 .
-         28  352416  3 . . 4 . .
-         29  534261  . 3 4 . . .
-         30  543621  . 4 3 . . .
-         31  456312  4 . . 3 . .
-         32  465132  4 . . . 3 .
-         33  641523  . 4 . . . 3
-         34  614253  . . 4 . . 3
-         35  162435  . . . 4 3 .
-         36  164253  . . 4 . . 3
-             ------
-         37  612435  . . . 4 3 .
-         38  621345  . . . 3 4 .
-         39  263154  . . 3 . . 4
-         40  236514  . 3 . . . 4
-         41  325641  3 . . . 4 .
-         42  352461  3 . . 4 . .
-         43  534216  . 3 4 . . .
-         44  543126  . 4 3 . . .
-         45  451362  4 . . 3 . .
-         46  415632  4 . . . 3 .
-         47  146523  . 4 . . . 3
-         48  146532  . 4 . . 3 .  single
-             ------
-         49  415623  4 . . . . 3
-         50  451263  4 . . . . 3
-         51  542136  . 4 . . 3 .
-         52  524316  . . 4 3 . .
-         53  253461  . . 3 4 . .
-         54  235641  . 3 . . 4 .
-         55  326514  3 . . . . 4
-         56  362154  3 . . . . 4
-         57  631245  . 3 . . 4 .
-         58  613425  . . 3 4 . .
-         59  164352  . . 4 3 . .
-         60  146325  . 4 . 3 . .  bob (disturbs 3, 4)
-             ------
-         61  413652  4 . 3 . . .
-         62  431562  4 3 . . . .
-         63  345126  3 4 . . . .
-         64  354216  3 . 4 . . .
-         65  532461  . 3 . 4 . .
-         66  523641  . . 3 . 4 .
-         67  256314  . . . 3 . 4
-         68  265134  . . . . 3 4
-         69  621543  . . . . 4 3
-         70  612453  . . . 4 . 3
-         71  164235  . . 4 . 3 .
-         72  162453  . . . 4 . 3
-             ------
-         73  614235  . . 4 . 3 .
-         74  641325  . 4 . 3 . .
-         75  463152  4 . 3 . . .
-         76  436512  4 3 . . . .
-         77  345621  3 4 . . . .
-         78  354261  3 . 4 . . .
-         79  532416  . 3 . 4 . .
-         80  523146  . . 3 . 4 .
-         81  251364  . . . 3 . 4
-         82  215634  . . . . 3 4
-         83  126543  . . . . 4 3
-         84  162534  . . . . 3 4  bob
-             ------
-         85  615243  . . . . 4 3
-         86  651423  . . . 4 . 3
-         87  564132  . . 4 . 3 .
-         88  546312  . 4 . 3 . .
-         89  453621  4 . 3 . . .
-         90  435261  4 3 . . . .
-         91  342516  3 4 . . . .
-         92  324156  3 . 4 . . .
-         93  231465  . 3 . 4 . .
-         94  213645  . . 3 . 4 .
-         95  126354  . . . 3 . 4
-         96  123645  . . 3 . 4 .
-             ------
-         97  216354  . . . 3 . 4
-         98  261534  . . . . 3 4
-         99  625143  . . . . 4 3
-        100  652413  . . . 4 . 3
-        101  564231  . . 4 . 3 .
-        102  546321  . 4 . 3 . .
-        103  453612  4 . 3 . . .
-        104  435162  4 3 . . . .
-        105  341526  3 4 . . . .
-        106  314256  3 . 4 . . .
-        107  132465  . 3 . 4 . .
-        108  123456  . . 3 4 . .  bob (disturbs 3, 4)
-        """,
-    )
+        0  123456  . . 3 4 . .
+        1  214365  . . 4 3 . .
+        2  241635  . 4 . . 3 .
+        3  426153  4 . . . . 3
+        4  462513  4 . . . . 3
+        5  645231  . 4 . . 3 .
+        6  654321  . . 4 3 . .
+        7  563412  . . 3 4 . .
+        8  536142  . 3 . . 4 .
+        9  351624  3 . . . . 4
+       10  315264  3 . . . . 4
+       11  132546  . 3 . . 4 .
+       12  132564  . 3 . . . 4  single
+           ------
+       13  315246  3 . . . 4 .
+       14  351426  3 . . 4 . .
+       15  534162  . 3 4 . . .
+       16  543612  . 4 3 . . .
+       17  456321  4 . . 3 . .
+       18  465231  4 . . . 3 .
+       19  642513  . 4 . . . 3
+       20  624153  . . 4 . . 3
+       21  261435  . . . 4 3 .
+       22  216345  . . . 3 4 .
+       23  123654  . . 3 . . 4
+       24  126345  . . . 3 4 .
+           ------
+       25  213654  . . 3 . . 4
+       26  231564  . 3 . . . 4
+       27  325146  3 . . . 4 .
+       28  352416  3 . . 4 . .
+       29  534261  . 3 4 . . .
+       30  543621  . 4 3 . . .
+       31  456312  4 . . 3 . .
+       32  465132  4 . . . 3 .
+       33  641523  . 4 . . . 3
+       34  614253  . . 4 . . 3
+       35  162435  . . . 4 3 .
+       36  164253  . . 4 . . 3
+           ------
+       37  612435  . . . 4 3 .
+       38  621345  . . . 3 4 .
+       39  263154  . . 3 . . 4
+       40  236514  . 3 . . . 4
+       41  325641  3 . . . 4 .
+       42  352461  3 . . 4 . .
+       43  534216  . 3 4 . . .
+       44  543126  . 4 3 . . .
+       45  451362  4 . . 3 . .
+       46  415632  4 . . . 3 .
+       47  146523  . 4 . . . 3
+       48  146532  . 4 . . 3 .  single
+           ------
+       49  415623  4 . . . . 3
+       50  451263  4 . . . . 3
+       51  542136  . 4 . . 3 .
+       52  524316  . . 4 3 . .
+       53  253461  . . 3 4 . .
+       54  235641  . 3 . . 4 .
+       55  326514  3 . . . . 4
+       56  362154  3 . . . . 4
+       57  631245  . 3 . . 4 .
+       58  613425  . . 3 4 . .
+       59  164352  . . 4 3 . .
+       60  146325  . 4 . 3 . .  bob (disturbs 3, 4)
+           ------
+       61  413652  4 . 3 . . .
+       62  431562  4 3 . . . .
+       63  345126  3 4 . . . .
+       64  354216  3 . 4 . . .
+       65  532461  . 3 . 4 . .
+       66  523641  . . 3 . 4 .
+       67  256314  . . . 3 . 4
+       68  265134  . . . . 3 4
+       69  621543  . . . . 4 3
+       70  612453  . . . 4 . 3
+       71  164235  . . 4 . 3 .
+       72  162453  . . . 4 . 3
+           ------
+       73  614235  . . 4 . 3 .
+       74  641325  . 4 . 3 . .
+       75  463152  4 . 3 . . .
+       76  436512  4 3 . . . .
+       77  345621  3 4 . . . .
+       78  354261  3 . 4 . . .
+       79  532416  . 3 . 4 . .
+       80  523146  . . 3 . 4 .
+       81  251364  . . . 3 . 4
+       82  215634  . . . . 3 4
+       83  126543  . . . . 4 3
+       84  162534  . . . . 3 4  bob
+           ------
+       85  615243  . . . . 4 3
+       86  651423  . . . 4 . 3
+       87  564132  . . 4 . 3 .
+       88  546312  . 4 . 3 . .
+       89  453621  4 . 3 . . .
+       90  435261  4 3 . . . .
+       91  342516  3 4 . . . .
+       92  324156  3 . 4 . . .
+       93  231465  . 3 . 4 . .
+       94  213645  . . 3 . 4 .
+       95  126354  . . . 3 . 4
+       96  123645  . . 3 . 4 .
+           ------
+       97  216354  . . . 3 . 4
+       98  261534  . . . . 3 4
+       99  625143  . . . . 4 3
+      100  652413  . . . 4 . 3
+      101  564231  . . 4 . 3 .
+      102  546321  . 4 . 3 . .
+      103  453612  4 . 3 . . .
+      104  435162  4 3 . . . .
+      105  341526  3 4 . . . .
+      106  314256  3 . 4 . . .
+      107  132465  . 3 . 4 . .
+      108  123456  . . 3 4 . .  bob (disturbs 3, 4)
+      """)
   })
 }
 
 test "the looks share one work limit, so they may run out before the kindest touch" with scenarios {
   with_tool(() => {
-    expect_output(
+    expect_cut_short(
       "list {short_for_two} --work-limit 500 -n 3",
+      Warning { missing_from: 108, may_lack_kinder: true },
       """
-        INCOMPLETE: the search reached its work limit, so its counts are lower bounds.
-        Touches of 108 changes or more may be missing. Raise --work-limit, or narrow the search.
-        A touch with fewer disturbing calls than any found may be missing.
-
         number  changes  calls  disturbing  calling
              1      108      5           4  ppBppSSSS
              2      108      5           4  ppBSpBpBS
@@ -427,13 +397,10 @@ test "the looks share one work limit, so they may run out before the kindest tou
     )
 
     learners = "--learner 2 --learner 3 --learner 4"
-    expect_output(
+    expect_cut_short(
       "list {minor_with_singles} --min-length 720 -l 720 {learners} --work-limit 1000000 -n 1",
+      Warning { missing_from: 720, may_lack_kinder: true },
       """
-        INCOMPLETE: the search reached its work limit, so its counts are lower bounds.
-        Touches of 720 changes or more may be missing. Raise --work-limit, or narrow the search.
-        A touch with fewer disturbing calls than any found may be missing.
-
         number  changes  calls  disturbing  calling
              1      720     16          10  ppppBppppBppppSppppBppppBpppBpppSppppSSpppSppppSBpSppppSppSS
         Touches listed: 1 of at least 1181
@@ -444,12 +411,10 @@ test "the looks share one work limit, so they may run out before the kindest tou
 
 test "looking again gets no more work than the limit, however small that is" with scenarios {
   with_tool(() => {
-    expect_output(
+    expect_cut_short(
       "count {plain_bob} -l 120 --learner 5 --work-limit 1",
+      Warning { missing_from: 1 },
       """
-        INCOMPLETE: the search reached its work limit, so its counts are lower bounds.
-        Touches of 1 change or more may be missing. Raise --work-limit, or narrow the search.
-
         changes  calls     touches  undisturbed
           total         at least 0   at least 0
         """,
@@ -532,7 +497,7 @@ test "only the touches that the band can manage are listed" with scenarios {
 
 test "long touches are found even if none has exactly the minimum length" with scenarios {
   with_tool(() => {
-    minor = "-b 6 -m x16x16x16,12 -c bob=14 -c single=1234 --work-limit 50000"
+    minor = "{minor_with_singles} --work-limit 50000"
     result = run_command("show 1 {minor} --min-length 400 --max-length 720")
     expect result.exit_code == 0 and result.stdout.contains(": 408 changes, ")
   })
@@ -630,8 +595,7 @@ test "the bell that's watched has to be one of the bells" with scenarios {
 test "only touches that are called at the given positions are listed" with scenarios {
   with_tool(() => {
     expect_output(
-      "list -b 5 -m 3,1.5.1.5.1 -l 80 -c bob=3.1 -c single=3.123 --observe 3 "
-        + "--call-at 2 --call-at 5",
+      "list {grandsire} -l 80 --observe 3 --call-at 2 --call-at 5",
       """
         number  changes  calls  positions
              1       30      0  plain
@@ -652,7 +616,7 @@ test "the extents with the tenor called Wrong and Home are all counted" with sce
   set_time_limit(120s)
   with_tool(() => {
     expect_output(
-      "count {minor_with_singles} -l 720 --min-length 720 --observe 6 --call-at 5 " + "--call-at 6",
+      "count {minor_with_singles} -l 720 --min-length 720 --observe 6 --call-at 5 --call-at 6",
       """
         changes  calls  touches
             720     14       36
@@ -687,7 +651,7 @@ test "a calling position has to be a place, and needs a bell to watch" with scen
 test "one part drops the touches that end partway through a lead" with scenarios {
   with_tool(() => {
     expect_output(
-      "list -b 5 -m 3,1.5.1.5.1 -l 40 -c bob=3.1 -c single=3.123 --parts 1",
+      "list {grandsire} -l 40 --parts 1",
       """
         number  changes  calls  calling
              1       20      2  BB
@@ -735,8 +699,7 @@ test "calls and disturbances are counted over all the parts" with scenarios {
   set_time_limit(120s)
   with_tool(() => {
     expect_output(
-      "list {minor_with_singles} -l 360 --learner 2 --learner 3 --min-length 360 "
-        + "--parts 2 -n 5",
+      "list {minor_with_singles} -l 360 --learner 2 --learner 3 --min-length 360 --parts 2 -n 5",
       """
         number  changes  calls  disturbing  calling
              1      360      6           0  ppBppppBppppSpp x2
@@ -753,7 +716,7 @@ test "calls and disturbances are counted over all the parts" with scenarios {
 test "positions are written out in full unless each part's are the same" with scenarios {
   with_tool(() => {
     expect_output(
-      "list -b 5 -m 3.1.5.3.1.3,1 -l 120 -c single=345@6 -c single=145 --parts 2 " + "--observe 5",
+      "list {stedman} -l 120 --parts 2 --observe 5",
       """
         number  changes  calls  positions
              1       48      4  S5 S1 S3' S2'
@@ -781,8 +744,7 @@ test "positions are written out in full unless each part's are the same" with sc
 test "a touch is shown with its positions, and a double line between its parts" with scenarios {
   with_tool(() => {
     expect_output(
-      "show 1 -b 5 -m 3.1.5.3.1.3,1 -l 48 -c single=345@6 -c single=145 --learner 4 "
-        + "--parts 2 --observe 5",
+      "show 1 {stedman} -l 48 --learner 4 --parts 2 --observe 5",
       """
         Touch 1 of 1: 48 changes, 4 calls
         Calling: Sp Sp x2
@@ -908,7 +870,7 @@ test "the 40 extents of Cambridge in three parts are really four" with scenarios
 test "a touch that comes round partway through a lead has no rotations" with scenarios {
   with_tool(() => {
     expect_output(
-      "list -b 5 -m 3,1.5.1.5.1 -l 40 -c bob=3.1 -c single=3.123 --skip-rotations",
+      "list {grandsire} -l 40 --skip-rotations",
       """
         number  changes  calls  calling
              1       20      2  BB
@@ -926,8 +888,7 @@ test "a touch that comes round partway through a lead has no rotations" with sce
 test "a rotation moves whole leads, and not parts of one" with scenarios {
   with_tool(() => {
     expect_output(
-      "list -b 5 -m 3.1.5.3.1.3,1 -l 120 -c single=345@6 -c single=145 --min-length 120 "
-        + "--skip-rotations",
+      "list {stedman} -l 120 --min-length 120 --skip-rotations",
       """
         number  changes  calls  calling
              1      120      2  pp pp pp pp pS pp pp pp pp pS
@@ -1001,13 +962,10 @@ const grandsire_minor = "-b 6 -m 3,1x1x1x -c bob=3.1 -c single=3.123 --work-limi
 test "a search that finds nothing gives its touches in six parts" with scenarios {
   set_time_limit(120s)
   with_tool(() => {
-    expect_output(
+    expect_cut_short(
       "count {grandsire_minor} --min-length 720 -l 720",
+      Warning { missing_from: 720, only_in_parts: 6 },
       """
-        INCOMPLETE: the search reached its work limit, so its counts are lower bounds.
-        Touches of 720 changes or more may be missing. Raise --work-limit, or narrow the search.
-        Only touches in 6 parts were found.
-
         changes  calls      touches
             720     60  at least 20
           total         at least 20
@@ -1019,14 +977,11 @@ test "a search that finds nothing gives its touches in six parts" with scenarios
 test "the touches in parts keep to the calling positions, and are written in full" with scenarios {
   set_time_limit(120s)
   with_tool(() => {
-    expect_output(
+    expect_cut_short(
       "list {minor_with_singles} --min-length 720 -l 720 --observe 2 --call-at 3 --call-at 4 "
         + "--call-at 5 --call-at 6 --work-limit 20000000 -n 3",
+      Warning { missing_from: 720, only_in_parts: 6 },
       """
-        INCOMPLETE: the search reached its work limit, so its counts are lower bounds.
-        Touches of 720 changes or more may be missing. Raise --work-limit, or narrow the search.
-        Only touches in 6 parts were found.
-
         number  changes  calls  positions
              1      720     24  B4 S4 B6 B5 B5 S3 B3 B3 B4 S4 B6 B5 B5 S3 B3 B3 B4 S4 B6 B5 B5 S3 B3 B3
              2      720     24  B5 S3 B3 B3 B4 S4 B6 B5 B5 S3 B3 B3 B4 S4 B6 B5 B5 S3 B3 B3 B4 S4 B6 B5
@@ -1040,13 +995,10 @@ test "the touches in parts keep to the calling positions, and are written in ful
 test "if there's no touch in six parts either, it gives those in five" with scenarios {
   set_time_limit(120s)
   with_tool(() => {
-    expect_output(
+    expect_cut_short(
       "list {grandsire_minor} --min-length 660 -l 660 --from 2 -n 2",
+      Warning { missing_from: 660, only_in_parts: 5 },
       """
-        INCOMPLETE: the search reached its work limit, so its counts are lower bounds.
-        Touches of 660 changes or more may be missing. Raise --work-limit, or narrow the search.
-        Only touches in 5 parts were found.
-
         number  changes  calls  calling
              2      660     50  pBSSSBSSSSBpBSSSBSSSSBpBSSSBSSSSBpBSSSBSSSSBpBSSSBSSSSB
              3      660     50  pSSSSSBSSSSpSSSSSBSSSSpSSSSSBSSSSpSSSSSBSSSSpSSSSSBSSSS
@@ -1059,13 +1011,10 @@ test "if there's no touch in six parts either, it gives those in five" with scen
 test "touches in six parts are written in the two that were asked for" with scenarios {
   set_time_limit(120s)
   with_tool(() => {
-    expect_output(
+    expect_cut_short(
       "list {grandsire_minor} --min-length 720 -l 720 --parts 2 --skip-rotations",
+      Warning { missing_from: 720, only_in_parts: 6 },
       """
-        INCOMPLETE: the search reached its work limit, so its counts are lower bounds.
-        Touches of 720 changes or more may be missing. Raise --work-limit, or narrow the search.
-        Only touches in 6 parts were found.
-
         number  changes  calls  calling
              1      720     60  BBBBSBSSSSBBBBSBSSSSBBBBSBSSSS x2
              2      720     60  BBBBSSSSBSBBBBSSSSBSBBBBSSSSBS x2
@@ -1075,23 +1024,19 @@ test "touches in six parts are written in the two that were asked for" with scen
   })
 }
 
-const little_bob_minor = "-b 6 -m x16x14,12 -c bob=14 -c single=1234 -l 720"
-
 test "Little Bob reaches 480 rows, so it has exactly no longer touch" with scenarios {
   with_tool(() => {
     expect_output(
-      "count {little_bob_minor} --min-length {each(481, 720)} --work-limit 1",
+      "count {little_bob} -l 720 --min-length {each(481, 720)} --work-limit 1",
       """
         changes  calls  touches
           total               0
         """,
     )
-    expect_output(
-      "count {little_bob_minor} --min-length 480 --work-limit 4",
+    expect_cut_short(
+      "count {little_bob} -l 720 --min-length 480 --work-limit 4",
+      Warning { missing_from: 480 },
       """
-        INCOMPLETE: the search reached its work limit, so its counts are lower bounds.
-        Touches of 480 changes or more may be missing. Raise --work-limit, or narrow the search.
-
         changes  calls     touches
           total         at least 0
         """,
@@ -1102,14 +1047,11 @@ test "Little Bob reaches 480 rows, so it has exactly no longer touch" with scena
 test "the warning says when touch 1 may not be the kindest" with scenarios {
   set_time_limit(120s)
   with_tool(() => {
-    expect_output(
+    expect_cut_short(
       "list {minor_with_singles} --min-length 720 -l 720 --learner 2 --learner 4 --learner 6 "
         + "--work-limit 20000000 -n 1",
+      Warning { missing_from: 720, may_lack_kinder: true },
       """
-        INCOMPLETE: the search reached its work limit, so its counts are lower bounds.
-        Touches of 720 changes or more may be missing. Raise --work-limit, or narrow the search.
-        A touch with fewer disturbing calls than any found may be missing.
-
         number  changes  calls  disturbing  calling
              1      720     15          15  ppppBppppBppppSppppBpppBppppBppppBBpppBpppSppppSSppppBppppSS
         Touches listed: 1 of at least 9773
@@ -1122,14 +1064,10 @@ test "the warning names the parts first, and then says that a kinder touch may b
     with scenarios {
   set_time_limit(120s)
   with_tool(() => {
-    expect_output(
+    expect_cut_short(
       "list {grandsire_minor} --min-length 720 -l 720 --learner 6 -n 2",
+      Warning { missing_from: 720, only_in_parts: 6, may_lack_kinder: true },
       """
-        INCOMPLETE: the search reached its work limit, so its counts are lower bounds.
-        Touches of 720 changes or more may be missing. Raise --work-limit, or narrow the search.
-        Only touches in 6 parts were found.
-        A touch with fewer disturbing calls than any found may be missing.
-
         number  changes  calls  disturbing  calling
              1      720     60          54  BBBBSBSSSSBBBBSBSSSSBBBBSBSSSSBBBBSBSSSSBBBBSBSSSSBBBBSBSSSS
              2      720     60          54  BBBBSSSSBSBBBBSSSSBSBBBBSSSSBSBBBBSSSSBSBBBBSSSSBSBBBBSSSSBS
