@@ -1,8 +1,8 @@
 // Compares all that each command prints with what the model's touches say that it should.
 import random
 import server/scenarios { CommandResult, run_command }
-import ./end_to_end/tool { Warning, kinder_line, with_tool }
-import ./model { Pattern, Touch }
+import ./tool { Warning, kinder_line, with_tool }
+import ../model { Pattern, Touch }
 
 // The touches that a search should have found, by number, and what it should warn of.
 data Answer { pattern: Pattern, touches: List<Touch>, warning: Warning? = none }
@@ -143,7 +143,7 @@ fn options(pattern: Pattern, max_length: Int) -> Text {
   text
 }
 
-// How columns line up is left to main.tests, so this puts one space between words.
+// How columns line up is left to the other tests, so this puts one space between words.
 fn table_printed(arguments: Str) -> Text {
   result = run_command(arguments)
   expect result.exit_code == 0 and result.stderr == ""
