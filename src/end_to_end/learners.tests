@@ -144,6 +144,25 @@ test "a touch that a later look finds is listed first" with scenarios {
   })
 }
 
+test "a page without rotations has both a look's touches and the first search's" with scenarios {
+  with_tool(() => {
+    expect_cut_short(
+      "list {short_for_two} --work-limit 1000 --skip-rotations -n 6",
+      Warning { missing_from: 108 },
+      """
+        number  changes  calls  disturbing  calling
+             1      108      5           2  SppSBpBpB
+             2      108      5           4  ppBppSSSS
+             3      108      5           4  ppBSpBpBS
+             4      108      5           4  ppBSpBpSB
+             6      108      5           4  ppSBpBpSB
+             7      108      5           4  ppSBBSppB
+        Touches listed: 6 of at least 56
+        """,
+    )
+  })
+}
+
 test "the looks share one work limit, so they may run out before the kindest touch" with scenarios {
   with_tool(() => {
     expect_cut_short(
@@ -166,6 +185,20 @@ test "the looks share one work limit, so they may run out before the kindest tou
         number  changes  calls  disturbing  calling
              1      720     16          10  ppppBppppBppppSppppBppppBpppBpppSppppSSpppSppppSBpSppppSppSS
         Touches listed: 1 of at least 1181
+        """,
+    )
+  })
+}
+
+test "a look that runs out of work gets no tries of its own" with scenarios {
+  with_tool(() => {
+    expect_cut_short(
+      "list {stedman} -l 720 --learner 2 --work-limit 60",
+      Warning { missing_from: 40, may_lack_kinder: true },
+      """
+        number  changes  calls  disturbing  calling
+             1       38      2           1  pp Sp pS p
+        Touches listed: 1 of at least 1
         """,
     )
   })

@@ -1,6 +1,6 @@
 // What each command prints for a search that's complete.
 import server/scenarios { run_command, start_command }
-import ./tool { expect_output, expect_refusal, plain_bob, with_tool }
+import ./tool { expect_output, expect_refusal, grandsire, plain_bob, with_tool }
 
 test "counts touches by length and number of calls" with scenarios {
   with_tool(() => {
@@ -60,6 +60,21 @@ test "a list has 20 touches unless it's asked for more, and then it has them all
     hunt = "list -b 5 -m 5.1 -c bob=3.1 -c single=3.123 -l 26"
     expect run_command(hunt).stdout.contains("Touches listed: 20 of ")
     expect run_command("{hunt} -n 1001").stdout.contains("Touches listed: 1001 of ")
+  })
+}
+
+test "a page may ask for the largest number of touches that there could be" with scenarios {
+  with_tool(() => {
+    expect_output(
+      "list {grandsire} -l 60 --learner 3 --from 18 -n 9223372036854775807",
+      """
+        number  changes  calls  disturbing  calling
+            18       59      4           4  BSpSBp
+            19       59      4           4  BSBpSp
+            20       59      4           4  SSSpSp
+        Touches listed: 3 of 20
+        """,
+    )
   })
 }
 
