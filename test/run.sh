@@ -1,30 +1,7 @@
 #!/bin/sh
 # Runs the built program, $PROGRAM, on searches whose answers ringers know, and on the largest ones.
 set -eu
-
-expect_line() {
-  grep -qE -- "$1" out || { echo "expected a line like '$1', but got:"; cat out; exit 1; }
-}
-
-# Checks the touch in out as a ringer would, and that it's $1 changes long.
-expect_true_touch() {
-  awk -v length_wanted="$1" '
-    $1 !~ /^[0-9]+$/ { next }
-    {
-      row = $2
-      if (row in seen && $1 != length_wanted) { print "repeats " row; bad = 1 }
-      for (place = 1; rows > 0 && place <= length(row); place++) {
-        moved = index(last, substr(row, place, 1)) - place
-        if (moved * moved > 1) { print "jumps to " row; bad = 1 }
-      }
-      if (rows++ == 0) first = row
-      seen[row]; last = row
-    }
-    END { exit bad || rows != length_wanted + 1 || last != first || index("123456", first) != 1 }
-  ' out || { echo "expected a true touch of $1 changes, but got:"; cat out; exit 1; }
-}
-
-minor() { "$PROGRAM" -b 6 -m x16x16x16,12 -c bob=14 "$@" > out; }
+. "$(dirname "$0")/helpers.sh"
 
 # Plain Bob Doubles has four extents with bobs alone, one for each bell that can be left unaffected.
 "$PROGRAM" count -b 5 -m 5.1.5.1.5,125 -c bob=145 -l 120 > out
@@ -39,34 +16,34 @@ expect_line '^ +total +400$'
 expect_true_touch 120
 
 # Bobs alone reach only half the rows of Plain Bob Minor.
-minor count -l 720
+minor_with_bobs count -l 720
 expect_line '^ +360 '
-minor count -l 720 --min-length 361
+minor_with_bobs count -l 720 --min-length 361
 expect_line '^ +total +0$'
 
 # The last of over a million touches can be printed.
-minor -c single=1234 show 1143765 -l 240
+minor_with_singles show 1143765 -l 240
 expect_line '^Touch 1143765 of 1143765: 240 changes'
 expect_true_touch 240
 
 # With singles there are too many touches to count, so no count may be left unmarked.
-minor -c single=1234 count -l 720
+minor_with_singles count -l 720
 expect_line '^INCOMPLETE'
 expect_line '^ +total +at least [0-9]+$'
 if grep -E '^ +[0-9]' out | grep -v ' at least '; then exit 1; fi
 
 # Even so, it finds extents when it's asked for them.
-minor -c single=1234 show 1 -l 720 --min-length 720 --learner 6
+minor_with_singles show 1 -l 720 --min-length 720 --learner 6
 expect_line '^INCOMPLETE'
 expect_true_touch 720
 
 # No touch has 400 changes, and one that leaves a bell alone is a whole number of courses of 60.
-minor -c single=1234 show 1 -l 720 --min-length 400 --learner 3
+minor_with_singles show 1 -l 720 --min-length 400 --learner 3
 expect_line '^Calls that disturb a learner: 0$'
 expect_true_touch 420
 
 # No extent leaves two learners alone, and the kindest disturbs them twice.
-minor -c single=1234 show 1 -l 720 --min-length 720 --learner 2 --learner 3
+minor_with_singles show 1 -l 720 --min-length 720 --learner 2 --learner 3
 expect_line '^INCOMPLETE'
 expect_line '^Calls that disturb a learner: 2$'
 if grep 'fewer disturbing calls' out; then exit 1; fi
@@ -79,15 +56,15 @@ expect_line '^Calls that disturb a learner: 2$'
 expect_true_touch 360
 
 # A conductor's options narrow the search enough for these to be complete.
-minor -c single=1234 count -l 720 --min-length 720 --observe 6 --call-at 5 --call-at 6
+minor_with_singles count -l 720 --min-length 720 --observe 6 --call-at 5 --call-at 6
 expect_line '^ +total +19472$'
-minor -c single=1234 count -l 720 --min-length 720 --parts 5
+minor_with_singles count -l 720 --min-length 720 --parts 5
 expect_line '^ +total +96$'
-minor -c single=1234 count -l 360 --min-length 360 --parts 2
+minor_with_singles count -l 360 --min-length 360 --parts 2
 expect_line '^ +total +24140$'
 
 # There are too many extents in two parts to count, but one can still be printed.
-minor -c single=1234 show 1 -l 720 --min-length 720 --parts 2 --observe 6
+minor_with_singles show 1 -l 720 --min-length 720 --parts 2 --observe 6
 expect_line '^INCOMPLETE'
 expect_line '^Calling: [pBS]{30} x2$'
 expect_true_touch 720
@@ -96,7 +73,7 @@ expect_true_touch 720
 "$PROGRAM" show 1 -b 6 -m 3,1x1x1x -c bob=3.1 -c single=3.123 -l 720 --min-length 637 > out
 expect_line '^Only touches in 6 parts were found.$'
 expect_true_touch 648
-minor -c single=1234 show 11 -l 720 --min-length 720 \
+minor_with_singles show 11 -l 720 --min-length 720 \
   --observe 2 --call-at 3 --call-at 4 --call-at 5 --call-at 6
 expect_line '^Touch 11 of at least 11:'
 expect_true_touch 720
@@ -107,7 +84,7 @@ expect_line '^Touch 440 of at least 440:'
 expect_true_touch 720
 
 # A 720 in two parts disturbs these learners only 12 times, so 15 may not be called the kindest.
-minor -c single=1234 count -l 720 --min-length 720 --learner 2 --learner 4 --learner 6
+minor_with_singles count -l 720 --min-length 720 --learner 2 --learner 4 --learner 6
 expect_line '^A touch with fewer disturbing calls than any found may be missing.$'
 
 # Counts that couldn't be written aren't a success.
