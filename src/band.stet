@@ -2,8 +2,8 @@
 import ./conductor { Conductor }
 import ./definition { moves_learner, row_after }
 import ./method { Section, plain }
+import ./numbers { Count, Positive }
 import ./rows { Row }
-import ./search { Positive }
 
 pub data Band {
   learners: List<Int> = [],  // The bells that learners ring.
@@ -11,8 +11,6 @@ pub data Band {
   max_disturbances: Count? = none,  // The most calls that may disturb a learner.
   conductor: Conductor = Conductor {},
 }
-
-pub type Count = Int where it >= 0, "can't be negative"
 
 pub fn Band.can_manage(self, calls: Int, disturbances: Int) -> Bool {
   if @max_calls is some(most) and calls > most { return false }

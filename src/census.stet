@@ -9,11 +9,13 @@ import ./definition {
   disturbances_in, has_score, is_at_most, is_called_in_place, is_in_fewer_parts, is_in_parts,
   is_wanted, one_comes_first,
 }
-import ./graph { Graph, Score }
+import ./graph { Graph }
+import ./limits { Limits }
 import ./method { Method }
+import ./numbers { Positive }
+import ./score { Score }
 import ./search {
-  Coverage, Frontier, Limits, Outcome, Positive, Search, are_wanted, is_among, misses_none,
-  skips_none,
+  Coverage, Frontier, Outcome, Search, are_wanted, is_among, misses_none, skips_none,
 }
 import ./tally { Found, Tally, are_nested, count_with_score, have_same_scores }
 import ./touch { Touch }

@@ -1,5 +1,4 @@
 import random
-import ./conductor { Conductor }
 import ./report
 import ./rows { Change, Stage, rounds }
 import ./samples

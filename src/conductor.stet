@@ -7,8 +7,8 @@ import ./definition {
   position_of, row_reached, row_goes_on,
 }
 import ./method { Method, Section, plain }
+import ./numbers { Positive }
 import ./rows { Row, rounds }
-import ./search { Positive }
 
 pub data Conductor {
   parts: Positive? = none,  // How many times a touch has to ring one part.

@@ -4,10 +4,10 @@ part proofs/definition, proofs/repeating
 
 import ./band { Band }
 import ./conductor { Chance, Conductor, Cue }
-import ./graph { Score }
+import ./limits { Limits }
 import ./method { Method, Section, plain }
 import ./rows { Change, Row, is_one_step, is_rounds, rounds, source_after }
-import ./search { Limits }
+import ./score { Score }
 
 // The calling is a touch that keeps within the limits.
 pub spec fn is_wanted(method: Method, limits: Limits, calling: [Int]) -> Bool {

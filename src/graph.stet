@@ -11,6 +11,7 @@ import ./definition {
 import ./method { Method, Section, plain }
 import ./row_set { RowSet, number_of, numbers_differ }
 import ./rows { Change, Row, Stage, is_rounds, rounds }
+import ./score { Score }
 
 // `legs[stop]` has the legs that leave a stop, in the order of their choices.
 pub type Graph {
@@ -93,31 +94,6 @@ pub data Leg {
   score: Score,
   rows: RowSet,     // The rows that it rings, apart from rounds.
   next_stop: Int?,  // None if it comes round, which may be before the section ends.
-}
-
-// What a leg, or a whole touch, amounts to. Better touches have lower scores.
-pub data Score {
-  disturbances: Int = 0,  // How many calls disturb a learner.
-  length: Int = 0,
-  calls: Int = 0,
-}
-
-pub Score is Ordered
-
-pub fn Score.plus(self, other: Score) -> Score {
-  Score {
-    disturbances: @disturbances + other.disturbances,
-    length: @length + other.length,
-    calls: @calls + other.calls,
-  }
-}
-
-fn Score.least_of_each(self, other: Score) -> Score {
-  Score {
-    disturbances: min(@disturbances, other.disturbances),
-    length: min(@length, other.length),
-    calls: min(@calls, other.calls),
-  }
 }
 
 pub fn Graph.of(method: Method, band: Band = Band {}) -> Graph {

@@ -2,14 +2,15 @@
 import cli
 import io
 import system
-import ./band { Band, Count }
+import ./band { Band }
 import ./census { Census, Entry }
 import ./conductor { Conductor }
+import ./limits { Limits, default_work }
 import ./method { Method }
+import ./numbers { Count, Positive }
 import ./report
 import ./rotations { is_first_rotation }
 import ./rows { Stage }
-import ./search { Limits, Positive, default_work }
 
 // Finds the touches of a method that come round without repeating a row.
 data Options {

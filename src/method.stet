@@ -1,7 +1,7 @@
 // A method is a lead of changes that's rung over and over, and the calls that may alter it. Here
 // the lead is cut into sections, each of which ends where a call may end. So a touch is settled by
 // making one choice for each section in turn.
-import ./definition { begins_with, changes_in_lead, comes_before, row_after }
+import ./definition { changes_in_lead, comes_before, row_after }
 import ./notation
 import ./rows { Change, Row, Stage }
 

@@ -8,10 +8,12 @@ import ./definition {
   length_of, nothing_follows, part_comes_round, repeats_after, repeats_in_parts, rings_in_full,
   row_reached,
 }
-import ./graph { Graph, Leg, Score, Stop }
+import ./graph { Graph, Leg, Stop }
 import ./method { Method }
+import ./numbers { Positive }
+import ./row_set { no_longer_than_extent }
 import ./rows { extent, is_rounds }
-import ./search { Positive, no_longer_than_extent }
+import ./score { Score }
 
 pub type Parts {
   pub readonly count: Positive,

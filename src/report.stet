@@ -3,8 +3,8 @@ import unicode
 import ./band { Band }
 import ./census { Census, Entry }
 import ./conductor { cues }
-import ./graph { Score }
 import ./rows { Row }
+import ./score { Score }
 import ./touch { Touch }
 
 // A line for each length and number of calls that some touch has, and then the total.

@@ -6,8 +6,8 @@ import ./census { Census }
 import ./definition {
   are_rotations, comes_before, ends_with_lead, length_of, one_comes_first, rotated,
 }
-import ./graph { Score }
 import ./method { Method, is_earlier }
+import ./score { Score }
 import ./tally { Found }
 
 // The order in which touches are numbered.

@@ -1,9 +1,8 @@
 import random
 import ./band { Band }
 import ./conductor { Conductor }
-import ./method { Method }
+import ./limits { Limits }
 import ./samples
-import ./search { Limits }
 
 const all = Int.max_value()
 

@@ -1,7 +1,8 @@
 // Sets of rows, with a bit for each row, which is how the search tells whether a row repeats.
 part proofs/row_set
 
-import ./definition { has_no_repeat }
+import ./definition { has_no_repeat, is_touch, length_of, rows_of }
+import ./method { Method }
 import ./rows { Row, extent, is_rounds }
 
 // One bit for each of the 720 rows of six bells.

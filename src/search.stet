@@ -1,37 +1,20 @@
 // Finds touches by a depth-first search of a method's graph.
 part proofs/search
 
-import ./band { Band }
 import ./conductor { Conductor }
 import ./definition {
   is_called_in_place, is_in_parts, is_in_place, parts_ring_in_full, begins_with, calls_in,
   choice_rows, comes_before, disturbances_in, goes_on_from, has_no_repeat, has_score, is_calling,
   is_touch, is_wanted, length_of, row_reached, rows_of, section_after, start_of_calling,
 }
-import ./graph { Graph, Leg, Score, first_stop, needs_leg }
+import ./graph { Graph, Leg, first_stop, needs_leg }
+import ./limits { Limits }
 import ./method { Method, is_earlier }
 import ./parts { Parts }
 import ./row_set { RowSet, has_room_for, number_is_in_range, number_of, numbers_differ }
-import ./rows { Row, extent, is_rounds, rounds }
+import ./rows { Row, is_rounds }
+import ./score { Score }
 import ./tally { Found, Tally }
-
-pub type Positive = Int where it >= 1, "has to be at least 1"
-
-// This takes a few seconds.
-pub const default_work = 200_000_000
-
-// Which touches are wanted, and how hard to look for them.
-pub data Limits {
-  min_length: Positive = 1,
-  max_length: Positive,
-  band: Band = Band {},
-  work: Positive = default_work,  // How many legs may be tried.
-}
-
-// Returns true if a touch with at least this score breaks a limit.
-fn Limits.rule_out(self, score: Score) -> Bool {
-  score.length > @max_length or not @band.can_manage(score.calls, score.disturbances)
-}
 
 pub type Coverage =
   | complete

@@ -1,6 +1,7 @@
 import random
-import ./conductor { Conductor }
+import ./band { Band }
 import ./model
+import ./numbers { Positive }
 import ./samples
 import ./touch
 

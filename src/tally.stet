@@ -1,7 +1,7 @@
 // How many touches of each score have been found. The touches themselves are only kept for proofs.
 part proofs/tally
 
-import ./graph { Score }
+import ./score { Score }
 
 pub data Found { score: Score, calling: List<Int> }
 

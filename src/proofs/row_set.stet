@@ -34,6 +34,24 @@ pub proof fn has_room_for(set: RowSet, rows: [Row], stage: Int) {
   pigeonhole(rows, row => number_of(row), set.numbers())
 }
 
+pub proof fn no_longer_than_extent(method: Method, touch: [Int]) {
+  require is_touch(method, touch)
+  claim length_of(method, touch) <= extent(method.stage)
+
+  rows = rows_of(method, touch)
+  prove every row in rows { 0 <= number_of(row) < extent(method.stage) } by {
+    number_is_in_range(row)
+  }
+
+  prove every later in 0..rows.size {
+    every earlier in 0..later { number_of(rows[later]) != number_of(rows[earlier]) }
+  } by {
+    numbers_differ(rows[earlier], rows[later])
+  }
+
+  pigeonhole_in_range(rows, row => number_of(row), 0, extent(method.stage))
+}
+
 proof fn same_start(a: Row, b: Row, places: Int) {
   require a.bells.size == b.bells.size, 0 <= places <= a.bells.size
   require number_up_to(a, places) == number_up_to(b, places)

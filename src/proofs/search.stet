@@ -407,24 +407,6 @@ proof fn stays_in_reach(search: Search, in_reach: RowSet, stop: Int, calling: [I
   }
 }
 
-pub proof fn no_longer_than_extent(method: Method, touch: [Int]) {
-  require is_touch(method, touch)
-  claim length_of(method, touch) <= extent(method.stage)
-
-  rows = rows_of(method, touch)
-  prove every row in rows { 0 <= number_of(row) < extent(method.stage) } by {
-    number_is_in_range(row)
-  }
-
-  prove every later in 0..rows.size {
-    every earlier in 0..later { number_of(rows[later]) != number_of(rows[earlier]) }
-  } by {
-    numbers_differ(rows[earlier], rows[later])
-  }
-
-  pigeonhole_in_range(rows, row => number_of(row), 0, extent(method.stage))
-}
-
 // The calling has led to this stop with this score and these rows, or with no stop, it's a touch
 // that suits the conductor.
 spec fn Search.has_walked(self, stop: Int?, calling: [Int], score: Score, rung: RowSet) -> Bool {
