@@ -14,9 +14,7 @@ import ./limits { Limits }
 import ./method { Method }
 import ./numbers { Positive }
 import ./score { Score }
-import ./search {
-  Coverage, Frontier, Outcome, Search, are_wanted, is_among, misses_none, skips_none,
-}
+import ./search { Coverage, Outcome, Search, are_wanted, is_among, misses_none, skips_none }
 import ./tally { Found, Tally, are_nested, count_with_score, have_same_scores }
 import ./touch { Touch }
 
@@ -24,7 +22,6 @@ pub type Census {
   pub readonly method: Method,
   pub readonly band: Band,
   search: Search,
-  frontier: Frontier?,
   further: Further?,
   groups: List<Group>,  // They're in order of score, and none is empty.
   pub readonly coverage: Coverage,
@@ -45,13 +42,13 @@ pub type Census {
   // What's counted is just what the first search or the further one came to.
   claim every touch: List<Int> {
     is_among(touch, @found)
-      == (@search.reaches(@frontier, touch) or further_reaches(@further, touch))
+      == (@search.reaches(@coverage, touch) or further_reaches(@further, touch))
   }
   claim scores_truly(@search, @found)
   claim if @further is some(further) { scores_truly(further.search, @found) }
 
 spec fn further_reaches(further: Further?, touch: [Int]) -> Bool {
-  further is some(last) and last.search.reaches(last.frontier, touch)
+  further is some(last) and last.search.reaches(last.coverage, touch)
 }
 
 // There's a touch, and each is in this many parts.
@@ -153,7 +150,7 @@ spec fn has_tried_from(method: Method, limits: Limits, fewest: Int) -> Bool {
 
 // The look or the try that found a touch, and the scores of which it has every touch that's
 // counted.
-data Further { search: Search, frontier: Frontier?, scores: Set<Score> }
+data Further { search: Search, coverage: Coverage, scores: Set<Score> }
 
 fn Further.supplies(self, score: Score) -> Bool { @scores.has(score) }
 
@@ -190,7 +187,7 @@ pub fn Census.new(method: Method, limits: Limits) -> Census {
   }
 
   search = Search(method, limits)
-  Outcome { tally: first_tally, coverage, frontier, .. } = search.run((_, _) => {})
+  Outcome { tally: first_tally, coverage, .. } = search.run((_, _) => {})
 
   var tally = first_tally, further: Further? = none, only_in_parts: Positive? = none
   var least_disturbances = 0
@@ -205,7 +202,6 @@ pub fn Census.new(method: Method, limits: Limits) -> Census {
     method,
     band: limits.band,
     search,
-    frontier,
     further,
     groups: groups_of(tally),
     coverage,
@@ -265,7 +261,7 @@ fn look_again(method: Method, limits: Limits, edit tally: Tally) -> (Further?, I
       scores = tally.merge(outcome.tally)
       proof look_scores_truly(method, limits, search, tally.found)
       proof kinder_than_the_missing(method, limits, allowance, tally.found, outcome.tally.found[0])
-      return (Further { search, frontier: outcome.frontier, scores }, allowance)
+      return (Further { search, coverage: outcome.coverage, scores }, allowance)
     }
 
     if outcome.coverage is not :complete { break }
@@ -289,7 +285,7 @@ fn try_in_parts(method: Method, limits: Limits, edit tally: Tally) -> (Positive,
   claim if result is some((_, tried)) { scores_truly(tried.search, tally.found) }
   claim if result is some((_, tried)) {
     every touch: List<Int> {
-      is_among(touch, tally.found) == tried.search.reaches(tried.frontier, touch)
+      is_among(touch, tally.found) == tried.search.reaches(tried.coverage, touch)
     }
   }
 
@@ -316,7 +312,7 @@ fn try_in_parts(method: Method, limits: Limits, edit tally: Tally) -> (Positive,
       proof try_finds_wanted(method, limits, narrowed, parts, outcome.tally.found)
       scores = tally.merge(outcome.tally)
       prove tally.found.has(outcome.tally.found[0])
-      return (parts, Further { search, frontier: outcome.frontier, scores })
+      return (parts, Further { search, coverage: outcome.coverage, scores })
     }
   }
 
@@ -344,9 +340,9 @@ pub fn Census.score_of(self, calling: [Int]) -> Score? {
     if touch.calling == calling { result == touch.score }
   }
 
-  if @search.score_if_found(@frontier, calling) is some(score) { return score }
+  if @search.score_if_found(@coverage, calling) is some(score) { return score }
   further = try @further
-  further.search.score_if_found(further.frontier, calling)
+  further.search.score_if_found(further.coverage, calling)
 }
 
 // Whether a touch with fewer disturbing calls than touch 1 may have been missed.

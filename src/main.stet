@@ -98,9 +98,9 @@ fn print_answer(census: Census, answer: Str) {
   }
 
   // The length that it warns of is the one below which the census misses nothing.
-  claim if succeeds and census.coverage is :cut_short(missing_from) {
+  claim if succeeds and census.coverage is :cut_short(frontier) {
     io.printed() is some(out)
-      and out.contains("Touches of {missing_from.with_noun("change", "changes")} or more")
+      and out.contains("Touches of {frontier.shortest.with_noun("change", "changes")} or more")
   }
 
   // Learners are never given a touch as the kindest while a kinder one is missing.

@@ -150,10 +150,10 @@ pub fn no_such_touch(census: Census, number: Int) -> Text {
 
 // What goes above the output of every command.
 pub fn warning(census: Census) -> Text {
-  :cut_short(missing_from) = census.coverage else return ""
+  :cut_short(frontier) = census.coverage else return ""
   var text = """
     INCOMPLETE: the search reached its work limit, so its counts are lower bounds.
-    Touches of {missing_from.with_noun("change", "changes")} or more may be missing. Raise --work-limit, or narrow the search.
+    Touches of {frontier.shortest.with_noun("change", "changes")} or more may be missing. Raise --work-limit, or narrow the search.
 
     """
   if census.only_in_parts is some(parts) { text.add("Only touches in {parts} parts were found.\n") }

@@ -16,16 +16,13 @@ import ./rows { Row, is_rounds }
 import ./score { Score }
 import ./tally { Found, Tally }
 
-pub type Coverage =
-  | complete
-  // It reached its work limit, but missed no touch shorter than this.
-  | cut_short(missing_from: Int)
+pub data Outcome { tally: Tally, coverage: Coverage, work_left: Int }
 
-// The frontier is none if the search was complete.
-pub data Outcome { tally: Tally, coverage: Coverage, frontier: Frontier?, work_left: Int }
+// How far a search got. It's cut short if it reaches its work limit.
+pub type Coverage = complete | cut_short(Frontier)
 
 // Where a search ran out of work: in its pass over these lengths, just before it would have tried
-// the last leg of this calling.
+// the last leg of this calling. So it missed no touch that's shorter than `shortest`.
 pub data Frontier { shortest: Int, longest: Int, calling: List<Int> }
 
 fn Frontier.is_past(self, length: Int, touch: [Int]) -> Bool {
@@ -50,7 +47,7 @@ pub spec fn misses_none(
   every calling: List<Int> {
     if is_wanted(method, limits, calling) {
       is_among(calling, found)
-        or (coverage is :cut_short(missing_from) and length_of(method, calling) >= missing_from)
+        or (coverage is :cut_short(end) and length_of(method, calling) >= end.shortest)
     }
   }
 }
@@ -68,21 +65,21 @@ pub spec fn skips_none(method: Method, limits: Limits, found: [Found]) -> Bool {
   }
 }
 
-// It's a touch within the limits, and a search comes to it before this frontier.
-pub spec fn is_reached(method: Method, limits: Limits, frontier: Frontier?, touch: [Int]) -> Bool {
+// It's a touch within the limits, and a search with this coverage has come to it.
+pub spec fn is_reached(method: Method, limits: Limits, coverage: Coverage, touch: [Int]) -> Bool {
   opaque
 
   length = length_of(method, touch)
   is_wanted(method, limits, touch)
-    and if frontier is some(end) {
+    and if coverage is :cut_short(end) {
       length < end.shortest or (length <= end.longest and comes_before(touch, end.calling))
     }
 }
 
 pub spec fn Search.is_for(self, method: Method) -> Bool { identical(@graph.method, method) }
 
-pub spec fn Search.reaches(self, frontier: Frontier?, touch: [Int]) -> Bool {
-  is_reached(@graph.method, @limits, frontier, touch)
+pub spec fn Search.reaches(self, coverage: Coverage, touch: [Int]) -> Bool {
+  is_reached(@graph.method, @limits, coverage, touch)
 }
 
 pub spec fn Search.is_true_score(self, touch: [Int], score: Score) -> Bool {
@@ -106,13 +103,13 @@ pub fn Search.new(method: Method, limits: Limits) -> Search {
   Search { graph, parts, limits }
 }
 
-// The score of the touch that has this calling, if a run that ended at this frontier found it.
-pub fn Search.score_if_found(self, frontier: Frontier?, calling: [Int]) -> Score? {
-  claim (result is not none) == @reaches(frontier, calling)
+// The score of the touch that has this calling, if a run with this coverage found it.
+pub fn Search.score_if_found(self, coverage: Coverage, calling: [Int]) -> Score? {
+  claim (result is not none) == @reaches(coverage, calling)
   claim if result is some(score) { @is_true_score(calling, score) }
 
   score = try @score_of(calling)
-  if frontier is some(end) and not end.is_past(score.length, calling) { return none }
+  if coverage is :cut_short(end) and not end.is_past(score.length, calling) { return none }
   score
 }
 
@@ -171,7 +168,7 @@ pub fn Search.run<E>(self, visit: fn(Score, [Int]) fails E) -> Outcome {
   claim if succeeds { skips_none(@graph.method, @limits, result.tally.found) }
   claim if succeeds {
     every touch: List<Int> {
-      is_among(touch, result.tally.found) == @reaches(result.frontier, touch)
+      is_among(touch, result.tally.found) == @reaches(result.coverage, touch)
     }
   }
 
@@ -187,14 +184,14 @@ pub fn Search.run<E>(self, visit: fn(Score, [Int]) fails E) -> Outcome {
   in_reach = @graph.rows_in_reach()
   proof none_is_longer_than_reach(self, in_reach)
   if @limits.min_length > in_reach.size() {
-    return Outcome { tally, coverage: :complete, frontier: none, work_left: @limits.work }
+    return Outcome { tally, coverage: :complete, work_left: @limits.work }
   }
 
   var shortest: Int = @limits.min_length, longest = shortest
   var work_left: Int = @limits.work, last_cost = 0, stride = 0
   loop {
     invariant @limits.min_length <= shortest <= longest and stride >= 0
-    invariant misses_none(@graph.method, @limits, tally.found, :cut_short(shortest))
+    invariant @has_all_shorter_than(shortest, tally.found)
     invariant Graph.least_via.calls.size == @limits.work - work_left
 
     var pass = Pass { shortest, longest, work_left, halfway: work_left / 2 }
@@ -203,7 +200,7 @@ pub fn Search.run<E>(self, visit: fn(Score, [Int]) fails E) -> Outcome {
     pass.explore(self, first_stop, Score {}, part_leads, edit tally, visit) catch Halt(halt) {
       if halt is :out_of_work {
         frontier = Frontier { shortest, longest, calling: pass.calling }
-        return Outcome { tally, coverage: :cut_short(shortest), frontier, work_left: 0 }
+        return Outcome { tally, coverage: :cut_short(frontier), work_left: 0 }
       }
 
       too_long = pass.next_length else panic("a pass is only too narrow if it left something out")
@@ -212,7 +209,7 @@ pub fn Search.run<E>(self, visit: fn(Score, [Int]) fails E) -> Outcome {
     }
 
     next_length = pass.next_length
-      else return Outcome { tally, coverage: :complete, frontier: none, work_left: pass.work_left }
+      else return Outcome { tally, coverage: :complete, work_left: pass.work_left }
     cost = work_left - pass.work_left
     stride = if cost / pass_growth < last_cost { 2 * stride + 1 } else { stride / 2 }
     (shortest, longest) = (next_length, next_length + stride)

@@ -158,8 +158,8 @@ test "at every work limit, a search finds some of the touches, and says which ma
     expect found == all.first_items(found.size)
     match coverage {
       :complete => expect found == all
-      :cut_short(missing_from) =>
-        expect all[found.size..].all(((score, _)) => score.length >= missing_from)
+      :cut_short(frontier) =>
+        expect all[found.size..].all(((score, _)) => score.length >= frontier.shortest)
     }
 
     coverages.push(coverage)
@@ -171,7 +171,7 @@ test "at every work limit, a search finds some of the touches, and says which ma
 test "a search that's far too large still finds all the short touches" {
   method = samples.plain_bob_minor()
   (found, coverage) = callings(method, Limits { max_length: 720, work: 100_000 })
-  expect coverage is :cut_short(missing_from) and missing_from > 96
+  expect coverage is :cut_short(frontier) and frontier.shortest > 96
   expect found.map(((score, _)) => score).filter(score => score.length <= 96).sorted()
     == scores(method, Limits { max_length: 96 })
 }
@@ -263,7 +263,7 @@ test "at every work limit, a search in parts warns of the length of the whole to
     missing = all.filter(touch => not found.has(touch))
     match coverage {
       :complete => expect missing.is_empty()
-      :cut_short(missing_from) => expect missing.all(((score, _)) => score.length >= missing_from)
+      :cut_short(frontier) => expect missing.all(((score, _)) => score.length >= frontier.shortest)
     }
   }
 }

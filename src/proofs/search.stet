@@ -84,6 +84,14 @@ proof fn no_overlap_no_repeat(rung: RowSet, before: [Row], more: RowSet, added: 
   }
 }
 
+spec fn Search.has_all_shorter_than(self, length: Int, found: [Found]) -> Bool {
+  every calling: List<Int> {
+    if is_wanted(@graph.method, @limits, calling) and length_of(@graph.method, calling) < length {
+      is_among(calling, found)
+    }
+  }
+}
+
 // What holds of a pass and its finds at every moment. Each find has used up some of the work.
 spec fn Pass.is_in_order(self, search: Search, found: [Found]) -> Bool {
   @shortest >= search.limits.min_length
