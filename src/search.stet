@@ -10,9 +10,11 @@ import ./definition {
 import ./graph { Graph, Leg, first_stop, needs_leg }
 import ./limits { Limits }
 import ./method { Method, is_earlier }
+import ./numbers { Positive }
 import ./parts { Parts }
 import ./row_set { RowSet, has_room_for, number_is_in_range, number_of, numbers_differ }
 import ./rows { Row, is_rounds }
+import ./schedule { Schedule }
 import ./score { Score }
 import ./tally { Found, Tally }
 
@@ -120,7 +122,8 @@ fn Search.score_of(self, calling: [Int]) -> Score? {
   claim (result is not none) == is_findable
   claim if result is some(score) { has_score(@graph.method, @limits.band, calling, score) }
 
-  var stop: Int? = first_stop, score = Score {}, rung = RowSet.empty(), part_leads = 1
+  var stop: Int? = first_stop, score = Score {}, rung = RowSet.empty()
+  var part_leads = @fewest_part_leads(@limits.min_length)
   for done, choice in calling {
     invariant @has_walked(stop, calling[..done], score, rung) and part_leads >= 1
     invariant if is_findable { (stop is none) == (done == calling.size) }
@@ -150,15 +153,8 @@ fn Search.score_of(self, calling: [Int]) -> Score? {
   score
 }
 
-// A pass should cost this many times the one before, so that little work goes on repeating it.
-const pass_growth = 3
-
-// Counts the touches, and calls `visit` with each one's score and calling. Every run finds them in
-// the same order.
-//
-// It makes passes over longer and longer lengths. A single pass could spend all its work on long
-// touches that start alike, and miss the short ones. But a pass could also spend it all on lengths
-// that no touch has, so until a touch is found, one that uses half of it makes way for a wider one.
+// Counts the touches, and calls `visit` with each one's score and calling. It makes passes over
+// longer and longer lengths, and every run finds the touches in the same order.
 pub fn Search.run<E>(self, visit: fn(Score, [Int]) fails E) -> Outcome {
   claim if succeeds { are_wanted(@graph.method, @limits, result.tally.found) }
   claim if succeeds {
@@ -180,42 +176,49 @@ pub fn Search.run<E>(self, visit: fn(Score, [Int]) fails E) -> Outcome {
 
   claim if succeeds and result.coverage is not :complete { result.work_left == 0 }
 
-  var tally = Tally()
-  in_reach = @graph.rows_in_reach()
-  proof none_is_longer_than_reach(self, in_reach)
-  if @limits.min_length > in_reach.size() {
-    return Outcome { tally, coverage: :complete, work_left: @limits.work }
-  }
+  var tally = Tally(), work_left: Int = @limits.work
+  if @asks_too_many_rows() { return Outcome { tally, coverage: :complete, work_left } }
 
-  var shortest: Int = @limits.min_length, longest = shortest
-  var work_left: Int = @limits.work, last_cost = 0, stride = 0
+  var schedule = Schedule(@limits.min_length)
   loop {
-    invariant @limits.min_length <= shortest <= longest and stride >= 0
-    invariant @has_all_shorter_than(shortest, tally.found)
+    invariant @limits.min_length <= schedule.shortest
+    invariant @has_all_shorter_than(schedule.shortest, tally.found)
     invariant Graph.least_via.calls.size == @limits.work - work_left
 
-    var pass = Pass { shortest, longest, work_left, halfway: work_left / 2 }
+    var pass = Pass(schedule, work_left)
     proof has_every_leg(self, first_stop, [])
-    part_leads = @parts?.leads_to_reach(shortest) else 0
+    part_leads = @fewest_part_leads(pass.shortest)
     pass.explore(self, first_stop, Score {}, part_leads, edit tally, visit) catch Halt(halt) {
       if halt is :out_of_work {
-        frontier = Frontier { shortest, longest, calling: pass.calling }
-        return Outcome { tally, coverage: :cut_short(frontier), work_left: 0 }
+        return Outcome { tally, coverage: :cut_short(pass.frontier()), work_left: 0 }
       }
 
-      too_long = pass.next_length else panic("a pass is only too narrow if it left something out")
-      (longest, work_left) = (too_long + (longest - shortest), pass.work_left)
+      schedule.widen(pass.next_length else panic("a pass that's too narrow has left something out"))
+      work_left = pass.work_left
       continue
     }
 
-    next_length = pass.next_length
-      else return Outcome { tally, coverage: :complete, work_left: pass.work_left }
     cost = work_left - pass.work_left
-    stride = if cost / pass_growth < last_cost { 2 * stride + 1 } else { stride / 2 }
-    (shortest, longest) = (next_length, next_length + stride)
-    (work_left, last_cost) = (pass.work_left, cost)
+    work_left = pass.work_left
+    next_length = pass.next_length else return Outcome { tally, coverage: :complete, work_left }
+    schedule.move_on(next_length, cost)
   }
 }
+
+// A touch rings no row twice, so there's none if the minimum length is more than the rows in reach.
+fn Search.asks_too_many_rows(self) -> Bool {
+  claim if result {
+    every calling: List<Int> { not is_wanted(@graph.method, @limits, calling) }
+  }
+
+  in_reach = @graph.rows_in_reach()
+  proof none_is_longer_than_reach(self, in_reach)
+  @limits.min_length > in_reach.size()
+}
+
+// The fewest leads that a part could have, in a touch of at least this length. If no parts were
+// asked for, all that's known is that a part has a lead.
+fn Search.fewest_part_leads(self, length: Positive) -> Int { @parts?.leads_to_reach(length) else 1 }
 
 // A search for the touches from `shortest` to `longest` changes long.
 type Pass {
@@ -230,8 +233,20 @@ type Pass {
   rung: RowSet = RowSet.empty(),
 }
 
+fn Pass.new(schedule: Schedule, work_left: Int) -> Pass {
+  Pass { shortest: schedule.shortest, longest: schedule.longest, work_left, halfway: work_left / 2 }
+}
+
+fn Pass.frontier(self) -> Frontier {
+  Frontier { shortest: @shortest, longest: @longest, calling: @calling }
+}
+
 // Why a pass didn't finish.
-type Halt = out_of_work | too_narrow
+type Halt =
+  | out_of_work
+  // It could spend all the work on lengths that no touch has. So if it has used half, and the
+  // search has found nothing yet, it makes way for a wider one.
+  | too_narrow
 
 // Each level rings at least one new row, so the recursion is never more than 720 deep.
 fn Pass.explore<E>(
@@ -239,7 +254,7 @@ fn Pass.explore<E>(
   search: Search,
   stop: Int,
   so_far: Score,
-  part_leads: Int,  // If it's to be in parts, the fewest leads that a part could have.
+  part_leads: Int,  // The fewest leads that a part could have.
   edit tally: Tally,
   visit: fn(Score, [Int]) fails E,
 ) {

@@ -1,7 +1,6 @@
 import random
 import ./band { Band }
 import ./model
-import ./numbers { Positive }
 import ./samples
 import ./touch
 
