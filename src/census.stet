@@ -1,6 +1,5 @@
-// Counts the touches that a search finds, and numbers them from 1: by score, and then in the order
-// that they're found. There may be many millions, so only the counts are kept. To get a touch by
-// its number, the search is run again.
+// Counts the touches that a search finds. There may be many millions, so only the counts are kept,
+// along with what it takes to find the touches again.
 part proofs/census
 
 import ./band { Band }
@@ -12,11 +11,11 @@ import ./definition {
 import ./graph { Graph }
 import ./limits { Limits }
 import ./method { Method }
+import ./numbering { Numbering }
 import ./numbers { Positive }
 import ./score { Score }
 import ./search { Coverage, Outcome, Search, are_wanted, is_among, misses_none, skips_none }
-import ./tally { Found, Tally, are_nested, count_with_score, have_same_scores }
-import ./touch { Touch }
+import ./tally { Found, Group, Tally, are_groups_of, are_nested, groups_add_up, have_same_scores }
 
 pub type Census {
   pub readonly method: Method,
@@ -58,16 +57,6 @@ spec fn are_in_parts(method: Method, found: [Found], parts: Int) -> Bool {
 
 spec fn scores_truly(search: Search, found: [Found]) -> Bool {
   every touch in found { search.is_true_score(touch.calling, touch.score) }
-}
-
-// There's one group for each score that was found, and it has the number of touches with that
-// score.
-spec fn are_groups_of(groups: [Group], found: [Found]) -> Bool {
-  groups.all_distinct(group => group.score)
-    and (every group in groups { 0 < group.count == count_with_score(found, group.score) })
-    and every touch in found {
-      any group in groups { group.score == touch.score }
-    }
 }
 
 // It has every touch that the first search, a look or a try has found.
@@ -154,9 +143,6 @@ data Further { search: Search, coverage: Coverage, scores: Set<Score> }
 
 fn Further.supplies(self, score: Score) -> Bool { @scores.has(score) }
 
-data Group { score: Score, count: Int }
-pub data Entry { number: Int, score: Score, calling: List<Int> }
-
 pub fn Census.new(method: Method, limits: Limits) -> Census {
   claim identical(result.method, method)
     and identical(result.limits, limits)
@@ -203,7 +189,7 @@ pub fn Census.new(method: Method, limits: Limits) -> Census {
     band: limits.band,
     search,
     further,
-    groups: groups_of(tally),
+    groups: tally.groups(),
     coverage,
     only_in_parts,
     least_disturbances,
@@ -319,13 +305,6 @@ fn try_in_parts(method: Method, limits: Limits, edit tally: Tally) -> (Positive,
   none
 }
 
-fn groups_of(tally: Tally) -> List<Group> {
-  claim are_groups_of(result, tally.found)
-
-  groups = tally.counts.map((score, count) => Group { score, count })
-  groups.sorted_by(group => group.score)
-}
-
 // The scores that some touch has, best first.
 pub fn Census.scores(self) -> List<Score> {
   claim every touch in @found { result.has(touch.score) }
@@ -401,74 +380,8 @@ pub fn Figure.phrase(self) -> Text {
   if @is_exact { touches } else { "{touches}, which is a lower bound" }
 }
 
-type AllFound {}
-
-// Returns `most` touches in order from number `first`, or fewer if the numbers run out.
-pub fn Census.entries(self, first: Positive, most: Positive) -> List<Entry> {
-  total = @total().number
-  if first > total { return [] }
-  wanted = min(most, total - first + 1)
-
-  var next_numbers = @first_numbers(), entries = List<Entry>()
-  @visit_touches((score, calling) => {
-    edit number = next_numbers.get(score) else panic("the first run counted every score")
-    if first <= number < first + wanted { entries.push(Entry { number, score, calling }) }
-    number += 1
-    if entries.size == wanted { fail AllFound {} }
-  }) catch AllFound { .. } {
-    return entries.sorted_by(entry => entry.number)
-  }
-
-  panic("the second run finds all that the first one did")
-}
-
-// Like `entries`, but passes over the touches that fail the test. So it can't know the last number
-// beforehand, and touches aren't visited in order of number. It keeps the lowest so far, and stops
-// once no touch that's still to come could take the place of one.
-pub fn Census.entries_where(
-  self,
-  first: Positive,
-  most: Positive,
-  is_listed: fn(Score, [Int]) -> Bool,
-) -> List<Entry> {
-  var next_numbers = @first_numbers(), page = Heap<Entry>()
-
-  // The groups that reach `first` and have touches still to come, each with its last number.
-  var unfinished = Deque<(Score, Int)>()
-  for group in @groups {
-    last = next_numbers[group.score] + group.count - 1
-    if last >= first { unfinished.push_back((group.score, last)) }
-  }
-
-  if unfinished.is_empty() { return [] }
-
-  var highest = Int.max_value()  // The highest number that could be on the page.
-  @visit_touches((score, calling) => {
-    edit number = next_numbers.get(score) else panic("the first run counted every score")
-    if first <= number <= highest and is_listed(score, calling) {
-      page.push(Entry { number, score, calling }, is_later)
-      if page.size > most { page.pop(is_later) }
-      if page.size == most and page.peek() is some(latest) { highest = latest.number }
-    }
-
-    number += 1
-    while unfinished.first() is some((best, last)) and next_numbers[best] > last {
-      _ = unfinished.pop_front()
-    }
-
-    (best, _) = unfinished.first() else fail AllFound {}
-    if next_numbers[best] > highest { fail AllFound {} }
-  }) catch AllFound { .. } {
-    return page.into_list().sorted_by(entry => entry.number)
-  }
-
-  panic("the second run finds all that the first one did")
-}
-
-fn is_later(a: Entry, b: Entry) -> Bool { a.number > b.number }
-
 // Finds the touches that were counted again. Those with the same score always come in one order.
-fn Census.visit_touches<E>(self, visit: fn(Score, [Int]) fails E) {
+pub fn Census.visit_touches<E>(self, visit: fn(Score, [Int]) fails E) {
   further = @further else {
     _ = @search.run(visit)
     return
@@ -478,21 +391,7 @@ fn Census.visit_touches<E>(self, visit: fn(Score, [Int]) fails E) {
   _ = @search.run((score, calling) => if not further.supplies(score) { visit(score, calling) })
 }
 
-// The number of the first touch that has each score.
-fn Census.first_numbers(self) -> Map<Score, Int> {
-  var numbers = Map<Score, Int>(), next = 1
-  for group in @groups {
-    numbers[group.score] = next
-    next += group.count
-  }
-
-  numbers
-}
-
-// Rings a touch from the method's own changes, so that it's checked without trusting the search.
-pub fn Census.ring(self, entry: Entry) -> Touch {
-  rung = touch.ring(@method.stage, @method.changes(entry.calling))
-    else panic("the search only finds touches that come round without repeating a row")
-  if rung.length() != entry.score.length { panic("the search measures each touch correctly") }
-  rung
+// Numbers for the touches that `visit_touches` finds.
+pub fn Census.numbering(self, first_wanted: Positive) -> Numbering {
+  Numbering(@groups, first_wanted)
 }

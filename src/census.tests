@@ -1,4 +1,5 @@
 import random
+import ./page { fetch }
 import ./report
 import ./rows { Change, Stage, rounds }
 import ./samples
@@ -11,10 +12,10 @@ fn grandsire(work: Positive) -> Census {
 
 test "every touch that's counted has one number, best first, even if the search is cut short" {
   census = grandsire(each(300, 1000, all))
-  entries = census.entries(1, all)
+  entries = fetch(census, 1, all)
   expect entries.size > 1
   expect entries.map(entry => entry.number) == List.filled_by(census.total().number, at => at + 1)
-  expect Set.of(entries.map(entry => census.ring(entry).rows)).size == census.total().number
+  expect Set.of(entries.map(entry => entry.ring(census.method).rows)).size == census.total().number
   expect entries.map(entry => entry.score).is_sorted()
   expect census.groups.all(
     group => entries.count(entry => entry.score == group.score) == group.count
@@ -23,14 +24,14 @@ test "every touch that's counted has one number, best first, even if the search 
 
 test "a touch has the same number whichever others are asked for" {
   census = grandsire(each(300, all))
-  entries = census.entries(1, all)
+  entries = fetch(census, 1, all)
   for first in 1..=entries.size + 1 {
     for most in [1, 7] {
-      expect census.entries(first, most) == entries[first - 1..].first_items(most)
+      expect fetch(census, first, most) == entries[first - 1..].first_items(most)
     }
   }
 
-  expect census.entries(all, all) == []
+  expect fetch(census, all, all) == []
 }
 
 // The places that a bell rings in, from rounds on.
@@ -48,7 +49,7 @@ test "first come just those touches in which the learner rings as if there were 
   census = Census(method, Limits { max_length: 120, band: Band { learners: [bell] } })
 
   var is_undisturbed = List<Bool>()
-  for entry in census.entries(1, all) {
+  for entry in fetch(census, 1, all) {
     length = entry.score.length
     rung = path(bell, 5, method.changes(entry.calling)[..length])
     uncalled = path(bell, 5, method.changes(entry.calling.map(_ => 0))[..length])
@@ -72,12 +73,12 @@ test "allowing disturbances never loses an undisturbed touch, unless only a try 
   band = Band { learners: [bell], max_disturbances: each(none, 1) }
   limits = Limits { min_length, max_length: 720, band, work }
   census = Census(method, limits)
-  entries = census.entries(1, all)
+  entries = fetch(census, 1, all)
   undisturbed = Census(method, Limits { ..limits, band: Band { ..band, max_disturbances: 0 } })
 
   callings = Set.of(entries.map(entry => entry.calling))
   if undisturbed.only_in_parts is none {
-    expect undisturbed.entries(1, all).all(entry => callings.has(entry.calling))
+    expect fetch(undisturbed, 1, all).all(entry => callings.has(entry.calling))
   } else if entries.first() is some(first) {
     expect census.may_lack_kinder() == (first.score.disturbances > 0)
   }
@@ -110,7 +111,7 @@ test "looking again loses nothing that the first search found, and counts nothin
   set_time_limit(120s)
   for work in 10..=200 by 10 {
     limits = Limits { min_length, max_length: 120, band: Band { learners: [bell] }, work }
-    entries = Census(samples.stedman_doubles(), limits).entries(1, all)
+    entries = fetch(Census(samples.stedman_doubles(), limits), 1, all)
     numbered = entries.map(entry => (entry.score, entry.calling))
     expect search_alone(samples.stedman_doubles(), limits).all(touch => numbered.has(touch))
     expect numbered.is_sorted() and Set.of(numbered).size == numbered.size
@@ -183,7 +184,7 @@ fn expect_same_as_model(method: Method, limits: Limits) {
   tried = found_by_tries(method, limits)
   looked = with_looks(method, limits)
   expected = if tried is some((_, touches)) { touches } else { looked.touches }
-  expect census.entries(1, all).map(entry => (entry.score, entry.calling)) == expected
+  expect fetch(census, 1, all).map(entry => (entry.score, entry.calling)) == expected
   expect census.total().number == expected.size and census.only_in_parts == tried?.0
   expect expected.all(((score, calling)) => census.score_of(calling) == score)
   expect census.coverage == coverage_alone(method, limits)
@@ -266,14 +267,14 @@ test "touch 1 is the very best, given just enough work for the looks to reach it
   method = samples.plain_bob_minor()
   band = Band { learners: [bell, other_bell] }
   limits = Limits { min_length: 12 * leads, max_length: 12 * leads, band, work: all }
-  best = Census(method, limits).entries(1, 1)
+  best = fetch(Census(method, limits), 1, 1)
 
   var work = 0
   for most in 0..=(best.first()?.score.disturbances else 0) {
     work += work_to_finish(method, allowing(limits, most, 1_000_000)) else panic("they're short")
   }
 
-  expect Census(method, Limits { ..limits, work }).entries(1, 1) == best
+  expect fetch(Census(method, Limits { ..limits, work }), 1, 1) == best
 }
 
 // Some of these limits end the work just as a look finishes, and others just before it would.
@@ -284,11 +285,11 @@ test "at every work limit, touch 1 is the kindest unless the warning says otherw
   var has_missed_best = false
   for length in [60, 80, 120] {
     limits = Limits { min_length: length, max_length: length, band, work: all }
-    [best] = Census(method, limits).entries(1, 1) else panic("there are such touches")
+    [best] = fetch(Census(method, limits), 1, 1) else panic("there are such touches")
     for work in 1..=180 {
       expect_same_as_model(method, Limits { ..limits, work })
       census = Census(method, Limits { ..limits, work })
-      [first] = census.entries(1, 1) else continue
+      [first] = fetch(census, 1, 1) else continue
       if first.score.disturbances > best.score.disturbances {
         has_missed_best = true
         expect report.warning(census).contains("fewer disturbing calls")
@@ -314,7 +315,7 @@ test "the looks keep to the conductor's parts and positions" {
   var has_looked = false
   for work in [30, 100, 300, 1000, 3000] {
     limited = Limits { ..limits, work }
-    entries = Census(method, limited).entries(1, all)
+    entries = fetch(Census(method, limited), 1, all)
     expect entries.all(entry => suitable.has((entry.score, entry.calling)))
     expect_same_as_model(method, limited)
     looked = with_looks(method, limited).touches
@@ -328,10 +329,10 @@ test "at every work limit, a calling has a score just if its touch has a number"
   method = samples.stedman_doubles()
   band = Band { learners: each([], [2], [2, 3]) }
   limits = Limits { min_length: each(1, 100), max_length: 120, band }
-  touches = Census(method, limits).entries(1, all)
+  touches = fetch(Census(method, limits), 1, all)
   for work in 1..=600 by 13 {
     census = Census(method, Limits { ..limits, work })
-    numbered = Map.of(census.entries(1, all), entry => (entry.calling, entry.score))
+    numbered = Map.of(fetch(census, 1, all), entry => (entry.calling, entry.score))
     for touch in touches {
       expect census.score_of(touch.calling) == numbered.get(touch.calling)
     }
@@ -348,27 +349,27 @@ fn looked_for() -> Census {
 
 test "a page of the touches that pass a test is that page of them all" {
   census = if each(false, true) { looked_for() } else { grandsire(each(300, all)) }
-  entries = census.entries(1, all)
+  entries = fetch(census, 1, all)
   every_nth = each(1, 3, 1000)
   passing = entries.filter(entry => entry.number % every_nth == 0)
   callings = Set.of(passing.map(entry => entry.calling))
   for first in 1..=entries.size + 1 {
     for most in [1, 4, all] {
-      expect census.entries_where(first, most, (_, calling) => callings.has(calling))
+      expect fetch(census, first, most, (_, calling) => callings.has(calling))
         == passing.filter(entry => entry.number >= first).first_items(most)
     }
   }
 
-  expect census.entries_where(all, all, (_, _) => true) == []
+  expect fetch(census, all, all, (_, _) => true) == []
 }
 
 test "a page stops testing touches once it has the lowest numbers" {
   census = grandsire(all)
   var tested = 0
-  page = census.entries_where(1, 2, (_, _) => {
+  page = fetch(census, 1, 2, (_, _) => {
     tested += 1
     true
   })
 
-  expect page == census.entries(1, 2) and tested == 2
+  expect page == fetch(census, 1, 2) and tested == 2
 }

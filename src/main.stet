@@ -3,11 +3,12 @@ import cli
 import io
 import system
 import ./band { Band }
-import ./census { Census, Entry }
+import ./census { Census }
 import ./conductor { Conductor }
 import ./limits { Limits, default_work }
 import ./method { Method }
 import ./numbers { Count, Positive }
+import ./page { Entry, fetch }
 import ./report
 import ./rotations { is_first_rotation }
 import ./rows { Stage }
@@ -52,8 +53,9 @@ Page is cli.Cli {
 }
 
 fn Page.entries(self, census: Census) -> List<Entry> {
-  if not @skip_rotations { return census.entries(@from, @limit) }
-  census.entries_where(@from, @limit, (score, calling) => is_first_rotation(census, score, calling))
+  fetch(census, @from, @limit, (score, calling) => {
+    not @skip_rotations or is_first_rotation(census, score, calling)
+  })
 }
 
 Options is cli.Cli {
@@ -127,7 +129,7 @@ fn main() -> u8 {
     :list(page) => report.list(census, page.entries(census))
     :show(number) => {
       [entry] =
-        census.entries(number, 1) else return report_error(1, report.no_such_touch(census, number))
+        fetch(census, number, 1) else return report_error(1, report.no_such_touch(census, number))
       report.show(census, entry)
     }
   }

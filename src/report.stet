@@ -1,8 +1,9 @@
 // The text that the commands print.
 import unicode
 import ./band { Band }
-import ./census { Census, Entry }
+import ./census { Census }
 import ./conductor { cues }
+import ./page { Entry }
 import ./rows { Row }
 import ./score { Score }
 import ./touch { Touch }
@@ -43,7 +44,7 @@ pub fn list(census: Census, entries: [Entry]) -> Text {
   for entry in entries {
     var cells: List<Text> = [
       "{entry.number}",
-      "{census.ring(entry).length()}",
+      "{entry.ring(census.method).length()}",
       "{entry.score.calls}",
     ]
     if census.band.has_learners() { cells.push("{entry.score.disturbances}") }
@@ -60,7 +61,7 @@ pub fn list(census: Census, entries: [Entry]) -> Text {
 // A summary of one touch, and then its rows, with a line under each lead and the learners'
 // paths beside them.
 pub fn show(census: Census, entry: Entry) -> Text {
-  touch = census.ring(entry)
+  touch = entry.ring(census.method)
   changes = touch.length().with_noun("change", "changes")
   calls = entry.score.calls.with_noun("call", "calls")
   var text = "Touch {entry.number} of {census.total().text()}: {changes}, {calls}\n"

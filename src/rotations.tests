@@ -2,6 +2,7 @@ import random
 import ./band { Band }
 import ./conductor { Conductor }
 import ./limits { Limits }
+import ./page { fetch }
 import ./samples
 
 const all = Int.max_value()
@@ -36,7 +37,7 @@ test "each set of rotations is listed once, by its lowest number, at any limits"
   census = Census(method, Limits { min_length, max_length: 144, band, work: 1 + rng.below(8000) })
 
   var sets = Set<(Int, List<Int>)>()
-  for entry in census.entries(1, all) {
+  for entry in fetch(census, 1, all) {
     set = set_of(method, entry.score.length, entry.calling)
     expect is_first_rotation(census, entry.score, entry.calling) == not sets.has(set)
     sets.add(set)

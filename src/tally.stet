@@ -42,6 +42,26 @@ pub fn Tally.add(edit self, score: Score, calling: [Int]) {
   @found = proof_only(@found + [Found { score, calling }])
 }
 
+pub data Group { score: Score, count: Int }
+
+// The counts, in order of score.
+pub fn Tally.groups(self) -> List<Group> {
+  claim are_groups_of(result, @found)
+
+  groups = @counts.map((score, count) => Group { score, count })
+  groups.sorted_by(group => group.score)
+}
+
+// There's one group for each score that was found, and it has the number of touches with that
+// score.
+pub spec fn are_groups_of(groups: [Group], found: [Found]) -> Bool {
+  groups.all_distinct(group => group.score)
+    and (every group in groups { 0 < group.count == count_with_score(found, group.score) })
+    and every touch in found {
+      any group in groups { group.score == touch.score }
+    }
+}
+
 // Adds the touches that only another search found. Each finds those of one score in the order of
 // their callings, so the one with more of them has all that the other has. Returns the scores of
 // which the other search has every touch that's now counted.
