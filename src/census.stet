@@ -8,6 +8,7 @@ import ./definition {
   disturbances_in, has_score, is_at_most, is_called_in_place, is_in_fewer_parts, is_in_parts,
   is_wanted, one_comes_first,
 }
+import ./figure { Figure }
 import ./graph { Graph }
 import ./limits { Limits }
 import ./method { Method }
@@ -347,37 +348,17 @@ pub spec fn Census.has_a_kindest(self) -> Bool {
 // How many touches have a score that passes the test.
 pub fn Census.count(self, is_counted: fn(Score) -> Bool) -> Figure {
   claim result.is_exact == (@coverage is :complete)
-  claim result.number == @found.count(touch => is_counted(touch.score))
+  claim result.value() == @found.count(touch => is_counted(touch.score))
 
   proof groups_add_up(@groups, @found, is_counted)
   number = @groups.sum(group => if is_counted(group.score) { group.count } else { 0 })
-  Figure { number, is_exact: @coverage is :complete }
+  Figure(number, is_exact: @coverage is :complete)
 }
 
 pub fn Census.total(self) -> Figure {
-  claim result.is_exact == (@coverage is :complete) and result.number == @found.size
+  claim result.is_exact == (@coverage is :complete) and result.value() == @found.size
 
   @count(_ => true)
-}
-
-// A count of touches. Its number is private, so other modules can't print it without its mark.
-pub type Figure { number: Int, is_exact: Bool }
-
-// Each count carries its own mark, so that a line which is copied or filtered out keeps it.
-pub fn Figure.text(self) -> Text {
-  claim if not @is_exact { result == "at least {@number}" }
-  claim if @is_exact { result == "{@number}" }
-
-  if @is_exact { "{@number}" } else { "at least {@number}" }
-}
-
-// The count in words that can end a sentence.
-pub fn Figure.phrase(self) -> Text {
-  spec plain = @number.with_noun("touch", "touches")
-  claim result == if @is_exact { plain } else { "{plain}, which is a lower bound" }
-
-  touches = @number.with_noun("touch", "touches")
-  if @is_exact { touches } else { "{touches}, which is a lower bound" }
 }
 
 // Finds the touches that were counted again. Those with the same score always come in one order.

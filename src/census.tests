@@ -13,9 +13,9 @@ fn grandsire(work: Positive) -> Census {
 test "every touch that's counted has one number, best first, even if the search is cut short" {
   census = grandsire(each(300, 1000, all))
   entries = fetch(census, 1, all)
-  expect entries.size > 1
-  expect entries.map(entry => entry.number) == List.filled_by(census.total().number, at => at + 1)
-  expect Set.of(entries.map(entry => entry.ring(census.method).rows)).size == census.total().number
+  expect entries.size > 1 and census.total() == Figure(entries.size, census.coverage is :complete)
+  expect entries.map(entry => entry.number) == List.filled_by(entries.size, at => at + 1)
+  expect Set.of(entries.map(entry => entry.ring(census.method).rows)).size == entries.size
   expect entries.map(entry => entry.score).is_sorted()
   expect census.groups.all(
     group => entries.count(entry => entry.score == group.score) == group.count
@@ -185,7 +185,8 @@ fn expect_same_as_model(method: Method, limits: Limits) {
   looked = with_looks(method, limits)
   expected = if tried is some((_, touches)) { touches } else { looked.touches }
   expect fetch(census, 1, all).map(entry => (entry.score, entry.calling)) == expected
-  expect census.total().number == expected.size and census.only_in_parts == tried?.0
+  expect census.total() == Figure(expected.size, census.coverage is :complete)
+  expect census.only_in_parts == tried?.0
   expect expected.all(((score, calling)) => census.score_of(calling) == score)
   expect census.coverage == coverage_alone(method, limits)
 
