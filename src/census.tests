@@ -1,4 +1,5 @@
 import random
+import ./conductor { Conductor }
 import ./page { fetch }
 import ./report
 import ./rows { Change, Stage, rounds }
@@ -77,7 +78,7 @@ test "allowing disturbances never loses an undisturbed touch, unless only a try 
   undisturbed = Census(method, Limits { ..limits, band: Band { ..band, max_disturbances: 0 } })
 
   callings = Set.of(entries.map(entry => entry.calling))
-  if undisturbed.only_in_parts is none {
+  if undisturbed.only_in_parts() is none {
     expect fetch(undisturbed, 1, all).all(entry => callings.has(entry.calling))
   } else if entries.first() is some(first) {
     expect census.may_lack_kinder() == (first.score.disturbances > 0)
@@ -90,10 +91,10 @@ test "a search that has found a touch makes no tries, but says that a kinder one
   limits = Limits { max_length: 720, band: Band { learners: [2] }, work: 60 }
   census = Census(samples.stedman_doubles(), limits)
   expect census.scores() == [Score { disturbances: 1, length: 38, calls: 2 }]
-  expect census.only_in_parts is none and census.may_lack_kinder()
+  expect census.only_in_parts() is none and census.may_lack_kinder()
 
   undisturbed = Census(samples.stedman_doubles(), allowing(limits, 0, limits.work))
-  expect undisturbed.scores() == [Score { length: 60 }] and undisturbed.only_in_parts == 5
+  expect undisturbed.scores() == [Score { length: 60 }] and undisturbed.only_in_parts() == 5
 }
 
 // What one search finds by itself.
@@ -186,7 +187,7 @@ fn expect_same_as_model(method: Method, limits: Limits) {
   expected = if tried is some((_, touches)) { touches } else { looked.touches }
   expect fetch(census, 1, all).map(entry => (entry.score, entry.calling)) == expected
   expect census.total() == Figure(expected.size, census.coverage is :complete)
-  expect census.only_in_parts == tried?.0
+  expect census.only_in_parts() == tried?.0
   expect expected.all(((score, calling)) => census.score_of(calling) == score)
   expect census.coverage == coverage_alone(method, limits)
 
@@ -344,7 +345,7 @@ test "at every work limit, a calling has a score just if its touch has a number"
 fn looked_for() -> Census {
   limits = Limits { min_length: 108, max_length: 108, band: Band { learners: [3, 4] }, work: 1000 }
   census = Census(samples.plain_bob_minor(), limits)
-  expect census.further is not none
+  expect census.further.source?.kind == :look
   census
 }
 

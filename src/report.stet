@@ -157,7 +157,10 @@ pub fn warning(census: Census) -> Text {
     Touches of {frontier.shortest.with_noun("change", "changes")} or more may be missing. Raise --work-limit, or narrow the search.
 
     """
-  if census.only_in_parts is some(parts) { text.add("Only touches in {parts} parts were found.\n") }
+  if census.only_in_parts() is some(parts) {
+    text.add("Only touches in {parts} parts were found.\n")
+  }
+
   if census.may_lack_kinder() {
     text.add("A touch with fewer disturbing calls than any found may be missing.\n")
   }

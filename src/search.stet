@@ -88,6 +88,10 @@ pub spec fn Search.is_true_score(self, touch: [Int], score: Score) -> Bool {
   has_score(@graph.method, @limits.band, touch, score)
 }
 
+pub spec fn Search.scores_truly(self, found: [Found]) -> Bool {
+  every touch in found { @is_true_score(touch.calling, touch.score) }
+}
+
 pub spec fn is_among(calling: [Int], found: [Found]) -> Bool {
   any touch in found { touch.calling == calling }
 }

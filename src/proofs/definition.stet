@@ -148,3 +148,12 @@ pub proof fn row_goes_on(method: Method, calling: [Int], done: Int) {
         == row_after(row_reached(method, calling[..done]), chosen.changes, chosen.changes.size)
   }
 }
+
+pub proof fn only_learners_matter(method: Method, a: Band, b: Band, calling: [Int]) {
+  require a.learners == b.learners
+  claim disturbances_in(method, a, calling) == disturbances_in(method, b, calling)
+
+  if not calling.is_empty() {
+    only_learners_matter(method, a, b, calling[..calling.size - 1])
+  }
+}

@@ -1,7 +1,7 @@
-part of census
+part of looks
 
 // The limits are the same, but for their work and a smaller allowance of disturbing calls.
-spec fn is_narrowed(strict: Limits, limits: Limits) -> Bool {
+spec fn is_look(strict: Limits, limits: Limits) -> Bool {
   allowance = strict.band.max_disturbances else return false
   strict.min_length == limits.min_length
     and strict.max_length == limits.max_length
@@ -20,7 +20,7 @@ proof fn can_be_merged(
   found: [Found],
   kinder: [Found],
 ) {
-  require is_narrowed(strict, limits)
+  require is_look(strict, limits)
   require are_wanted(method, limits, found), are_wanted(method, strict, kinder)
   require skips_none(method, limits, found), skips_none(method, strict, kinder)
   claim are_wanted(method, limits, kinder) and have_same_scores(found, kinder)
@@ -42,9 +42,10 @@ proof fn can_be_merged(
 }
 
 proof fn finished_look_has_all(method: Method, limits: Limits, strict: Limits, found: [Found]) {
-  require is_narrowed(strict, limits)
-  claim if misses_none(method, strict, found, :complete) {
-    has_all_within(method, limits, found, strict.band.max_disturbances)
+  require is_look(strict, limits)
+  claim if strict.band.max_disturbances is some(allowance)
+      and misses_none(method, strict, found, :complete) {
+    has_all_within(method, limits, found, allowance)
   }
 }
 
@@ -59,49 +60,11 @@ proof fn kinder_than_the_missing(
   claim if has_all_within(method, limits, found, allowance) { has_kindest(method, limits, found) }
 }
 
-proof fn only_learners_matter(method: Method, a: Band, b: Band, calling: [Int]) {
-  require a.learners == b.learners
-  claim disturbances_in(method, a, calling) == disturbances_in(method, b, calling)
-
-  if not calling.is_empty() {
-    only_learners_matter(method, a, b, calling[..calling.size - 1])
-  }
-}
-
 proof fn look_scores_truly(method: Method, limits: Limits, look: Search, found: [Found]) {
-  require look.is_for(method), is_narrowed(look.limits, limits), are_wanted(method, limits, found)
-  claim scores_truly(look, found)
+  require look.is_for(method), is_look(look.limits, limits), are_wanted(method, limits, found)
+  claim look.scores_truly(found)
 
   prove every touch in found { look.is_true_score(touch.calling, touch.score) } by {
     only_learners_matter(method, limits.band, look.limits.band, touch.calling)
   }
-}
-
-// What a try finds is wanted anyway, and has the same score.
-proof fn try_finds_wanted(
-  method: Method,
-  limits: Limits,
-  narrowed: Limits,
-  parts: Int,
-  found: [Found],
-) {
-  require is_try(narrowed, limits, parts), parts % (limits.band.conductor.parts else 1) == 0
-  require are_wanted(method, narrowed, found)
-  claim are_wanted(method, limits, found)
-
-  prove every touch in found {
-    is_wanted(method, limits, touch.calling)
-      and has_score(method, limits.band, touch.calling, touch.score)
-  } by {
-    only_learners_matter(method, limits.band, narrowed.band, touch.calling)
-    only_positions_matter(method, narrowed.band.conductor, limits.band.conductor, touch.calling)
-    if limits.band.conductor.parts is some(asked) {
-      is_in_fewer_parts(method, touch.calling, asked, parts / asked)
-    }
-  }
-}
-
-proof fn only_positions_matter(method: Method, a: Conductor, b: Conductor, calling: [Int]) {
-  require a.observed == b.observed, a.call_at == b.call_at, is_called_in_place(method, a, calling)
-  claim is_called_in_place(method, b, calling)
 }
