@@ -63,10 +63,18 @@ pub fn look_again(method: Method, limits: Limits, edit tally: Tally) -> Further 
 
     look = Look(method, limits, allowance, work)
     outcome = look.run()
-    proof finished_look_has_all(method, limits, look.search.limits, outcome.tally.found)
+    proof finished_look_has_all(method, limits, look, outcome.tally.found)
+    prove if outcome.coverage is :complete {
+      has_all_within(method, limits, outcome.tally.found, allowance)
+    }
+
     if not outcome.tally.is_empty() {
       proof can_be_merged(method, limits, look.search.limits, tally.found, outcome.tally.found)
       scores = tally.merge(outcome.tally)
+      prove if outcome.coverage is :complete {
+        has_all_within(method, limits, tally.found, allowance)
+      }
+
       proof look_scores_truly(method, limits, look.search, tally.found)
       proof kinder_than_the_missing(method, limits, allowance, tally.found, outcome.tally.found[0])
       source = Source { kind: :look, search: look.search, coverage: outcome.coverage, scores }

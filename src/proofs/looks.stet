@@ -41,11 +41,11 @@ proof fn can_be_merged(
   }
 }
 
-proof fn finished_look_has_all(method: Method, limits: Limits, strict: Limits, found: [Found]) {
-  require is_look(strict, limits)
-  claim if strict.band.max_disturbances is some(allowance)
-      and misses_none(method, strict, found, :complete) {
-    has_all_within(method, limits, found, allowance)
+proof fn finished_look_has_all(method: Method, limits: Limits, look: Look, found: [Found]) {
+  require is_look(look.search.limits, limits)
+  require look.search.limits.band.max_disturbances == look.allowance
+  claim if misses_none(method, look.search.limits, found, :complete) {
+    has_all_within(method, limits, found, look.allowance)
   }
 }
 
