@@ -63,6 +63,9 @@ pub fn look_again(method: Method, limits: Limits, edit tally: Tally) -> Further 
 
     look = Look(method, limits, allowance, work)
     outcome = look.run()
+
+    // The look began with what the others had left.
+    prove Graph.least_via.calls.size == limits.work - outcome.work_left
     proof finished_look_has_all(method, limits, look, outcome.tally.found)
     prove if outcome.coverage is :complete {
       has_all_within(method, limits, outcome.tally.found, allowance)

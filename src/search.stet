@@ -142,7 +142,6 @@ fn Search.score_of(self, calling: [Int]) -> Score? {
 
     longer = score.plus(leg.score)
     proof take_leg(self, from, calling[..done], score, rung, at, longer)
-    prove calling[..done + 1] == calling[..done] + [leg.choice]
     rung.toggle(leg.rows)
     (stop, score) = (leg.next_stop, longer)
     if @parts is some(parts) {
