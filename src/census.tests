@@ -4,8 +4,7 @@ import ./page { fetch }
 import ./report
 import ./rows { Change, Stage, rounds }
 import ./samples
-
-const all = Int.max_value()
+import ./searches { Scored, all, numbered_touches, search_alone }
 
 fn grandsire(work: Positive) -> Census {
   Census(samples.grandsire_doubles(), Limits { max_length: 120, work })
@@ -97,13 +96,6 @@ test "a search that has found a touch makes no tries, but says that a kinder one
   expect undisturbed.scores() == [Score { length: 60 }] and undisturbed.only_in_parts() == 5
 }
 
-// What one search finds by itself.
-fn search_alone(method: Method, limits: Limits) -> List<(Score, List<Int>)> {
-  var found = List<(Score, List<Int>)>()
-  _ = Search(method, limits).run((score, calling) => found.push((score, calling)))
-  found
-}
-
 // The limits are close together, since it matters just where each search stops.
 test "looking again loses nothing that the first search found, and counts nothing twice" (
   bell: Bell,
@@ -112,22 +104,17 @@ test "looking again loses nothing that the first search found, and counts nothin
   set_time_limit(120s)
   for work in 10..=200 by 10 {
     limits = Limits { min_length, max_length: 120, band: Band { learners: [bell] }, work }
-    entries = fetch(Census(samples.stedman_doubles(), limits), 1, all)
-    numbered = entries.map(entry => (entry.score, entry.calling))
-    expect search_alone(samples.stedman_doubles(), limits).all(touch => numbered.has(touch))
+    numbered = numbered_touches(Census(samples.stedman_doubles(), limits))
+    expect search_alone(samples.stedman_doubles(), limits).touches.all(touch => numbered.has(touch))
     expect numbered.is_sorted() and Set.of(numbered).size == numbered.size
   }
-}
-
-fn coverage_alone(method: Method, limits: Limits) -> Coverage {
-  Search(method, limits).run((_, _) => {}).coverage
 }
 
 // The least work with which a search finishes, or none if its limit isn't enough.
 fn work_to_finish(method: Method, limits: Limits) -> Int? {
   works = List.filled_by(limits.work, at => at + 1)
   works.get(works.partition_point(work => {
-    coverage_alone(method, Limits { ..limits, work }) is not :complete
+    search_alone(method, Limits { ..limits, work }).coverage is not :complete
   }))
 }
 
@@ -136,16 +123,17 @@ fn allowing(limits: Limits, most: Int, work: Int) -> Limits {
 }
 
 // What the first search and the looks found, and the allowances whose looks finished.
-data Looked { touches: List<(Score, List<Int>)>, finished: List<Int> }
+data Looked { touches: List<Scored>, finished: List<Int> }
 
 // A slow model of looking again, which keeps every touch that each search finds.
 fn with_looks(method: Method, limits: Limits) -> Looked {
-  var found = Set.of(search_alone(method, limits)), finished = List<Int>()
-  if coverage_alone(method, limits) is not :complete and not limits.band.learners.is_empty() {
+  var found = Set.of(search_alone(method, limits).touches), finished = List<Int>()
+  if search_alone(method, limits).coverage is not :complete
+      and not limits.band.learners.is_empty() {
     var work: Int = limits.work
     for most in 0..(limits.band.max_disturbances else Int.max_value()) {
       look = allowing(limits, most, work)
-      touches = search_alone(method, look)
+      touches = search_alone(method, look).touches
       found.extend(touches)
       needed = work_to_finish(method, look)
       if needed is not none { finished.push(most) }
@@ -158,8 +146,8 @@ fn with_looks(method: Method, limits: Limits) -> Looked {
 }
 
 // A model of the tries: the most parts in which one of them finds touches, and those touches.
-fn found_by_tries(method: Method, limits: Limits) -> (Int, List<(Score, List<Int>)>)? {
-  if limits.work < 5 or coverage_alone(method, limits) is :complete { return none }
+fn found_by_tries(method: Method, limits: Limits) -> (Int, List<Scored>)? {
+  if limits.work < 5 or search_alone(method, limits).coverage is :complete { return none }
   if not with_looks(method, limits).touches.is_empty() { return none }
 
   numbers: List<Int> = match limits.band.conductor.parts else 1 {
@@ -173,25 +161,25 @@ fn found_by_tries(method: Method, limits: Limits) -> (Int, List<(Score, List<Int
     var narrowed = limits
     narrowed.band.conductor.parts = parts
     narrowed.work = limits.work / 5
-    touches = search_alone(method, narrowed)
+    touches = search_alone(method, narrowed).touches
     if not touches.is_empty() { return (parts, touches.sorted()) }
   }
 
   none
 }
 
-fn expect_same_as_model(method: Method, limits: Limits) {
+fn expect_census_matches_model(method: Method, limits: Limits) {
   census = Census(method, limits)
   tried = found_by_tries(method, limits)
   looked = with_looks(method, limits)
   expected = if tried is some((_, touches)) { touches } else { looked.touches }
-  expect fetch(census, 1, all).map(entry => (entry.score, entry.calling)) == expected
+  expect numbered_touches(census) == expected
   expect census.total() == Figure(expected.size, census.coverage is :complete)
   expect census.only_in_parts() == tried?.0
-  expect expected.all(((score, calling)) => census.score_of(calling) == score)
-  expect census.coverage == coverage_alone(method, limits)
+  expect expected.all(touch => census.score_of(touch.calling) == touch.score)
+  expect census.coverage == search_alone(method, limits).coverage
 
-  kinder_allowances = List.filled_by(expected.first()?.0.disturbances else 0, most => most)
+  kinder_allowances = List.filled_by(expected.first()?.score.disturbances else 0, most => most)
   is_in_doubt = census.coverage is not :complete
     and not kinder_allowances.all(most => looked.finished.has(most))
   expect report.warning(census).contains("fewer disturbing calls") == is_in_doubt
@@ -213,7 +201,7 @@ test "a census has just what the first search, the looks and the tries find, in 
   set_time_limit(120s)
   var rng = random.new(seed)
   method = each(samples.grandsire_doubles(), samples.stedman_doubles(), samples.plain_bob_minor())
-  for _ in 0..4 { expect_same_as_model(method, any_limits(edit rng)) }
+  for _ in 0..4 { expect_census_matches_model(method, any_limits(edit rng)) }
 }
 
 // These ask for long touches, with so little work that the first search seldom finds one.
@@ -236,7 +224,12 @@ test "a search that finds nothing has the touches of the first try that finds an
 
   min_length = 48 + rng.below(64)
   max_length = min_length + rng.below(12)
-  expect_same_as_model(method, Limits { min_length, max_length, band, work: 1 + rng.below(1200) })
+  expect_census_matches_model(method, Limits {
+    min_length,
+    max_length,
+    band,
+    work: 1 + rng.below(1200),
+  })
 }
 
 test "the tries go from six parts down to two" {
@@ -254,7 +247,7 @@ test "the tries go from six parts down to two" {
 
   // It matters just where each try stops.
   for near in work - 20..=work + 20 {
-    expect_same_as_model(method, Limits { ..limits, work: near })
+    expect_census_matches_model(method, Limits { ..limits, work: near })
   }
 }
 
@@ -289,7 +282,7 @@ test "at every work limit, touch 1 is the kindest unless the warning says otherw
     limits = Limits { min_length: length, max_length: length, band, work: all }
     [best] = fetch(Census(method, limits), 1, 1) else panic("there are such touches")
     for work in 1..=180 {
-      expect_same_as_model(method, Limits { ..limits, work })
+      expect_census_matches_model(method, Limits { ..limits, work })
       census = Census(method, Limits { ..limits, work })
       [first] = fetch(census, 1, 1) else continue
       if first.score.disturbances > best.score.disturbances {
@@ -312,16 +305,15 @@ test "the looks keep to the conductor's parts and positions" {
   )
   band = Band { learners: [2, 3], conductor }
   limits = Limits { min_length: 240, max_length: 240, band, work: all }
-  suitable = Set.of(search_alone(method, limits))
+  suitable = Set.of(search_alone(method, limits).touches)
 
   var has_looked = false
   for work in [30, 100, 300, 1000, 3000] {
     limited = Limits { ..limits, work }
-    entries = fetch(Census(method, limited), 1, all)
-    expect entries.all(entry => suitable.has((entry.score, entry.calling)))
-    expect_same_as_model(method, limited)
+    expect numbered_touches(Census(method, limited)).all(touch => suitable.has(touch))
+    expect_census_matches_model(method, limited)
     looked = with_looks(method, limited).touches
-    if looked.size > search_alone(method, limited).size { has_looked = true }
+    if looked.size > search_alone(method, limited).touches.size { has_looked = true }
   }
 
   expect has_looked

@@ -4,8 +4,7 @@ import ./conductor { Conductor }
 import ./limits { Limits }
 import ./page { fetch }
 import ./samples
-
-const all = Int.max_value()
+import ./searches { all }
 
 // A name that's the same for just the touches in one set.
 fn set_of(method: Method, length: Int, calling: [Int]) -> (Int, List<Int>) {

@@ -2,22 +2,24 @@ import random
 import ./band { Band }
 import ./model
 import ./samples
+import ./searches { Scored, Searched, search_alone }
 import ./touch
 
-fn scores(method: Method, limits: Limits) -> List<Score> {
-  var found = List<Score>()
-  expect Search(method, limits).run((score, _) => found.push(score)).coverage == :complete
-  found.sorted()
+// The scores of a search that has to be complete, best first.
+fn all_scores(method: Method, limits: Limits) -> List<Score> {
+  searched = search_alone(method, limits)
+  expect searched.coverage == :complete
+  searched.touches.map(found => found.score).sorted()
 }
 
 fn count_of_length(method: Method, length: Positive) -> Int {
-  scores(method, Limits { max_length: length }).count(score => score.length == length)
+  all_scores(method, Limits { max_length: length }).count(score => score.length == length)
 }
 
 test "with no calls, the only touch is the plain course" {
   cambridge = Method.parse(6, "x36x14x12x36x14x56,12", [])
-  expect scores(cambridge, Limits { max_length: 720 }) == [Score { length: 120 }]
-  expect scores(cambridge, Limits { max_length: 119 }) == []
+  expect all_scores(cambridge, Limits { max_length: 720 }) == [Score { length: 120 }]
+  expect all_scores(cambridge, Limits { max_length: 119 }) == []
 }
 
 test "the numbers of extents that ringers know" {
@@ -29,7 +31,7 @@ fn method_of(pattern: model.Pattern) -> Method {
   Method.parse(pattern.stage, model.written(pattern.lead), pattern.calls.map(call => call.text()))
 }
 
-fn expect_same_as_model(
+fn expect_model_touches(
   pattern: model.Pattern,
   max_length: Positive,
   min_length: Positive = 1,
@@ -44,11 +46,11 @@ fn expect_same_as_model(
   }
 
   band = Band { learners: pattern.learners, max_calls, max_disturbances, conductor }
-  var found = List<(List<Text>, Int, Int)>()
-  outcome = Search(method, Limits { min_length, max_length, band }).run((score, calling) => {
-    rung = touch.ring(method.stage, method.changes(calling)) else panic("it isn't a touch")
-    expect rung.length() == score.length
-    found.push((rung.rows.map(row => row.text()), score.calls, score.disturbances))
+  searched = search_alone(method, Limits { min_length, max_length, band })
+  found = searched.touches.map(scored => {
+    rung = touch.ring(method.stage, method.changes(scored.calling)) else panic("it isn't a touch")
+    expect rung.length() == scored.score.length
+    (rung.rows.map(row => row.text()), scored.score.calls, scored.score.disturbances)
   })
 
   wanted = model.touches(pattern, max_length).filter(known => {
@@ -58,7 +60,7 @@ fn expect_same_as_model(
   })
 
   expected = wanted.map(known => (known.rows, known.calls(), known.disturbances()))
-  expect outcome.coverage == :complete and found.sorted() == expected.sorted()
+  expect searched.coverage == :complete and found.sorted() == expected.sorted()
 }
 
 test "finds just the touches that the model does, each of them once" (seed: u64) {
@@ -70,9 +72,9 @@ test "finds just the touches that the model does, each of them once" (seed: u64)
   calling_points = Set.of(pattern.calls.map(call => call.ends_at)).size
   leads = 3 + rng.below(if calling_points == 3 { 2 } else { 4 })
   max_length = leads * pattern.lead.size + rng.below(pattern.lead.size)
-  expect_same_as_model(pattern, max_length)
-  expect_same_as_model(pattern, max_length, min_length: 1 + rng.below(max_length))
-  expect_same_as_model(pattern, max_length, max_calls: rng.below(6), max_disturbances: rng.below(4))
+  expect_model_touches(pattern, max_length)
+  expect_model_touches(pattern, max_length, min_length: 1 + rng.below(max_length))
+  expect_model_touches(pattern, max_length, max_calls: rng.below(6), max_disturbances: rng.below(4))
 }
 
 test "finds just the touches in parts that the model does" (seed: u64) {
@@ -82,35 +84,35 @@ test "finds just the touches in parts that the model does" (seed: u64) {
   max_length = (if pattern.part_ends().size > 2 { 4 } else { 6 }) * pattern.lead.size
   for parts in 1..=6 {
     pattern.parts = parts
-    expect_same_as_model(pattern, max_length)
+    expect_model_touches(pattern, max_length)
   }
 
   pattern.parts = 1 + rng.below(2)
-  expect_same_as_model(pattern, max_length, 1 + rng.below(max_length), rng.below(9), rng.below(6))
+  expect_model_touches(pattern, max_length, 1 + rng.below(max_length), rng.below(9), rng.below(6))
 }
 
 test "agrees with the model on every touch of Grandsire Doubles" {
   lead: List<Text> = ["3", "1", "5", "1", "5", "1", "5", "1", "5", "1"]
   bob = model.Call { name: "bob", changes: ["3", "1"], ends_at: 10 }
   single = model.Call { name: "single", changes: ["3", "123"], ends_at: 10 }
-  expect_same_as_model(model.Pattern { stage: 5, lead, calls: [bob, single], learners: [3] }, 120)
+  expect_model_touches(model.Pattern { stage: 5, lead, calls: [bob, single], learners: [3] }, 120)
 }
 
 test "agrees with the model on short touches of Plain Bob Minor" {
   lead: List<Text> = ["", "16", "", "16", "", "16", "", "16", "", "16", "", "12"]
   bob = model.Call { name: "bob", changes: ["14"], ends_at: 12 }
   single = model.Call { name: "single", changes: ["1234"], ends_at: 12 }
-  expect_same_as_model(model.Pattern { stage: 6, lead, calls: [bob, single], learners: [5, 6] }, 96)
+  expect_model_touches(model.Pattern { stage: 6, lead, calls: [bob, single], learners: [5, 6] }, 96)
 }
 
 test "a touch that two calls would both bring round is counted once" {
   // The bob and the single start alike, and rounds can come up before they differ.
   bob = model.Call { name: "bob", changes: ["3", "1"], ends_at: 2 }
   single = model.Call { name: "single", changes: ["3", "123"], ends_at: 2 }
-  expect_same_as_model(model.Pattern { stage: 5, lead: ["5", "1"], calls: [bob, single] }, 20)
+  expect_model_touches(model.Pattern { stage: 5, lead: ["5", "1"], calls: [bob, single] }, 20)
 
   method = Method.parse(5, "5.1", ["bob=3.1", "single=3.123"])
-  expect scores(method, Limits { max_length: 20 }).size == 301
+  expect all_scores(method, Limits { max_length: 20 }).size == 301
 }
 
 // Made-up methods seldom have two calls that start alike, so this tries a small world in full.
@@ -122,7 +124,7 @@ test "agrees with the model on every two calls that replace a whole lead of two 
       if Set.of([["5", "345"], first, second]).size < 3 { continue }
       bob = model.Call { name: "bob", changes: first, ends_at: 2 }
       single = model.Call { name: "single", changes: second, ends_at: 2 }
-      expect_same_as_model(model.Pattern { stage: 5, lead: ["5", "345"], calls: [bob, single] }, 9)
+      expect_model_touches(model.Pattern { stage: 5, lead: ["5", "345"], calls: [bob, single] }, 9)
     }
   }
 }
@@ -138,27 +140,22 @@ test "if two calls would come round before they differ, the first one's position
     call_at: each([1, 2, 4, 5], [1, 3, 4, 5]),
   }
 
-  expect_same_as_model(pattern, 16)
-}
-
-fn callings(method: Method, limits: Limits) -> (List<(Score, List<Int>)>, Coverage) {
-  var found = List<(Score, List<Int>)>()
-  outcome = Search(method, limits).run((score, calling) => found.push((score, calling)))
-  (found, outcome.coverage)
+  expect_model_touches(pattern, 16)
 }
 
 test "at every work limit, a search finds some of the touches, and says which may be missing" {
   method = samples.plain_bob_doubles()
-  (all, _) = callings(method, Limits { max_length: 120 })
+  all = search_alone(method, Limits { max_length: 120 }).touches
 
   var coverages = List<Coverage>()
   for work in 1..=2000 {
-    (found, coverage) = callings(method, Limits { max_length: 120, work })
+    Searched { touches: found, coverage, .. } =
+      search_alone(method, Limits { max_length: 120, work })
     expect found == all.first_items(found.size)
     match coverage {
       :complete => expect found == all
       :cut_short(frontier) =>
-        expect all[found.size..].all(((score, _)) => score.length >= frontier.shortest)
+        expect all[found.size..].all(missed => missed.score.length >= frontier.shortest)
     }
 
     coverages.push(coverage)
@@ -169,10 +166,11 @@ test "at every work limit, a search finds some of the touches, and says which ma
 
 test "a search that's far too large still finds all the short touches" {
   method = samples.plain_bob_minor()
-  (found, coverage) = callings(method, Limits { max_length: 720, work: 100_000 })
+  Searched { touches: found, coverage, .. } =
+    search_alone(method, Limits { max_length: 720, work: 100_000 })
   expect coverage is :cut_short(frontier) and frontier.shortest > 96
-  expect found.map(((score, _)) => score).filter(score => score.length <= 96).sorted()
-    == scores(method, Limits { max_length: 96 })
+  expect found.map(touch => touch.score).filter(score => score.length <= 96).sorted()
+    == all_scores(method, Limits { max_length: 96 })
 }
 
 type MinorLength = Int where 1 <= it <= 720
@@ -184,25 +182,23 @@ test "a search that's far too large finds touches, whatever their minimum" (shor
     Method.parse(6, "x36x14x12x36x14x56,12", ["bob=14", "single=1234"]),
     Method.parse(6, "34x34.16x12x16x12x16,16", ["bob=14", "single=1456"]),
   )
-  (found, _) = callings(method, Limits { min_length: shortest, max_length: 720, work: 50_000 })
+  found =
+    search_alone(method, Limits { min_length: shortest, max_length: 720, work: 50_000 }).touches
   expect not found.is_empty()
 }
 
 test "a search that needs just the work that it's allowed is complete" {
   plain_course = Method.parse(5, "5.1.5.1.5,125", [])
-  expect Search(plain_course, Limits { min_length: 40, max_length: 40, work: 4 })
-      .run((_, _) => {}).coverage
-    == :complete
-  expect Search(plain_course, Limits { min_length: 40, max_length: 40, work: 3 })
-      .run((_, _) => {}).coverage
-    != :complete
+  limits = Limits { min_length: 40, max_length: 40 }
+  expect search_alone(plain_course, Limits { ..limits, work: 4 }).coverage == :complete
+  expect search_alone(plain_course, Limits { ..limits, work: 3 }).coverage != :complete
 }
 
 test "no search is needed to know that no touch is longer than the extent" {
   limits = Limits { min_length: 721, max_length: 1260, work: 1 }
-  expect scores(samples.plain_bob_minor(), limits) == []
-  expect scores(samples.grandsire_doubles(), Limits { ..limits, min_length: 121 }) == []
-  expect scores(samples.grandsire_doubles(), Limits { min_length: 120, max_length: 1260 }).size
+  expect all_scores(samples.plain_bob_minor(), limits) == []
+  expect all_scores(samples.grandsire_doubles(), Limits { ..limits, min_length: 121 }) == []
+  expect all_scores(samples.grandsire_doubles(), Limits { min_length: 120, max_length: 1260 }).size
     == 10
 }
 
@@ -219,15 +215,16 @@ test "no search is needed to know that no touch has more rows than are in reach"
 
   band = Band { learners: pattern.learners, conductor }
   limits = Limits { min_length: pattern.rows_in_reach() + 1, max_length: 1000, band, work: 1 }
-  expect scores(method_of(pattern), limits) == []
+  expect all_scores(method_of(pattern), limits) == []
 }
 
 fn in_parts(limits: Limits, parts: Positive) -> Limits {
   Limits { ..limits, band: Band { ..limits.band, conductor: Conductor { parts } } }
 }
 
-fn sift(method: Method, found: [(Score, List<Int>)], parts: Int) -> List<(Score, List<Int>)> {
-  found.filter(((score, calling)) => {
+fn sift(method: Method, found: [Scored], parts: Int) -> List<Scored> {
+  found.filter(touch => {
+    Scored { score, calling } = touch
     part = calling[..calling.size / parts]
     score.length % (parts * method.lead_size()) == 0
       and calling == List.filled(parts, 0).flat_map(_ => copy part)
@@ -245,9 +242,9 @@ test "a search in parts finds what sifting a full search would, with no more cal
   )
   band = Band { learners: [2], max_calls: each(none, 6), max_disturbances: each(none, 3) }
   limits = Limits { min_length: each(1, 25), max_length, band }
-  (all, _) = callings(method, limits)
+  all = search_alone(method, limits).touches
   for parts in 1..=7 {
-    (found, coverage) = callings(method, in_parts(limits, parts))
+    Searched { touches: found, coverage, .. } = search_alone(method, in_parts(limits, parts))
     expect coverage == :complete and found.sorted() == sift(method, all, parts).sorted()
   }
 }
@@ -255,38 +252,36 @@ test "a search in parts finds what sifting a full search would, with no more cal
 test "at every work limit, a search in parts warns of the length of the whole touch" {
   method = samples.grandsire_doubles()
   limits = in_parts(Limits { max_length: 120 }, each(1, 2, 3))
-  (all, _) = callings(method, limits)
+  all = search_alone(method, limits).touches
   for work in 1..=1000 by 7 {
-    (found, coverage) = callings(method, Limits { ..limits, work })
+    Searched { touches: found, coverage, .. } = search_alone(method, Limits { ..limits, work })
     expect found.all(touch => all.has(touch))
     missing = all.filter(touch => not found.has(touch))
     match coverage {
       :complete => expect missing.is_empty()
-      :cut_short(frontier) => expect missing.all(((score, _)) => score.length >= frontier.shortest)
+      :cut_short(frontier) => expect missing.all(missed => missed.score.length >= frontier.shortest)
     }
   }
-}
-
-fn work_done(method: Method, limits: Limits) -> Int {
-  limits.work - Search(method, limits).run((_, _) => {}).work_left
 }
 
 test "parts narrow the search itself, even if there's only one" {
   method = samples.plain_bob_minor()
   limits = Limits { min_length: 144, max_length: 144 }
-  expect work_done(method, in_parts(limits, 1)) < work_done(method, limits)
-  expect work_done(method, in_parts(limits, 2)) < work_done(method, limits) / 10
+  expect search_alone(method, in_parts(limits, 1)).work_done
+    < search_alone(method, limits).work_done
+  expect search_alone(method, in_parts(limits, 2)).work_done
+    < search_alone(method, limits).work_done / 10
 }
 
 test "a maximum length beyond the extent doesn't lengthen the parts that are tried" {
   method = samples.plain_bob_minor()
-  expect work_done(method, in_parts(Limits { max_length: 5040 }, 6))
-    == work_done(method, in_parts(Limits { max_length: 720 }, 6))
+  expect search_alone(method, in_parts(Limits { max_length: 5040 }, 6)).work_done
+    == search_alone(method, in_parts(Limits { max_length: 720 }, 6)).work_done
 }
 
 test "no touch has more parts than there are rows" {
   limits = in_parts(Limits { max_length: Int.max_value() }, each(721, Int.max_value()))
-  expect scores(samples.plain_bob_minor(), limits) == []
+  expect all_scores(samples.plain_bob_minor(), limits) == []
 }
 
 // Every calling of up to `most` choices, with one choice more than any of the samples has.
@@ -306,8 +301,8 @@ test "a calling has a score just if a complete search finds it" {
     Band { conductor: Conductor { observed: 3, call_at: [2, 5] } },
   )
   limits = Limits { min_length: each(1, 11), max_length, band }
-  (found, _) = callings(method, limits)
-  scored = Map.of(found, ((score, calling)) => (calling, score))
+  found = search_alone(method, limits).touches
+  scored = Map.of(found, touch => (touch.calling, touch.score))
   search = Search(method, limits)
   for calling in all_callings(6) { expect search.score_of(calling) == scored.get(calling) }
 }
