@@ -1,6 +1,7 @@
 import random
 import ./further_model { expect_census_matches_model }
 import ./page { fetch }
+import ./random_limits { Ranges, from_to, one_in }
 import ./rows { Change, Stage, rounds }
 import ./samples
 import ./searches { all }
@@ -32,22 +33,23 @@ test "first come just those touches in which the learner rings as if there were 
 }
 
 // Several learners and a narrow range of lengths make it likely that no touch is undisturbed.
-fn any_limits(edit rng: random.Rng) -> Limits {
-  band = Band {
-    learners: List.filled_by(rng.below(4), _ => 2 + rng.below(4)),
-    max_calls: if rng.below(4) == 0 { rng.below(12) } else { none },
-    max_disturbances: if rng.below(3) == 0 { rng.below(8) } else { none },
-  }
-
-  min_length = 1 + rng.below(240)
-  Limits { min_length, max_length: min_length + rng.below(36), band, work: 1 + rng.below(4000) }
+const hard_on_learners = Ranges {
+  min_length: from_to(1, 240),
+  extra_length: from_to(0, 35),
+  work: from_to(1, 4000),
+  learner_count: from_to(0, 3),
+  learner_bell: from_to(2, 5),
+  max_calls: one_in(4, from_to(0, 11)),
+  max_disturbances: one_in(3, from_to(0, 7)),
 }
 
 test "a census has just what the first search, the looks and the tries find, in order" (seed: u64) {
   set_time_limit(120s)
   var rng = random.new(seed)
   method = each(samples.grandsire_doubles(), samples.stedman_doubles(), samples.plain_bob_minor())
-  for _ in 0..4 { expect_census_matches_model(method, any_limits(edit rng)) }
+  for _ in 0..4 {
+    expect_census_matches_model(method, hard_on_learners.draw(edit rng))
+  }
 }
 
 test "at every work limit, a calling has a score just if its touch has a number" {

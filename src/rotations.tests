@@ -1,8 +1,7 @@
 import random
-import ./band { Band }
-import ./conductor { Conductor }
 import ./limits { Limits }
 import ./page { fetch }
+import ./random_limits { Ranges, from_to, one_in }
 import ./samples
 import ./searches { all }
 
@@ -16,24 +15,21 @@ fn set_of(method: Method, length: Int, calling: [Int]) -> (Int, List<Int>) {
 
 // These touches are longer than the model can reach. The limits drop some of a set's rotations, and
 // most searches stop partway through a set, as do their looks.
+const splitting_sets = Ranges {
+  min_length: from_to(1, 120),
+  work: from_to(1, 8000),
+  learner_count: from_to(0, 2),
+  learner_bell: from_to(2, 5),
+  max_disturbances: one_in(3, from_to(0, 7)),
+  parts: one_in(4, from_to(1, 3)),
+  position_count: one_in(4, from_to(4, 4)),
+}
+
 test "each set of rotations is listed once, by its lowest number, at any limits" (seed: u64) {
   set_time_limit(120s)
   var rng = random.new(seed)
   method = each(samples.grandsire_doubles(), samples.stedman_doubles(), samples.plain_bob_minor())
-  conductor = Conductor {
-    parts: if rng.below(4) == 0 { 1 + rng.below(3) } else { none },
-    observed: 1 + rng.below(5),
-    call_at: if rng.below(4) == 0 { List.filled_by(4, _ => 1 + rng.below(5)) } else { [] },
-  }
-
-  band = Band {
-    learners: List.filled_by(rng.below(3), _ => 2 + rng.below(4)),
-    max_disturbances: if rng.below(3) == 0 { rng.below(8) } else { none },
-    conductor,
-  }
-
-  min_length = 1 + rng.below(120)
-  census = Census(method, Limits { min_length, max_length: 144, band, work: 1 + rng.below(8000) })
+  census = Census(method, Limits { ..splitting_sets.draw(edit rng), max_length: 144 })
 
   var sets = Set<(Int, List<Int>)>()
   for entry in fetch(census, 1, all) {

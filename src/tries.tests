@@ -1,34 +1,26 @@
 import random
-import ./band { Band }
 import ./further_model { expect_census_matches_model, found_by_tries }
+import ./random_limits { Ranges, from_to, one_in }
 import ./samples
 
 // These ask for long touches, with so little work that the first search seldom finds one.
+const long_with_little_work = Ranges {
+  min_length: from_to(48, 111),
+  extra_length: from_to(0, 11),
+  work: from_to(1, 1200),
+  learner_count: from_to(0, 1),
+  learner_bell: from_to(1, 5),
+  max_calls: one_in(4, from_to(10, 39)),
+  max_disturbances: one_in(4, from_to(0, 19)),
+  parts: one_in(2, from_to(1, 4)),
+  position_count: one_in(3, from_to(8, 8)),
+}
+
 test "a search that finds nothing has the touches of the first try that finds any" (seed: u64) {
   set_time_limit(120s)
   var rng = random.new(seed)
   method = each(samples.original_doubles(), Method.parse(5, "5.1", ["bob=125"]))
-  conductor = Conductor {
-    parts: if rng.below(2) == 0 { 1 + rng.below(4) } else { none },
-    observed: 1 + rng.below(5),
-    call_at: if rng.below(3) == 0 { List.filled_by(8, _ => 1 + rng.below(5)) } else { [] },
-  }
-
-  band = Band {
-    learners: List.filled_by(rng.below(2), _ => 1 + rng.below(5)),
-    max_calls: if rng.below(4) == 0 { 10 + rng.below(30) } else { none },
-    max_disturbances: if rng.below(4) == 0 { rng.below(20) } else { none },
-    conductor,
-  }
-
-  min_length = 48 + rng.below(64)
-  max_length = min_length + rng.below(12)
-  expect_census_matches_model(method, Limits {
-    min_length,
-    max_length,
-    band,
-    work: 1 + rng.below(1200),
-  })
+  expect_census_matches_model(method, long_with_little_work.draw(edit rng))
 }
 
 test "the tries go from six parts down to two" {
