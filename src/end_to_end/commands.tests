@@ -215,10 +215,9 @@ test "a search that's cut short warns in every command, and marks every count" w
   })
 }
 
-test "a made-up method is printed as the model says, at any work limit" (seed: u64) with scenarios {
-  set_time_limit(120s)
-  var rng = random.new(seed)
-  pattern = model.any_pattern(edit rng)
+// Checks a complete search, and then one with a small work limit. The model is slow, so the touches
+// are only a few leads long.
+fn expect_made_up_printed(pattern: Pattern, edit rng: random.Rng) {
   max_length = (if pattern.part_ends().size > 2 { 3 } else { 4 }) * pattern.lead.size + rng.below(3)
   answer = Answer.complete(pattern, max_length)
   limited = "{options(pattern, max_length)} --work-limit {1 + rng.below(100)}"
@@ -226,6 +225,23 @@ test "a made-up method is printed as the model says, at any work limit" (seed: u
     expect_printed(options(pattern, max_length), answer, 4)
     expect_printed(limited, answer.as_far_as_listed(limited), 2)
   })
+}
+
+test "a made-up method is printed as the model says, at any work limit" (seed: u64) with scenarios {
+  set_time_limit(120s)
+  var rng = random.new(seed)
+  pattern = model.any_pattern(edit rng)
+  expect_made_up_printed(pattern, edit rng)
+}
+
+test "a made-up method is printed for its conductor as the model says" (seed: u64) with scenarios {
+  set_time_limit(120s)
+  var rng = random.new(seed)
+  var pattern = model.any_pattern(edit rng)
+  pattern.observed = 1 + rng.below(pattern.stage)
+  if rng.below(2) == 0 { pattern.parts = 1 + rng.below(3) }
+  pattern.call_at = List.filled_by(rng.below(6), _ => 1 + rng.below(pattern.stage))
+  expect_made_up_printed(pattern, edit rng)
 }
 
 test "the touches that a try finds are printed as the model says" with scenarios {
@@ -262,22 +278,6 @@ test "every touch of Stedman Doubles can be conducted from its positions" with s
   answer = Answer.complete(pattern, 120)
   expect answer.list().contains("'")
   with_tool(() => expect_printed(options(pattern, 120), answer, 3))
-}
-
-test "a made-up method is printed for its conductor as the model says" (seed: u64) with scenarios {
-  set_time_limit(120s)
-  var rng = random.new(seed)
-  var pattern = model.any_pattern(edit rng)
-  pattern.observed = 1 + rng.below(pattern.stage)
-  if rng.below(2) == 0 { pattern.parts = 1 + rng.below(3) }
-  pattern.call_at = List.filled_by(rng.below(6), _ => 1 + rng.below(pattern.stage))
-  max_length = (if pattern.part_ends().size > 2 { 3 } else { 4 }) * pattern.lead.size + rng.below(3)
-  answer = Answer.complete(pattern, max_length)
-  limited = "{options(pattern, max_length)} --work-limit {1 + rng.below(100)}"
-  with_tool(() => {
-    expect_printed(options(pattern, max_length), answer, 4)
-    expect_printed(limited, answer.as_far_as_listed(limited), 2)
-  })
 }
 
 test "every touch of Stedman Doubles in parts is printed as the model says" with scenarios {
