@@ -1,15 +1,28 @@
 # Touches That Come Round
 
-`touches` counts the touches of a method on five or six bells: the sequences that start from rounds
-and come back to it without repeating a row. It lists those that a band can manage, and prints any
-of them by number.
+`touches` is a command that helps a bell-ringing conductor choose something for a band to ring. It counts
+the sequences on five or six bells that come back to their starting order without repeating one. It lists
+those that the band can manage, and prints any of them in full.
 
-Build it with `stet release -o out/touches`.
+## The ringers' words
+
+- A **row** is one order of the bells, such as 21435. The row 12345 is called **rounds**.
+- A **change** leads from one row to the next, by swapping some pairs of neighboring bells.
+- A **method** is a pattern of changes that's rung over and over, and a **lead** is one time through it.
+- A **call** is an order from the conductor that replaces a few of a lead's changes. The usual calls are
+  named **bob** and **single**. A lead with no call is **plain**, and a **calling** says which calls are
+  made in which leads.
+- A **touch** starts from rounds, repeats no row, and ends the first time that rounds comes up again, even
+  partway through a lead. Its length is its number of changes, so "a 720" is a touch of 720 changes.
+- A call **disturbs** a learner if, in any row, it puts the learner's bell in another place than a plain
+  lead would have. The fewer such calls a touch has, the **kinder** it is.
 
 ## Counting
 
-Give the number of bells, one lead of the method, its calls and a maximum length. This is Plain Bob
-Doubles:
+Build the program with `stet release -o out/touches`. Then give it the number of bells, one lead of the
+method, its calls and a maximum length. The method and the calls are written as the places whose bells stay
+still at each change, which "Methods and calls" explains below. This counts the touches of a method named
+Plain Bob Doubles, which has 13 of up to 120 changes:
 
     $ out/touches count --bells 5 --method 5.1.5.1.5,125 --call bob=145 --max-length 120
     changes  calls  touches
@@ -19,6 +32,9 @@ Doubles:
         100      4        5
         120      3        4
       total              13
+
+A large search stops at a work limit, and then writes "at least" before every count. **"At least 0" doesn't
+mean that there are no touches.** "The work limit" below says what to do about it.
 
 ## Choosing a touch
 
@@ -47,6 +63,8 @@ the numbers depend on them.
     ...
     119  13245  . . . . 5
     120  12345  . . . . 5  bob
+
+The options that limit a touch apply to `count` too, so counts and numbers are always about the same touches.
 
 | Option | Meaning |
 |-|-|
@@ -81,7 +99,8 @@ disturbing calls, their limits and the warning are still about the whole touch.
 
 `--observe BELL` changes no count or number. It has `list` give positions in place of the calling, and
 `show` give both. A call's position is the place in which its last change leaves that bell, even if
-the touch comes round before that change. For the tenor in Plain Bob Minor, 5 is Wrong and 6 is Home.
+the touch comes round before that change. For the tenor, or last bell, in Plain Bob Minor, ringers
+call position 5 Wrong and position 6 Home.
 
 - `B5 S6` is a bob at position 5, and then a single at 6. A touch with no calls is `plain`.
 - Each `'` is a chance to pass: a time, since the previous call or the start, that a call with that
@@ -99,8 +118,8 @@ the 720s in five parts, and the 360s in two. All the 720s in three parts need `-
 
 Two touches are rotations of each other if both come round at the very end of a lead, and moving some
 whole leads from the start of one's calling to its end gives the other's, as with `pBpBpB` and `BpBpBp`.
-`list --skip-rotations` prints just one of each set. The 40 720s of Cambridge in three parts are really
-four:
+They ring different rows, so each is counted and has its own number, but `list --skip-rotations` prints just
+one of each set. The 40 720s of Cambridge in three parts are really four:
 
     $ out/touches list -b 6 -m x36x14x12x36x14x56,12 -c bob=14 --min-length 720 -l 720 \
         --parts 3 --observe 6 --skip-rotations
@@ -152,16 +171,20 @@ can be no touch, and the answer is an exact 0 at any work limit. Little Bob reac
 
 ### With a learner
 
-If there's a learner, a search that's cut short looks again with no disturbing calls allowed, then with
-one, and so on, staying below any `--max-disturbing`. It stops at the first look that finds a touch or
-runs out of work. The looks share one further `--work-limit`, so counting may try twice as many leads.
+If there's a learner, a search that's cut short is followed by **looks**: further searches with no disturbing
+calls allowed, then with one, and so on. They stay below any `--max-disturbing`, and keep all of your other
+limits. They stop at the first look that finds a touch or runs out of work. The looks share one further
+`--work-limit`, so counting may try twice as many leads.
 Whatever the first search or a look found is counted once, and numbered in the usual order.
 
     $ out/touches list -b 6 -m x16x16x16,12 -c bob=14 -c single=1234 --min-length 720 -l 720 \
         --learner 2 --learner 3 -n 1
     INCOMPLETE: the search reached its work limit, so its counts are lower bounds.
-    ...
+    Touches of 720 changes or more may be missing. Raise --work-limit, or narrow the search.
+
+    number  changes  calls  disturbing  calling
          1      720     18           2  ppBppppBppppSppppBppppBppppSSpppSppSpSppSpSppppSppSpSppSpSSp
+    Touches listed: 1 of at least 35887
 
 If a look finishes and finds a touch, touch 1 is the very best. But if the looks run out of work, a
 kinder touch may still be missing, and the warning ends with this line:
@@ -174,8 +197,8 @@ allowance below touch 1's. Without it, no touch within your limits has fewer dis
 ### If nothing is found
 
 A search can use up its work on one start that never comes round. So if it's cut short, and neither it nor
-a look has found anything, it tries for touches in 6 parts, then in 5, 4, 3 and 2. It stops at the first
-try that finds any.
+a look has found anything, it makes **tries**: searches for touches in 6 parts, then in 5, 4, 3 and 2. It stops
+at the first try that finds any.
 
     $ out/touches count -b 6 -m 3,1x1x1x -c bob=3.1 -c single=3.123 --min-length 720 -l 720
     INCOMPLETE: the search reached its work limit, so its counts are lower bounds.
@@ -197,66 +220,37 @@ work too. It can also mean that there are none, as the search couldn't tell.
 
 ## What's proved, and what's tested
 
-src/definition.stet says what a touch, its length, its calls, its disturbances, its parts, its
-positions and its rotations are. The proofs hold for any method and any limits, including `--parts` and
-`--call-at`, whenever the program gives an answer. They start after the command line has been read. Apart
-from "at least" and the warning, they stop before the touches are numbered and the answer is written out.
-A "look" is one of the further searches for a learner, and a "try" is one of those in parts. "The work limit"
-describes both.
+**These are proved** for every method and all limits, whenever the program gives an answer. The proofs start
+once the command line has been read, and src/definition.stet defines their terms.
 
-**Proved.**
+- **Every touch that's counted is true.** It starts and ends in rounds, repeats no other row, and moves no
+  bell more than one place at a time. It rings only your method and calls, keeps to your limits, and is counted
+  just once, under its real length, calls and disturbing calls.
+- **A complete search misses nothing,** so its counts are exact. One that's cut short says INCOMPLETE, marks
+  its counts as lower bounds, and misses no touch shorter than the length that it names.
+- **Counting keeps to the work limit,** with the extra for looks and tries that's described above. It's only
+  cut short once the limit is used up, and then only ends with nothing if every try failed too. Whatever a look
+  or a try finds is counted. `list` and `show` search a second time, which is extra work.
+- **Learners aren't misled.** With no disturbing calls, they ring just what they would with no calls at all.
+  A look that finishes misses no touch that it allows. If any touch is counted, none within your limits is
+  kinder than the kindest of those, unless the warning says that one may be missing.
+- **Positions can be trusted.** A conductor who makes each call at its position, after passing the given number
+  of chances, rings exactly that touch.
+- **`--skip-rotations` chooses exactly one** of each set of rotations that were counted, and none in the set is
+  kinder to the learners.
 
-- Every touch that's counted starts and ends in rounds, repeats no other row, and moves no bell more
-  than one place between rows. It rings only the method and its calls, keeps within the limits, and
-  is counted under its true length, calls and disturbances.
-- No touch is counted twice, even if two callings would ring its rows. So no count is too high.
-- A complete search misses no touch, so its counts are exact, even a 0 that needed no search. One that's
-  cut short misses none that's shorter than the length it reports.
-- Counting tries at most `--work-limit` leads, or twice that with a learner. If that finds nothing, the
-  tries take at most `--work-limit` more. A search is only cut short once it has used all of its
-  limit. `list` and `show` then search again to fetch their touches, which is extra work.
-- Every touch that the first search, a look or a try finds is counted. If a look finishes, no touch is
-  missing that has as few disturbing calls as that look allowed.
-- A search that's cut short only ends with no touch if every try was made, with a fifth of the work limit and
-  all of the other limits, and found nothing. The touches that a try gives are all in its number of parts.
-- With a learner, if the looks don't run out of work, any touch that's missing has more disturbing calls
-  than one that's counted, or has the most that `--max-disturbing` allows.
-- If there's a touch, and the warning doesn't say that one with fewer disturbing calls may be missing, no
-  touch within the limits has fewer than the kindest that's counted. That this is touch 1 is only tested.
-- If a search is cut short, the answer starts with INCOMPLETE and names the length from which touches may
-  be missing, and each count is marked as a lower bound. A complete search has no such warning or mark.
-- In a touch with no disturbing calls, the learners ring the places that they would with no calls.
-- A conductor who makes each call at its position, passing the given number of chances, and then rings
-  plain, rings exactly that touch.
-- `--skip-rotations` chooses exactly one of each set of rotations that were counted, even if the search
-  was cut short. None in its set has fewer disturbing calls, and of those that tie, its calling comes first.
-- The rows that are worked out for `show` start and end in rounds, repeat no other row, and move no bell
-  more than one place. That they're the rows of the calling above them is only tested.
+**These are checked on every run.** The method and its calls have to fit together. Each touch that's listed or
+shown is rung afresh from its calling, and the program stops unless it's true and has the right length.
 
-**Checked at run time.** As a method is read, each part of its lead is checked to have choices of one
-length, for the right number of bells, and with different letters. Each touch that's listed or shown is
-rung afresh from its calling, and the program stops if it isn't a touch of the length that the search
-gave.
-
-**Only tested.**
+**The rest is only tested,** mostly against slow, simple models, on real and made-up methods and at many work
+limits. The scripts in test/ also run the largest searches on the built program. That covers:
 
 - Reading the options and the notation, and placing the calls in the lead.
-- That a search ends without a crash.
-- That one that's cut short finds some touches in Plain Bob, Cambridge and Kent Minor, whatever the minimum
-  length, if that's the only limit. Nothing promises a touch in other searches.
-- That a minimum length beyond the rows in reach is always answered without a search.
-- That the tries stop at the first that finds a touch, and that the warning names its parts.
-- That the line about fewer disturbing calls is left out when the looks have ruled such a touch out.
-- That `--parts` and `--call-at` save work, and that `--observe` alone changes no count.
-- Numbering the touches, putting first those that suit a learner, and fetching one by its number.
-- That the pages of `--skip-rotations` have each chosen touch once, under the number that `show` takes.
-- That the looks stop at the first that finds a touch, and stay below `--max-disturbing`. The proofs
-  would let them go on within their work limit.
-- Which count goes in which cell, the rest of the warning's words, the callings' letters, and what
-  `show` writes beside the rows, including which learners a call disturbs.
-- How positions and parts are written: the `'` marks, `plain`, ` xN`, and the line between parts.
-
-The tests compare the search, and all that the three commands print, with a slow model, on real and
-made-up methods and at many work limits. A second model checks the looks and the tries, and a model
-conductor rings each touch from its positions.
-The scripts in test/ run the largest searches on the built program.
+- Numbering the touches, so that the kindest is touch 1, and fetching the right ones for `list` and `show`.
+- All that's printed, apart from the parts of the warning and the marks above. That includes which count goes
+  in which cell, how callings and positions are written, and that the rows shown belong to their calling.
+- That the looks and the tries stop when they should, and that the warning's extra lines come only when needed.
+- That the program ends without a crash, that `--parts`, `--call-at` and an unreachable `--min-length` save
+  work, and that `--observe` alone changes no count.
+- That a search which is cut short still finds some touches in Plain Bob, Cambridge and Kent Minor, if its only
+  limit is a minimum length. Nothing promises that of other searches, so "at least 0" can hide touches.
