@@ -23,6 +23,9 @@ fn Look.new(method: Method, limits: Limits, allowance: Count, work: Positive) ->
 
 // The claims about looks are about the calls of this.
 fn Look.run(self) -> Outcome {
+  claim has_every_find(result.tally.found)
+  claim Graph.least_via.calls.size == @search.limits.work - result.work_left
+
   @search.run((_, _) => {})
 }
 
@@ -63,9 +66,6 @@ pub fn look_again(method: Method, limits: Limits, edit tally: Tally) -> Further 
 
     look = Look(method, limits, allowance, work)
     outcome = look.run()
-
-    // The look began with what the others had left.
-    prove Graph.least_via.calls.size == limits.work - outcome.work_left
     proof finished_look_has_all(method, limits, look, outcome.tally.found)
     prove if outcome.coverage is :complete {
       has_all_within(method, limits, outcome.tally.found, allowance)
