@@ -66,6 +66,9 @@ pub fn look_again(method: Method, limits: Limits, edit tally: Tally) -> Further 
 
     look = Look(method, limits, allowance, work)
     outcome = look.run()
+
+    // The earlier looks found nothing, so this one has all that's been found.
+    prove has_every_find(outcome.tally.found)
     proof finished_look_has_all(method, limits, look, outcome.tally.found)
     prove if outcome.coverage is :complete {
       has_all_within(method, limits, outcome.tally.found, allowance)
